@@ -1,0 +1,9 @@
+// The names and amounts that the rest of the library is written in.
+
+// Pounds and pence, or any other currency with two decimal places.
+pub type Money = Decimal(2)
+pub type Amount = Money where it >= 0
+
+pub type Tenant = distinct Text
+pub type Room = distinct Text
+pub type DamageId = distinct Text
