@@ -1,5 +1,6 @@
 // The protected deposit, and whose money each penny of it is.
-import ./terms { Amount, DamageId, Money, Room, Tenant }
+import ./refusal { Refusal }
+import ./terms { Amount, DamageId, Money, Room, Tenant, only_if }
 
 // The deposit is divided by owner, by the room whose part it is, and by the damage that it's held
 // back for. Money that isn't held back is called free.
@@ -15,14 +16,21 @@ pub fn Deposit.empty() -> Deposit { Deposit {} }
 
 pub fn Deposit.balance(self, stake: Stake) -> Amount { @stakes.get(stake) else 0 }
 
-pub fn Deposit.share(self, tenant: Tenant) -> Money {
+// What the claims mean by a tenant's share.
+pub spec fn Deposit.owned_by(self, tenant: Tenant) -> Money {
   @stakes.entry_list().sum(entry => if entry.key.owner == tenant { entry.value } else { 0 })
+}
+
+pub fn Deposit.share(self, tenant: Tenant) -> Amount {
+  claim result == @owned_by(tenant)
+
+  @shares().get(tenant) else 0
 }
 
 // Lists everyone who has money in the deposit.
 pub fn Deposit.shares(self) -> Map<Tenant, Amount> {
   claim result.values().sum() == @protected
-  claim every tenant: Tenant { (result.get(tenant) else 0) == @share(tenant) }
+  claim every tenant: Tenant { (result.get(tenant) else 0) == @owned_by(tenant) }
 
   var shares = Map<Tenant, Amount>()
   entries = @stakes.entry_list()
@@ -39,10 +47,29 @@ pub fn Deposit.shares(self) -> Map<Tenant, Amount> {
   shares
 }
 
+// Lists the tenant's stakes, in the order of their rooms' names.
+pub fn Deposit.stakes_of(self, owner: Tenant) -> List<Stake> {
+  claim every stake in result { stake.owner == owner }
+
+  @stakes.keys().filter(stake => stake.owner == owner).sorted_by(stake => stake.room)
+}
+
 pub fn Deposit.pay_in(edit self, stake: Stake, amount: Amount) {
+  claim if succeeds { @protected == old @protected + amount }
+  claim if succeeds {
+    every tenant: Tenant {
+      @owned_by(tenant) == (old self).owned_by(tenant) + only_if(tenant == stake.owner, amount)
+    }
+  }
+
+  if @protected.checked_add(amount) is none { fail Refusal.too_much_money }
+  @add(stake, amount)
+}
+
+fn Deposit.add(edit self, stake: Stake, amount: Amount) {
   claim @protected == old @protected + amount
   claim every tenant: Tenant {
-    @share(tenant) == (old self).share(tenant) + if tenant == stake.owner { amount } else { 0 }
+    @owned_by(tenant) == (old self).owned_by(tenant) + only_if(tenant == stake.owner, amount)
   }
 
   if amount == 0 { return }
@@ -55,7 +82,7 @@ pub fn Deposit.pay_out(edit self, stake: Stake, limit: Amount) -> Amount {
   claim result == min(limit, (old self).balance(stake))
   claim @protected == old @protected - result
   claim every tenant: Tenant {
-    @share(tenant) == (old self).share(tenant) - if tenant == stake.owner { result } else { 0 }
+    @owned_by(tenant) == (old self).owned_by(tenant) - only_if(tenant == stake.owner, result)
   }
 
   balance = @balance(stake)
@@ -67,7 +94,44 @@ pub fn Deposit.pay_out(edit self, stake: Stake, limit: Amount) -> Amount {
 
 // Moves as much of `limit` as `from` has, and returns how much that was.
 pub fn Deposit.move(edit self, from: Stake, to: Stake, limit: Amount) -> Amount {
+  claim result == min(limit, (old self).balance(from))
+  claim @protected == old @protected
+  claim every tenant: Tenant {
+    @owned_by(tenant) + only_if(tenant == from.owner, result)
+      == (old self).owned_by(tenant) + only_if(tenant == to.owner, result)
+  }
+
   amount = @pay_out(from, limit)
-  @pay_in(to, amount)
+  @add(to, amount)
   amount
+}
+
+// Gives the buyer up to `limit` from these stakes of the seller's, in order, and returns how much.
+pub fn Deposit.sell(
+  edit self,
+  seller: Tenant,
+  buyer: Tenant,
+  stakes: [Stake],
+  limit: Amount,
+) -> Amount {
+  require every stake in stakes { stake.owner == seller }
+  claim result <= limit
+  claim @protected == old @protected
+  claim every tenant: Tenant {
+    @owned_by(tenant) + only_if(tenant == seller, result)
+      == (old self).owned_by(tenant) + only_if(tenant == buyer, result)
+  }
+
+  var sold: Amount = 0
+  for stake in stakes {
+    invariant sold <= limit and @protected == old @protected
+    invariant every tenant: Tenant {
+      @owned_by(tenant) + only_if(tenant == seller, sold)
+        == (old self).owned_by(tenant) + only_if(tenant == buyer, sold)
+    }
+
+    sold += @move(stake, Stake { owner: buyer, room: stake.room }, limit - sold)
+  }
+
+  sold
 }

@@ -1,6 +1,46 @@
 import time { Date }
+import ./events { Buyout, Change, Contribution, Event, Handover, Rent, Start }
+import ./tenancy { Tenancy }
+import ./terms { Amount, Tenant }
 
 // Returns the date that's so many days into the tests' tenancy.
 pub fn day(number: Int) -> Date {
   Date.of(2026, 1, 1)?.plus_days(number) else panic("the tests use ordinary dates")
+}
+
+// Three tenants, whose contributions of 600, 500 and 400 match their rents.
+pub fn start() -> Start {
+  Start {
+    date: day(0),
+    rooms: [
+      Rent { room: "attic", rent: 600 },
+      Rent { room: "box", rent: 500 },
+      Rent { room: "cellar", rent: 400 },
+    ],
+    contributions: [
+      Contribution { tenant: "Ann", room: "attic", amount: 600 },
+      Contribution { tenant: "Bob", room: "box", amount: 500 },
+      Contribution { tenant: "Cat", room: "cellar", amount: 400 },
+    ],
+  }
+}
+
+pub fn on(number: Int, change: Change) -> Event { Event { date: day(number), change } }
+
+pub fn replaces(arriving: Tenant, leaving: Tenant) -> Change {
+  :handover(Handover { leaving, arriving })
+}
+
+pub fn pays(buyer: Tenant, seller: Tenant, amount: Amount) -> Change {
+  :buyout(Buyout { buyer, seller, amount })
+}
+
+pub fn house_after(events: [Event]) -> Tenancy {
+  var house = Tenancy.new(start())
+  for event in events { house.record(event) }
+  house
+}
+
+pub fn debts_of(house: Tenancy) -> List<Text> {
+  house.debts().map(debt => "{debt.buyer else "nobody"} owes {debt.seller} {debt.amount}")
 }

@@ -18,7 +18,8 @@ pub fn Period.occupant(self, room: Room) -> Tenant? {
 
 pub type Household {
   pub readonly rooms: Set<Room>,
-  pub readonly earlier: List<Period> = [],  // The oldest is first.
+  pub readonly everyone: Set<Tenant> = Set(),  // present and former tenants, in order of arrival
+  pub readonly earlier: List<Period> = [],     // The oldest is first.
   pub readonly now: Period,
 }
 
@@ -31,7 +32,7 @@ pub fn Household.new(began: Date, rooms: [Room], first_tenants: [(Tenant, Room)]
 
   for (tenant, room) in first_tenants {
     household.check_arrival(tenant, room)
-    household.now.residents[tenant] = room
+    household.admit(tenant, room)
   }
 
   household
@@ -56,7 +57,7 @@ pub fn Household.period_on(self, day: Date) -> Period {
 pub fn Household.move_in(edit self, day: Date, tenant: Tenant, room: Room) {
   @check_arrival(tenant, room)
   @begin_period(day)
-  @now.residents[tenant] = room
+  @admit(tenant, room)
 }
 
 pub fn Household.move_out(edit self, day: Date, tenant: Tenant) {
@@ -71,7 +72,7 @@ pub fn Household.hand_over(edit self, day: Date, leaving: Tenant, arriving: Tena
   if @has(arriving) { fail Refusal.already_living_here(arriving) }
   @begin_period(day)
   @now.residents.retain((resident, _) => resident != leaving)
-  @now.residents[arriving] = room
+  @admit(arriving, room)
 }
 
 // Moves the tenant to the room. If someone lives there, they get the tenant's old room.
@@ -87,6 +88,11 @@ fn Household.check_arrival(self, tenant: Tenant, room: Room) {
   if @has(tenant) { fail Refusal.already_living_here(tenant) }
   if not @rooms.has(room) { fail Refusal.unknown_room(room) }
   if @now.occupant(room) is not none { fail Refusal.room_taken(room) }
+}
+
+fn Household.admit(edit self, tenant: Tenant, room: Room) {
+  @now.residents[tenant] = room
+  _ = @everyone.add(tenant)
 }
 
 fn Household.begin_period(edit self, day: Date) {

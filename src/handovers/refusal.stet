@@ -1,5 +1,6 @@
 // The reasons why the library refuses to record something.
-import ./terms { Room, Tenant }
+import time { Date }
+import ./terms { Amount, Room, Tenant }
 
 pub type Refusal =
   | no_tenants
@@ -9,6 +10,11 @@ pub type Refusal =
   | not_living_here(Tenant)
   | already_living_here(Tenant)
   | last_tenant(Tenant)
+  | unknown_tenant(Tenant)
+  | out_of_order(latest: Date)
+  | too_much_money
+  | buyer_is_seller(Tenant)
+  | more_than_for_sale(seller: Tenant, for_sale: Amount)
 
 pub Refusal is Shown {
   fn text(self) -> Text {
@@ -20,6 +26,11 @@ pub Refusal is Shown {
       :not_living_here(tenant) => "{tenant} doesn't live here"
       :already_living_here(tenant) => "{tenant} already lives here"
       :last_tenant(tenant) => "{tenant} is the last tenant, so record a handover or the end instead"
+      :unknown_tenant(tenant) => "nobody called {tenant} has lived here"
+      :out_of_order(latest) => "events have to be in date order, and there's one on {latest}"
+      :too_much_money => "the total is too large to count"
+      :buyer_is_seller(tenant) => "{tenant} can't be both the buyer and the seller"
+      :more_than_for_sale(seller, for_sale) => "{seller} has only {for_sale} for sale"
     }
   }
 }

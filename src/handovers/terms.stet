@@ -7,3 +7,7 @@ pub type Amount = Money where it >= 0
 pub type Tenant = distinct Text
 pub type Room = distinct Text
 pub type DamageId = distinct Text
+
+pub spec fn only_if(condition: Bool, amount: Money) -> Money {
+  if condition { amount } else { 0 }
+}
