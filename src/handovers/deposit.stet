@@ -21,6 +21,11 @@ pub spec fn Deposit.owned_by(self, tenant: Tenant) -> Money {
   @stakes.entry_list().sum(entry => if entry.key.owner == tenant { entry.value } else { 0 })
 }
 
+pub spec fn Deposit.has_same_shares(self, other: Deposit) -> Bool {
+  @protected == other.protected
+    and every tenant: Tenant { @owned_by(tenant) == other.owned_by(tenant) }
+}
+
 pub fn Deposit.share(self, tenant: Tenant) -> Amount {
   claim result == @owned_by(tenant)
 
@@ -134,4 +139,27 @@ pub fn Deposit.sell(
   }
 
   sold
+}
+
+pub fn Deposit.held_back(self, owner: Tenant, damage: DamageId) -> Amount {
+  var held: Amount = 0
+  for stake, amount in @stakes {
+    if stake.owner == owner and stake.held_for == damage { held += amount }
+  }
+
+  held
+}
+
+// Holds back the owner's free money until `wanted` is held for the damage, or none is left.
+pub fn Deposit.hold_back(edit self, owner: Tenant, damage: DamageId, wanted: Amount) {
+  claim @has_same_shares(old self)
+
+  var missing: Amount = max(wanted - @held_back(owner, damage), 0)
+  for stake in @stakes_of(owner) {
+    invariant @has_same_shares(old self)
+
+    if stake.held_for is none {
+      missing -= @move(stake, Stake { ..stake, held_for: damage }, missing)
+    }
+  }
 }

@@ -1,14 +1,28 @@
 // What the protection service is told about a tenancy.
 import time { Date }
-import ./terms { Amount, Room, Tenant }
+import ./terms { Amount, DamageId, Room, Tenant }
 
 pub data Start { date: Date, rooms: List<Rent>, contributions: List<Contribution> }
 pub data Rent { room: Room, rent: Amount }
 pub data Contribution { tenant: Tenant, room: Room, amount: Amount }
 
-pub data Event { date: Date, change: Change }
+// The damage is noted just before the change takes effect.
+pub data Event { date: Date, change: Change, damage: List<DamageNote> = [] }
 
-pub type Change = handover(Handover) | move_out(MoveOut) | move_in(MoveIn) | buyout(Buyout)
+pub data DamageNote {
+  id: DamageId,  // a label of the caller's choosing, such as "attic carpet"
+  estimate: Amount,
+  room: Room? = none,  // none for a shared area
+  caused_by: List<Tenant> = [],
+  happened: Date? = none,  // for damage that's found late
+}
+
+pub type Change =
+  | inspection
+  | handover(Handover)
+  | move_out(MoveOut)
+  | move_in(MoveIn)
+  | buyout(Buyout)
 
 pub data Handover { leaving: Tenant, arriving: Tenant }
 
@@ -19,4 +33,10 @@ pub data MoveOut { tenant: Tenant }
 pub data MoveIn { tenant: Tenant, room: Room }
 
 // A private payment, which buys this much of the seller's share.
-pub data Buyout { buyer: Tenant, seller: Tenant, amount: Amount }
+pub data Buyout {
+  buyer: Tenant,
+  seller: Tenant,
+  amount: Amount,
+  // lets it buy money that's held back, though the seller stays answerable
+  waives_holdback: Bool = false,
+}

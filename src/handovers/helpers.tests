@@ -1,5 +1,5 @@
 import time { Date }
-import ./events { Buyout, Change, Contribution, Event, Handover, Rent, Start }
+import ./events { Buyout, Change, Contribution, DamageNote, Event, Handover, Rent, Start }
 import ./tenancy { Tenancy }
 import ./terms { Amount, Tenant }
 
@@ -25,7 +25,12 @@ pub fn start() -> Start {
   }
 }
 
-pub fn on(number: Int, change: Change) -> Event { Event { date: day(number), change } }
+pub const carpet = DamageNote { id: "carpet", estimate: 80, room: "attic" }
+pub const oven = DamageNote { id: "oven", estimate: 100 }
+
+pub fn on(number: Int, change: Change, damage: List<DamageNote> = []) -> Event {
+  Event { date: day(number), change, damage }
+}
 
 pub fn replaces(arriving: Tenant, leaving: Tenant) -> Change {
   :handover(Handover { leaving, arriving })

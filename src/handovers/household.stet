@@ -44,14 +44,16 @@ pub fn Household.room_of(self, tenant: Tenant) -> Room {
   @now.residents.get(tenant) else fail Refusal.not_living_here(tenant)
 }
 
+pub fn Household.first_period(self) -> Period { @earlier.first() else @now }
+
 // Returns the period that was running when the day began, so that someone who arrives on that day
 // isn't in it, and someone who leaves on that day is. The tenancy's first day is in the first
 // period.
 pub fn Household.period_on(self, day: Date) -> Period {
-  claim result.began < day or identical(result, @earlier.first() else @now)
+  claim result.began < day or identical(result, @first_period())
 
   if @now.began < day { return @now }
-  @earlier.last_where(period => period.began < day) else @earlier.first() else @now
+  @earlier.last_where(period => period.began < day) else @first_period()
 }
 
 pub fn Household.move_in(edit self, day: Date, tenant: Tenant, room: Room) {

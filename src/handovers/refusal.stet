@@ -1,6 +1,6 @@
 // The reasons why the library refuses to record something.
 import time { Date }
-import ./terms { Amount, Room, Tenant }
+import ./terms { Amount, DamageId, Room, Tenant }
 
 pub type Refusal =
   | no_tenants
@@ -15,6 +15,9 @@ pub type Refusal =
   | too_much_money
   | buyer_is_seller(Tenant)
   | more_than_for_sale(seller: Tenant, for_sale: Amount)
+  | damage_listed_twice(DamageId)
+  | impossible_date(DamageId)
+  | lived_elsewhere(Tenant, DamageId)
 
 pub Refusal is Shown {
   fn text(self) -> Text {
@@ -31,6 +34,9 @@ pub Refusal is Shown {
       :too_much_money => "the total is too large to count"
       :buyer_is_seller(tenant) => "{tenant} can't be both the buyer and the seller"
       :more_than_for_sale(seller, for_sale) => "{seller} has only {for_sale} for sale"
+      :damage_listed_twice(id) => "the damage {id} is listed twice"
+      :impossible_date(id) => "{id} has to have happened between the start and the day it's noted"
+      :lived_elsewhere(tenant, id) => "{tenant} didn't live here when {id} happened"
     }
   }
 }

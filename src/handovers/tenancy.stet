@@ -1,15 +1,17 @@
 // A shared tenancy, from its first contributions to its settlement. Callers start here.
 import time { Date }
+import ./damage { Damage }
 import ./deposit { Deposit, Stake }
-import ./events { Buyout, Event, Start }
+import ./events { Buyout, DamageNote, Event, Start }
 import ./household { Household }
 import ./refusal { Refusal }
-import ./terms { Amount, Room, Tenant }
+import ./terms { Amount, DamageId, Room, Tenant }
 
 pub type Tenancy {
   pub readonly household: Household,
   pub readonly deposit: Deposit,
-  pub readonly latest: Date,  // the date of the latest event
+  pub readonly damage: Map<DamageId, Damage> = Map(),  // in the order it was noted
+  pub readonly latest: Date,                           // the date of the latest event
 }
 
 // Money in a room's part of the deposit that its occupant has yet to buy. If the room is empty,
@@ -49,14 +51,18 @@ pub fn Tenancy.after(take self, event: Event) -> Tenancy {
   day = event.date
   if day < @latest { fail Refusal.out_of_order(@latest) }
   @latest = day
+  for note in event.damage { @note_damage(note) }
+  @hold_back()
 
   match event.change {
+    :inspection => {}
     :handover(handover) => @household.hand_over(day, handover.leaving, handover.arriving)
     :move_out(move) => @household.move_out(day, move.tenant)
     :move_in(move) => @household.move_in(day, move.tenant, move.room)
     :buyout(buyout) => @buy_out(buyout)
   }
 
+  @hold_back()
   self
 }
 
@@ -74,7 +80,7 @@ pub fn Tenancy.debts(self) -> List<Debt> {
 }
 
 fn Tenancy.buy_out(edit self, buyout: Buyout) {
-  Buyout { buyer, seller, amount } = buyout
+  Buyout { buyer, seller, amount, waives_holdback } = buyout
   buyers_room = @household.room_of(buyer)
   if not @household.everyone.has(seller) { fail Refusal.unknown_tenant(seller) }
   if buyer == seller { fail Refusal.buyer_is_seller(buyer) }
@@ -82,9 +88,38 @@ fn Tenancy.buy_out(edit self, buyout: Buyout) {
   // A payment clears the buyer's own debt first, and then pays on behalf of other rooms.
   sellers_room = @household.now.residents.get(seller)
   for_sale = @deposit.stakes_of(seller)
-    .filter(stake => stake.room != sellers_room)
-    .sorted_by(stake => stake.room != buyers_room)
+    .filter(stake => stake.room != sellers_room and (waives_holdback or stake.held_for is none))
+    .sorted_by(stake => (stake.room != buyers_room, stake.held_for is not none))
 
   sold = @deposit.sell(seller, buyer, for_sale, amount)
   if sold < amount { fail Refusal.more_than_for_sale(seller, sold) }
+}
+
+fn Tenancy.note_damage(edit self, note: DamageNote) {
+  if @damage.has(note.id) { fail Refusal.damage_listed_twice(note.id) }
+  if note.room is some(room) and not @household.rooms.has(room) { fail Refusal.unknown_room(room) }
+  happened = note.happened else @latest
+  if not @household.first_period().began <= happened <= @latest {
+    fail Refusal.impossible_date(note.id)
+  }
+
+  @damage[note.id] = Damage.new(note, @household.period_on(happened))
+}
+
+// Keeps each former tenant's part of each estimate off the market, as far as their unsold money
+// goes. The damage that was noted first is covered first.
+fn Tenancy.hold_back(edit self) {
+  for seller in @former_tenants_with_free_money() {
+    for id, damage in @damage {
+      if damage.answerable.has(seller) {
+        @deposit.hold_back(seller, id, damage.estimate_for(seller))
+      }
+    }
+  }
+}
+
+fn Tenancy.former_tenants_with_free_money(self) -> Set<Tenant> {
+  Set.of(@deposit.stakes.filter_map((stake, _) => {
+    if stake.held_for is none and not @household.has(stake.owner) { stake.owner } else { none }
+  }))
 }

@@ -1,0 +1,58 @@
+// One item of damage, and who is answerable for it.
+import ./events { DamageNote }
+import ./household { Period }
+import ./refusal { Refusal }
+import ./terms { Amount, DamageId, Money, Tenant, only_if }
+
+pub type Damage {
+  pub readonly id: DamageId,
+  pub readonly estimate: Amount,
+  pub readonly residents: List<Tenant>,   // those who lived in the house when it happened
+  pub readonly answerable: List<Tenant>,  // each entry bears an equal part
+}
+  claim @answerable.size > 0
+  claim every tenant in @answerable { @residents.has(tenant) }
+
+// One tenant's part of what some damage costs.
+pub data Charge { damage: DamageId, tenant: Tenant, amount: Amount }
+
+// Blames those whom the note names, or else the room's occupant, or else the whole house.
+pub fn Damage.new(note: DamageNote, period: Period) -> Damage {
+  require not period.residents.is_empty()
+  claim if succeeds {
+    result.id == note.id and result.residents == period.residents.keys()
+  }
+
+  residents = period.residents.keys()
+  if note.caused_by.first_where(tenant => not residents.has(tenant)) is some(outsider) {
+    fail Refusal.lived_elsewhere(outsider, note.id)
+  }
+
+  blamed = if note.caused_by.is_empty() {
+    residents.filter(tenant => period.residents.get(tenant) == note.room)
+  } else {
+    residents.filter(tenant => note.caused_by.has(tenant))
+  }
+
+  answerable = if blamed.is_empty() { residents } else { blamed }
+  Damage { id: note.id, estimate: note.estimate, residents, answerable }
+}
+
+// Divides the cost equally. Any odd pennies fall on those who are listed first.
+pub fn Damage.charges(self, cost: Amount) -> List<Charge> {
+  claim result.sum(charge => charge.amount) == cost
+  claim every charge in result { charge.damage == @id and @answerable.has(charge.tenant) }
+
+  parts = Money(cost).split_by_weights(@answerable.map(_ => 1)) else panic("someone is answerable")
+  var charges = List<Charge>()
+  for at, tenant in @answerable {
+    charges.push(Charge { damage: @id, tenant, amount: parts[at] })
+  }
+
+  charges
+}
+
+// Returns the tenant's part of the estimate.
+pub fn Damage.estimate_for(self, tenant: Tenant) -> Amount {
+  @charges(@estimate).filter(charge => charge.tenant == tenant).sum(charge => charge.amount)
+}
