@@ -42,7 +42,7 @@ test "a refused event changes nothing" {
   var house = house_after([on(10, replaces("Dev", "Ann"))])
   expect house.record(on(20, pays("Dev", "Ann", 601))) fails :more_than_for_sale("Ann", 600)
   expect house.record(on(20, pays("Dev", "ann", 1))) fails :unknown_tenant("ann")
-  expect house.record(on(20, pays("Dev", "Dev", 1))) fails :buyer_is_seller("Dev")
+  expect house.record(on(20, pays("Dev", "Dev", 1))) fails :same_tenant("Dev")
   expect house.record(on(20, pays("Ann", "Dev", 1))) fails :not_living_here("Ann")
   expect house.record(on(9, pays("Dev", "Ann", 1))) fails :out_of_order(day(10))
   expect debts_of(house) == ["Dev owes Ann 600.00"] and house.latest == day(10)

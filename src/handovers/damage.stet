@@ -9,9 +9,11 @@ pub type Damage {
   pub readonly estimate: Amount,
   pub readonly residents: List<Tenant>,   // those who lived in the house when it happened
   pub readonly answerable: List<Tenant>,  // each entry bears an equal part
+  pub readonly accepted_by: List<Tenant> = [],
+  pub readonly is_repaired: Bool = false,
 }
   claim @answerable.size > 0
-  claim every tenant in @answerable { @residents.has(tenant) }
+  claim every tenant in @answerable { @residents.has(tenant) or @accepted_by.has(tenant) }
 
 // One tenant's part of what some damage costs.
 pub data Charge { damage: DamageId, tenant: Tenant, amount: Amount }
@@ -36,6 +38,26 @@ pub fn Damage.new(note: DamageNote, period: Period) -> Damage {
 
   answerable = if blamed.is_empty() { residents } else { blamed }
   Damage { id: note.id, estimate: note.estimate, residents, answerable }
+}
+
+pub fn Damage.is_open_against(self, tenant: Tenant) -> Bool {
+  not @is_repaired and @answerable.has(tenant)
+}
+
+// Makes `to` answerable in place of `from`.
+pub fn Damage.pass_on(edit self, from: Tenant, to: Tenant) {
+  claim if succeeds { @answerable.has(to) and not @answerable.has(from) }
+
+  if @is_repaired { fail Refusal.already_repaired(@id) }
+  if not @answerable.has(from) { fail Refusal.not_answerable(from, @id) }
+  if from == to { fail Refusal.same_tenant(to) }
+  @accepted_by.push(to)
+  @answerable = @answerable.map(tenant => if tenant == from { to } else { tenant })
+}
+
+pub fn Damage.repair(edit self) {
+  if @is_repaired { fail Refusal.already_repaired(@id) }
+  @is_repaired = true
 }
 
 // Divides the cost equally. Any odd pennies fall on those who are listed first.

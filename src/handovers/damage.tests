@@ -1,4 +1,4 @@
-import ./events { Buyout, MoveOut }
+import ./events { Acceptance, Buyout, MoveOut, Repair }
 import ./helpers { carpet, day, debts_of, house_after, on, oven, pays, replaces }
 
 test "the leaver's part of each estimate is held back from the buyout" {
@@ -71,4 +71,65 @@ test "a note that makes no sense is refused" {
   expect house.record(on(11, :inspection, [
     DamageNote { ..oven, caused_by: ["Ann"] },
   ])) fails :lived_elsewhere("Ann", "oven")
+}
+
+test "a newcomer who accepts damage gets the money that would be held back for it" {
+  house = house_after([on(10, replaces("Dev", "Ann", ["carpet"]), [carpet, oven])])
+  expect house.damage["carpet"].answerable == ["Dev"]
+  expect house.damage["oven"].answerable == ["Ann", "Bob", "Cat"]
+  expect house.deposit.share("Dev") == 80
+  expect debts_of(house) == ["Dev owes Ann 486.66"]
+}
+
+test "accepted damage doesn't pass to the next newcomer by itself" {
+  house = house_after([
+    on(10, replaces("Dev", "Ann", ["oven"]), [oven]),
+    on(10, pays("Dev", "Ann", 566.66)),
+    on(20, replaces("Eve", "Dev")),
+  ])
+
+  expect house.damage["oven"].answerable == ["Dev", "Bob", "Cat"]
+  expect house.deposit.held_back("Dev", "oven") == 33.34
+}
+
+test "a housemate can accept a former tenant's part later" {
+  house = house_after([
+    on(10, replaces("Dev", "Ann"), [oven]),
+    on(20, :acceptance(Acceptance { tenant: "Bob", from: "Ann", of: "oven" })),
+  ])
+
+  expect house.damage["oven"].estimate_for("Bob") == 66.67
+  expect debts_of(house) == ["Dev owes Ann 566.66", "Dev owes Bob 33.34"]
+}
+
+test "a repair puts the holdback up for sale" {
+  house = house_after([
+    on(10, replaces("Dev", "Ann"), [carpet]),
+    on(10, pays("Dev", "Ann", 520)),
+    on(20, :repair(Repair { of: "carpet" })),
+  ])
+
+  expect debts_of(house) == ["Dev owes Ann 80.00"]
+}
+
+test "money that a repair frees goes first to damage that wasn't covered" {
+  house = house_after([
+    on(10, replaces("Dev", "Ann"), [DamageNote { ..carpet, estimate: 900 }, oven]),
+    on(20, :repair(Repair { of: "carpet" })),
+  ])
+
+  expect house.deposit.held_back("Ann", "oven") == 33.34
+}
+
+test "only open damage can be accepted or repaired" {
+  var house = house_after([on(5, :repair(Repair { of: "oven" }), [carpet, oven])])
+  expect house.record(on(6, :repair(Repair { of: "oven" }))) fails :already_repaired("oven")
+  expect house.record(on(6, :repair(Repair { of: "roof" }))) fails :unknown_damage("roof")
+  expect house.record(on(6, replaces("Dev", "Ann", ["oven"]))) fails :already_repaired("oven")
+  expect house.record(on(6, replaces("Dev", "Ann", ["roof"]))) fails :unknown_damage("roof")
+  expect house.record(on(6, replaces("Dev", "Bob", ["carpet"]))) fails :not_answerable(
+    "Bob",
+    "carpet",
+  )
+  expect not house.household.has("Dev")
 }

@@ -163,3 +163,14 @@ pub fn Deposit.hold_back(edit self, owner: Tenant, damage: DamageId, wanted: Amo
     }
   }
 }
+
+// Frees all that's held back for the damage.
+pub fn Deposit.release(edit self, damage: DamageId) {
+  claim @has_same_shares(old self)
+
+  for entry in @stakes.entry_list().filter(entry => entry.key.held_for == damage) {
+    invariant @has_same_shares(old self)
+
+    _ = @move(entry.key, Stake { ..entry.key, held_for: none }, entry.value)
+  }
+}

@@ -23,8 +23,14 @@ pub type Change =
   | move_out(MoveOut)
   | move_in(MoveIn)
   | buyout(Buyout)
+  | acceptance(Acceptance)
+  | repair(Repair)
 
-pub data Handover { leaving: Tenant, arriving: Tenant }
+pub data Handover {
+  leaving: Tenant,
+  arriving: Tenant,
+  accepts: List<DamageId> = [],  // the newcomer expressly takes on the leaver's part of these
+}
 
 // A departure that leaves the room empty.
 pub data MoveOut { tenant: Tenant }
@@ -40,3 +46,9 @@ pub data Buyout {
   // lets it buy money that's held back, though the seller stays answerable
   waives_holdback: Bool = false,
 }
+
+// The tenant expressly takes on someone's part of some damage, and gets what was held back for it.
+pub data Acceptance { tenant: Tenant, from: Tenant, of: DamageId }
+
+// The damage has been put right, so nobody is answerable for it any more.
+pub data Repair { of: DamageId }

@@ -1,7 +1,7 @@
 import time { Date }
 import ./events { Buyout, Change, Contribution, DamageNote, Event, Handover, Rent, Start }
 import ./tenancy { Tenancy }
-import ./terms { Amount, Tenant }
+import ./terms { Amount, DamageId, Tenant }
 
 // Returns the date that's so many days into the tests' tenancy.
 pub fn day(number: Int) -> Date {
@@ -32,8 +32,8 @@ pub fn on(number: Int, change: Change, damage: List<DamageNote> = []) -> Event {
   Event { date: day(number), change, damage }
 }
 
-pub fn replaces(arriving: Tenant, leaving: Tenant) -> Change {
-  :handover(Handover { leaving, arriving })
+pub fn replaces(arriving: Tenant, leaving: Tenant, accepts: List<DamageId> = []) -> Change {
+  :handover(Handover { leaving, arriving, accepts })
 }
 
 pub fn pays(buyer: Tenant, seller: Tenant, amount: Amount) -> Change {

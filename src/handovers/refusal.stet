@@ -13,11 +13,14 @@ pub type Refusal =
   | unknown_tenant(Tenant)
   | out_of_order(latest: Date)
   | too_much_money
-  | buyer_is_seller(Tenant)
+  | same_tenant(Tenant)
   | more_than_for_sale(seller: Tenant, for_sale: Amount)
   | damage_listed_twice(DamageId)
   | impossible_date(DamageId)
   | lived_elsewhere(Tenant, DamageId)
+  | unknown_damage(DamageId)
+  | already_repaired(DamageId)
+  | not_answerable(Tenant, DamageId)
 
 pub Refusal is Shown {
   fn text(self) -> Text {
@@ -32,11 +35,14 @@ pub Refusal is Shown {
       :unknown_tenant(tenant) => "nobody called {tenant} has lived here"
       :out_of_order(latest) => "events have to be in date order, and there's one on {latest}"
       :too_much_money => "the total is too large to count"
-      :buyer_is_seller(tenant) => "{tenant} can't be both the buyer and the seller"
+      :same_tenant(tenant) => "{tenant} can't be on both sides of this"
       :more_than_for_sale(seller, for_sale) => "{seller} has only {for_sale} for sale"
       :damage_listed_twice(id) => "the damage {id} is listed twice"
       :impossible_date(id) => "{id} has to have happened between the start and the day it's noted"
       :lived_elsewhere(tenant, id) => "{tenant} didn't live here when {id} happened"
+      :unknown_damage(id) => "no damage called {id} has been noted"
+      :already_repaired(id) => "{id} has already been repaired"
+      :not_answerable(tenant, id) => "{tenant} isn't answerable for {id}"
     }
   }
 }

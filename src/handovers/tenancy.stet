@@ -2,7 +2,7 @@
 import time { Date }
 import ./damage { Damage }
 import ./deposit { Deposit, Stake }
-import ./events { Buyout, DamageNote, Event, Start }
+import ./events { Acceptance, Buyout, DamageNote, Event, Handover, Start }
 import ./household { Household }
 import ./refusal { Refusal }
 import ./terms { Amount, DamageId, Room, Tenant }
@@ -56,10 +56,12 @@ pub fn Tenancy.after(take self, event: Event) -> Tenancy {
 
   match event.change {
     :inspection => {}
-    :handover(handover) => @household.hand_over(day, handover.leaving, handover.arriving)
+    :handover(handover) => @hand_over(handover)
     :move_out(move) => @household.move_out(day, move.tenant)
     :move_in(move) => @household.move_in(day, move.tenant, move.room)
     :buyout(buyout) => @buy_out(buyout)
+    :acceptance(acceptance) => @accept(acceptance)
+    :repair(repair) => @repair(repair.of)
   }
 
   @hold_back()
@@ -79,11 +81,21 @@ pub fn Tenancy.debts(self) -> List<Debt> {
   debts.sorted_by(debt => (debt.room, debt.seller))
 }
 
+fn Tenancy.hand_over(edit self, handover: Handover) {
+  @household.hand_over(@latest, handover.leaving, handover.arriving)
+
+  // Accepted damage is held back for too, since that money is what the newcomer gets for it.
+  @hold_back()
+  for id in handover.accepts {
+    @accept(Acceptance { tenant: handover.arriving, from: handover.leaving, of: id })
+  }
+}
+
 fn Tenancy.buy_out(edit self, buyout: Buyout) {
   Buyout { buyer, seller, amount, waives_holdback } = buyout
   buyers_room = @household.room_of(buyer)
   if not @household.everyone.has(seller) { fail Refusal.unknown_tenant(seller) }
-  if buyer == seller { fail Refusal.buyer_is_seller(buyer) }
+  if buyer == seller { fail Refusal.same_tenant(buyer) }
 
   // A payment clears the buyer's own debt first, and then pays on behalf of other rooms.
   sellers_room = @household.now.residents.get(seller)
@@ -106,12 +118,28 @@ fn Tenancy.note_damage(edit self, note: DamageNote) {
   @damage[note.id] = Damage.new(note, @household.period_on(happened))
 }
 
+fn Tenancy.accept(edit self, acceptance: Acceptance) {
+  Acceptance { tenant, from, of: id } = acceptance
+  _ = @household.room_of(tenant)
+  edit damage = @damage.get(id) else fail Refusal.unknown_damage(id)
+  damage.pass_on(from, tenant)
+
+  held = @deposit.stakes_of(from).filter(stake => stake.held_for == id)
+  _ = @deposit.sell(from, tenant, held, @deposit.held_back(from, id))
+}
+
+fn Tenancy.repair(edit self, id: DamageId) {
+  edit damage = @damage.get(id) else fail Refusal.unknown_damage(id)
+  damage.repair()
+  @deposit.release(id)
+}
+
 // Keeps each former tenant's part of each estimate off the market, as far as their unsold money
 // goes. The damage that was noted first is covered first.
 fn Tenancy.hold_back(edit self) {
   for seller in @former_tenants_with_free_money() {
     for id, damage in @damage {
-      if damage.answerable.has(seller) {
+      if damage.is_open_against(seller) {
         @deposit.hold_back(seller, id, damage.estimate_for(seller))
       }
     }
