@@ -174,3 +174,52 @@ pub fn Deposit.release(edit self, damage: DamageId) {
     _ = @move(entry.key, Stake { ..entry.key, held_for: none }, entry.value)
   }
 }
+
+// Returns up to `limit` of the owner's free money to them, and says how much that was.
+pub fn Deposit.repay(edit self, owner: Tenant, limit: Amount) -> Amount {
+  claim result <= limit and @protected == old @protected - result
+  claim every tenant: Tenant {
+    @owned_by(tenant) == (old self).owned_by(tenant) - only_if(tenant == owner, result)
+  }
+
+  var repaid: Amount = 0
+  for stake in @stakes_of(owner) {
+    invariant repaid <= limit and @protected == old @protected - repaid
+    invariant every tenant: Tenant {
+      @owned_by(tenant) == (old self).owned_by(tenant) - only_if(tenant == owner, repaid)
+    }
+
+    if stake.held_for is none { repaid += @pay_out(stake, limit - repaid) }
+  }
+
+  repaid
+}
+
+// Has two stakes trade rooms as far as the smaller one goes, which cancels two opposite debts.
+pub fn Deposit.offset(edit self, first: Stake, second: Stake) {
+  claim @has_same_shares(old self)
+
+  amount = @move(first, Stake { ..first, room: second.room }, @balance(second))
+  _ = @move(second, Stake { ..second, room: first.room }, amount)
+}
+
+// Brings each room's part toward its target, by moving the `movable` stakes in that order.
+pub fn Deposit.divide(edit self, targets: Map<Room, Money>, movable: [Stake]) {
+  claim @has_same_shares(old self)
+
+  var missing = copy targets  // This is negative for a room that has too much.
+  for stake, amount in @stakes { missing[stake.room] -= amount }
+  for room, _ in targets {
+    invariant @has_same_shares(old self)
+
+    for stake in movable {
+      invariant @has_same_shares(old self)
+
+      limit = min(missing[room], -missing[stake.room])
+      if limit <= 0 { continue }
+      moved = @move(stake, Stake { ..stake, room }, limit)
+      missing[room] -= moved
+      missing[stake.room] += moved
+    }
+  }
+}

@@ -22,6 +22,8 @@ pub type Change =
   | handover(Handover)
   | move_out(MoveOut)
   | move_in(MoveIn)
+  | room_swap(RoomSwap)
+  | rent_change(RentChange)
   | buyout(Buyout)
   | acceptance(Acceptance)
   | repair(Repair)
@@ -37,6 +39,18 @@ pub data MoveOut { tenant: Tenant }
 
 // An arrival in an empty room.
 pub data MoveIn { tenant: Tenant, room: Room }
+
+// The tenant moves to this room, and anyone who lives in it takes the tenant's old one.
+pub data RoomSwap { tenant: Tenant, room: Room }
+
+// New rents for some rooms, and any money that goes into or out of protection with them.
+pub data RentChange {
+  rents: List<Rent> = [],
+  top_ups: List<Payment> = [],
+  repayments: List<Payment> = [],
+}
+
+pub data Payment { tenant: Tenant, amount: Amount }
 
 // A private payment, which buys this much of the seller's share.
 pub data Buyout {

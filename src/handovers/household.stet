@@ -44,6 +44,10 @@ pub fn Household.room_of(self, tenant: Tenant) -> Room {
   @now.residents.get(tenant) else fail Refusal.not_living_here(tenant)
 }
 
+pub fn Household.check_known(self, tenant: Tenant) {
+  if not @everyone.has(tenant) { fail Refusal.unknown_tenant(tenant) }
+}
+
 pub fn Household.first_period(self) -> Period { @earlier.first() else @now }
 
 // Returns the period that was running when the day began, so that someone who arrives on that day

@@ -15,6 +15,8 @@ pub type Refusal =
   | too_much_money
   | same_tenant(Tenant)
   | more_than_for_sale(seller: Tenant, for_sale: Amount)
+  | more_than_free(tenant: Tenant, free: Amount)
+  | no_rent
   | damage_listed_twice(DamageId)
   | impossible_date(DamageId)
   | lived_elsewhere(Tenant, DamageId)
@@ -37,6 +39,8 @@ pub Refusal is Shown {
       :too_much_money => "the total is too large to count"
       :same_tenant(tenant) => "{tenant} can't be on both sides of this"
       :more_than_for_sale(seller, for_sale) => "{seller} has only {for_sale} for sale"
+      :more_than_free(tenant, free) => "only {free} can be repaid to {tenant}"
+      :no_rent => "the deposit can't be divided by rent if every rent is 0"
       :damage_listed_twice(id) => "the damage {id} is listed twice"
       :impossible_date(id) => "{id} has to have happened between the start and the day it's noted"
       :lived_elsewhere(tenant, id) => "{tenant} didn't live here when {id} happened"

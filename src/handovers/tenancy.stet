@@ -2,13 +2,14 @@
 import time { Date }
 import ./damage { Damage }
 import ./deposit { Deposit, Stake }
-import ./events { Acceptance, Buyout, DamageNote, Event, Handover, Start }
+import ./events { Acceptance, Buyout, DamageNote, Event, Handover, RentChange, Start }
 import ./household { Household }
 import ./refusal { Refusal }
-import ./terms { Amount, DamageId, Room, Tenant }
+import ./terms { Amount, DamageId, Money, Room, Tenant }
 
 pub type Tenancy {
   pub readonly household: Household,
+  pub readonly rents: Map<Room, Amount>,
   pub readonly deposit: Deposit,
   pub readonly damage: Map<DamageId, Damage> = Map(),  // in the order it was noted
   pub readonly latest: Date,                           // the date of the latest event
@@ -34,7 +35,8 @@ pub fn Tenancy.new(start: Start) -> Tenancy {
     deposit.pay_in(Stake { owner: paid.tenant, room: paid.room }, paid.amount)
   }
 
-  Tenancy { household, deposit, latest: start.date }
+  rents = Map.of(start.rooms, listed => (listed.room, listed.rent))
+  Tenancy { household, rents, deposit, latest: start.date }
 }
 
 // Records the next event, or fails with a Refusal.
@@ -59,12 +61,15 @@ pub fn Tenancy.after(take self, event: Event) -> Tenancy {
     :handover(handover) => @hand_over(handover)
     :move_out(move) => @household.move_out(day, move.tenant)
     :move_in(move) => @household.move_in(day, move.tenant, move.room)
+    :room_swap(swap) => @household.swap_rooms(day, swap.tenant, swap.room)
+    :rent_change(change) => @change_rents(change)
     :buyout(buyout) => @buy_out(buyout)
     :acceptance(acceptance) => @accept(acceptance)
     :repair(repair) => @repair(repair.of)
   }
 
   @hold_back()
+  @offset_debts()
   self
 }
 
@@ -91,10 +96,50 @@ fn Tenancy.hand_over(edit self, handover: Handover) {
   }
 }
 
+fn Tenancy.change_rents(edit self, change: RentChange) {
+  var changed = Set<Room>()
+  for listed in change.rents {
+    if not changed.add(listed.room) { fail Refusal.room_listed_twice(listed.room) }
+    if not @rents.has(listed.room) { fail Refusal.unknown_room(listed.room) }
+    @rents[listed.room] = listed.rent
+  }
+
+  for paid in change.top_ups {
+    @deposit.pay_in(
+      Stake { owner: paid.tenant, room: @household.room_of(paid.tenant) },
+      paid.amount,
+    )
+  }
+
+  for paid in change.repayments {
+    @household.check_known(paid.tenant)
+    repaid = @deposit.repay(paid.tenant, paid.amount)
+    if repaid < paid.amount { fail Refusal.more_than_free(paid.tenant, repaid) }
+  }
+
+  @divide_by_rent()
+}
+
+fn Tenancy.divide_by_rent(edit self) {
+  parts = Money(@deposit.protected).split_by_weights(@rents.values().map(rent => rent.units))
+    else fail Refusal.no_rent
+  var targets = Map<Room, Money>()
+  for at, room in @rents.keys() { targets[room] = parts[at] }
+
+  // An occupant's own money moves first, so that buyouts stay as they were quoted where they can.
+  movable = @deposit.stakes.keys()
+    .filter(stake => stake.held_for is none)
+    .sorted_by(
+      stake => (@household.now.residents.get(stake.owner) != stake.room, stake.room, stake.owner)
+    )
+
+  @deposit.divide(targets, movable)
+}
+
 fn Tenancy.buy_out(edit self, buyout: Buyout) {
   Buyout { buyer, seller, amount, waives_holdback } = buyout
   buyers_room = @household.room_of(buyer)
-  if not @household.everyone.has(seller) { fail Refusal.unknown_tenant(seller) }
+  @household.check_known(seller)
   if buyer == seller { fail Refusal.same_tenant(buyer) }
 
   // A payment clears the buyer's own debt first, and then pays on behalf of other rooms.
@@ -143,6 +188,18 @@ fn Tenancy.hold_back(edit self) {
         @deposit.hold_back(seller, id, damage.estimate_for(seller))
       }
     }
+  }
+}
+
+// Where two housemates owe each other, leaves only the difference.
+fn Tenancy.offset_debts(edit self) {
+  for debt in @debts() {
+    buyer = debt.buyer else continue
+    sellers_room = @household.now.residents.get(debt.seller) else continue
+    @deposit.offset(
+      Stake { owner: debt.seller, room: debt.room },
+      Stake { owner: buyer, room: sellers_room },
+    )
   }
 }
 
