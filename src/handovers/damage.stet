@@ -1,4 +1,5 @@
 // One item of damage, and who is answerable for it.
+import time { Date }
 import ./events { DamageNote }
 import ./household { Period }
 import ./refusal { Refusal }
@@ -6,6 +7,7 @@ import ./terms { Amount, DamageId, Money, Tenant, only_if }
 
 pub type Damage {
   pub readonly id: DamageId,
+  pub readonly happened: Date,
   pub readonly estimate: Amount,
   pub readonly residents: List<Tenant>,   // those who lived in the house when it happened
   pub readonly answerable: List<Tenant>,  // each entry bears an equal part
@@ -16,10 +18,10 @@ pub type Damage {
   claim every tenant in @answerable { @residents.has(tenant) or @accepted_by.has(tenant) }
 
 // One tenant's part of what some damage costs.
-pub data Charge { damage: DamageId, tenant: Tenant, amount: Amount }
+pub data Part { tenant: Tenant, amount: Amount }
 
 // Blames those whom the note names, or else the room's occupant, or else the whole house.
-pub fn Damage.new(note: DamageNote, period: Period) -> Damage {
+pub fn Damage.new(note: DamageNote, happened: Date, period: Period) -> Damage {
   require not period.residents.is_empty()
   claim if succeeds {
     result.id == note.id and result.residents == period.residents.keys()
@@ -37,7 +39,7 @@ pub fn Damage.new(note: DamageNote, period: Period) -> Damage {
   }
 
   answerable = if blamed.is_empty() { residents } else { blamed }
-  Damage { id: note.id, estimate: note.estimate, residents, answerable }
+  Damage { id: note.id, happened, estimate: note.estimate, residents, answerable }
 }
 
 pub fn Damage.is_open_against(self, tenant: Tenant) -> Bool {
@@ -61,20 +63,19 @@ pub fn Damage.repair(edit self) {
 }
 
 // Divides the cost equally. Any odd pennies fall on those who are listed first.
-pub fn Damage.charges(self, cost: Amount) -> List<Charge> {
-  claim result.sum(charge => charge.amount) == cost
-  claim every charge in result { charge.damage == @id and @answerable.has(charge.tenant) }
+pub fn Damage.parts(self, cost: Amount) -> List<Part> {
+  claim result.sum(part => part.amount) == cost
+  claim every part in result { @answerable.has(part.tenant) }
 
-  parts = Money(cost).split_by_weights(@answerable.map(_ => 1)) else panic("someone is answerable")
-  var charges = List<Charge>()
-  for at, tenant in @answerable {
-    charges.push(Charge { damage: @id, tenant, amount: parts[at] })
-  }
+  amounts =
+    Money(cost).split_by_weights(@answerable.map(_ => 1)) else panic("someone is answerable")
+  var parts = List<Part>()
+  for at, tenant in @answerable { parts.push(Part { tenant, amount: amounts[at] }) }
 
-  charges
+  parts
 }
 
 // Returns the tenant's part of the estimate.
 pub fn Damage.estimate_for(self, tenant: Tenant) -> Amount {
-  @charges(@estimate).filter(charge => charge.tenant == tenant).sum(charge => charge.amount)
+  @parts(@estimate).filter(part => part.tenant == tenant).sum(part => part.amount)
 }

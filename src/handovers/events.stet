@@ -27,6 +27,7 @@ pub type Change =
   | buyout(Buyout)
   | acceptance(Acceptance)
   | repair(Repair)
+  | end(End)
 
 pub data Handover {
   leaving: Tenant,
@@ -66,3 +67,7 @@ pub data Acceptance { tenant: Tenant, from: Tenant, of: DamageId }
 
 // The damage has been put right, so nobody is answerable for it any more.
 pub data Repair { of: DamageId }
+
+// The tenancy is over. A deduction for anything else, such as cleaning, is noted as damage first.
+pub data End { deductions: List<Deduction> = [] }
+pub data Deduction { of: DamageId, amount: Amount }

@@ -5,6 +5,7 @@ import ./deposit { Deposit, Stake }
 import ./events { Acceptance, Buyout, DamageNote, Event, Handover, RentChange, Start }
 import ./household { Household }
 import ./refusal { Refusal }
+import ./settlement { Settlement }
 import ./terms { Amount, DamageId, Money, Room, Tenant }
 
 pub type Tenancy {
@@ -13,6 +14,7 @@ pub type Tenancy {
   pub readonly deposit: Deposit,
   pub readonly damage: Map<DamageId, Damage> = Map(),  // in the order it was noted
   pub readonly latest: Date,                           // the date of the latest event
+  pub readonly settlement: Settlement? = none,         // none until the tenancy ends
 }
 
 // Money in a room's part of the deposit that its occupant has yet to buy. If the room is empty,
@@ -50,6 +52,7 @@ pub fn Tenancy.record(edit self, event: Event) {
 // Returns the tenancy as it would be after the event. This copies the tenancy only if the caller
 // goes on using it, so it's the quick way to replay a long history.
 pub fn Tenancy.after(take self, event: Event) -> Tenancy {
+  if @settlement is not none { fail Refusal.already_ended }
   day = event.date
   if day < @latest { fail Refusal.out_of_order(@latest) }
   @latest = day
@@ -66,6 +69,7 @@ pub fn Tenancy.after(take self, event: Event) -> Tenancy {
     :buyout(buyout) => @buy_out(buyout)
     :acceptance(acceptance) => @accept(acceptance)
     :repair(repair) => @repair(repair.of)
+    :end(end) => @settlement = Settlement.new(@deposit.shares(), @damage, end.deductions)
   }
 
   @hold_back()
@@ -73,8 +77,10 @@ pub fn Tenancy.after(take self, event: Event) -> Tenancy {
   self
 }
 
-// Lists who should pay whom, by room and then by seller.
+// Lists who should pay whom, by room and then by seller. At the end these lapse, since each
+// seller is then refunded from the deposit.
 pub fn Tenancy.debts(self) -> List<Debt> {
+  if @settlement is not none { return [] }
   var debts = List<Debt>()
   for stake, amount in @deposit.stakes {
     buyer = @household.now.occupant(stake.room)
@@ -160,7 +166,7 @@ fn Tenancy.note_damage(edit self, note: DamageNote) {
     fail Refusal.impossible_date(note.id)
   }
 
-  @damage[note.id] = Damage.new(note, @household.period_on(happened))
+  @damage[note.id] = Damage.new(note, happened, @household.period_on(happened))
 }
 
 fn Tenancy.accept(edit self, acceptance: Acceptance) {

@@ -1,0 +1,160 @@
+// Divides the approved deductions and the rest of the deposit at the end of a tenancy.
+import ./damage { Damage, Part }
+import ./events { Deduction }
+import ./refusal { Refusal }
+import ./terms { Amount, DamageId, Money, Tenant, only_if }
+
+// Money that the landlord keeps from `owner`'s share, toward `debtor`'s part of some damage. If
+// those are different people, the debtor owes it to the owner.
+pub data Draw { damage: DamageId, owner: Tenant, debtor: Tenant, amount: Amount }
+
+// What's left of a debtor's part when no share may cover it. They owe it straight to the landlord.
+pub data Shortfall { damage: DamageId, debtor: Tenant, amount: Amount }
+
+pub type Settlement {
+  pub readonly shares: Map<Tenant, Amount>,
+  pub readonly refunds: Map<Tenant, Amount>,
+  pub readonly draws: List<Draw> = [],
+  pub readonly shortfalls: List<Shortfall> = [],
+}
+  // Every penny goes to a tenant or to the landlord.
+  claim @refunds.values().sum() + @draws.sum(draw => draw.amount) == @shares.values().sum()
+  // Each tenant gets back their own share, less what was drawn from it.
+  claim every tenant: Tenant {
+    (@refunds.get(tenant) else 0) + @draws.sum(draw => only_if(draw.owner == tenant, draw.amount))
+      == (@shares.get(tenant) else 0)
+  }
+
+pub fn Settlement.refund(self, tenant: Tenant) -> Amount { @refunds.get(tenant) else 0 }
+
+pub spec fn Settlement.due_to_landlord(self) -> Money {
+  @draws.sum(draw => draw.amount) + @shortfalls.sum(shortfall => shortfall.amount)
+}
+
+// Only those who are answerable for some damage are charged for it, and the only other money that
+// it touches is that of people who lived there at the time.
+pub spec fn Settlement.spares_outsiders(self, noted: Map<DamageId, Damage>) -> Bool {
+  @draws.all(draw => may_draw(noted, draw)) and @shortfalls.all(shortfall => {
+    noted.get(shortfall.damage) is some(damage) and damage.answerable.has(shortfall.debtor)
+  })
+}
+
+pub spec fn may_draw(noted: Map<DamageId, Damage>, draw: Draw) -> Bool {
+  noted.get(draw.damage) is some(damage)
+    and damage.answerable.has(draw.debtor)
+    and (draw.owner == draw.debtor or damage.residents.has(draw.owner))
+}
+
+pub fn Settlement.new(
+  shares: Map<Tenant, Amount>,
+  noted: Map<DamageId, Damage>,
+  deductions: [Deduction],
+) -> Settlement {
+  claim if succeeds {
+    identical(result.shares, shares) and result.spares_outsiders(noted)
+  }
+
+  claim if succeeds {
+    result.due_to_landlord() == deductions.sum(deduction => deduction.amount)
+  }
+
+  check_deductions(noted, deductions)
+
+  // The newest damage is paid for first. Otherwise old damage could use up a long-standing tenant's
+  // share, and leave a newcomer covering that tenant's part of something recent.
+  newest_first = deductions.sorted_by(deduction => {
+    (-noted[deduction.of].happened.day_number(), deduction.of)
+  })
+
+  var settlement = Settlement { shares, refunds: shares }
+  for at, deduction in newest_first {
+    invariant identical(settlement.shares, shares) and settlement.spares_outsiders(noted)
+    invariant settlement.due_to_landlord() == newest_first[..at].sum(done => done.amount)
+
+    settlement.deduct(noted, deduction)
+  }
+
+  settlement
+}
+
+fn check_deductions(noted: Map<DamageId, Damage>, deductions: [Deduction]) {
+  var seen = Set<DamageId>(), total: Money = 0
+  for deduction in deductions {
+    damage = noted.get(deduction.of) else fail Refusal.unknown_damage(deduction.of)
+    if damage.is_repaired { fail Refusal.already_repaired(deduction.of) }
+    if not seen.add(deduction.of) { fail Refusal.damage_listed_twice(deduction.of) }
+    total = total.checked_add(deduction.amount) else fail Refusal.too_much_money
+  }
+}
+
+// Everyone pays their own part before anyone covers for a housemate.
+fn Settlement.deduct(edit self, noted: Map<DamageId, Damage>, deduction: Deduction) {
+  proved require @spares_outsiders(noted)
+  claim identical(@shares, old @shares) and @spares_outsiders(noted)
+  claim @due_to_landlord() == (old self).due_to_landlord() + deduction.amount
+
+  damage = noted[deduction.of]
+  parts = damage.parts(deduction.amount)
+  var gaps = List<Part>()
+  for at, part in parts {
+    invariant identical(@shares, old @shares) and @spares_outsiders(noted)
+    invariant every gap in gaps { damage.answerable.has(gap.tenant) }
+    invariant @due_to_landlord() + gaps.sum(gap => gap.amount)
+      == (old self).due_to_landlord() + parts[..at].sum(done => done.amount)
+
+    paid = @draw(Draw {
+      damage: deduction.of,
+      owner: part.tenant,
+      debtor: part.tenant,
+      amount: part.amount,
+    })
+
+    if paid < part.amount {
+      gaps.push(Part { tenant: part.tenant, amount: part.amount - paid })
+    }
+  }
+
+  for at, gap in gaps {
+    invariant identical(@shares, old @shares) and @spares_outsiders(noted)
+    invariant @due_to_landlord() + gaps[at..].sum(rest => rest.amount)
+      == (old self).due_to_landlord() + deduction.amount
+
+    @cover(noted, deduction.of, gap)
+  }
+}
+
+// Spreads a gap over those who lived there at the time, in proportion to what they have left.
+fn Settlement.cover(edit self, noted: Map<DamageId, Damage>, id: DamageId, gap: Part) {
+  proved require @spares_outsiders(noted)
+  proved require noted.get(id) is some(damage) and damage.answerable.has(gap.tenant)
+  claim identical(@shares, old @shares) and @spares_outsiders(noted)
+  claim @due_to_landlord() == (old self).due_to_landlord() + gap.amount
+
+  residents = noted[id].residents
+  var left: Amount = gap.amount
+  if Money(gap.amount).split_by_weights(residents.map(tenant => @refund(tenant).units))
+      is some(parts) {
+    for at, owner in residents {
+      invariant identical(@shares, old @shares) and @spares_outsiders(noted)
+      invariant @due_to_landlord() + left == (old self).due_to_landlord() + gap.amount
+
+      left -= @draw(Draw { damage: id, owner, debtor: gap.tenant, amount: parts[at] })
+    }
+  }
+
+  if left > 0 {
+    @shortfalls.push(Shortfall { damage: id, debtor: gap.tenant, amount: left })
+  }
+}
+
+// Takes as much of the draw as its owner has left, and returns how much that was.
+fn Settlement.draw(edit self, wanted: Draw) -> Amount {
+  available = @refund(wanted.owner)
+  amount = min(wanted.amount, available)
+  if amount > 0 {
+    @refunds[wanted.owner] = available - amount
+    @draws.push(Draw { ..wanted, amount })
+  }
+
+  amount
+}

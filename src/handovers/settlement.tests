@@ -1,0 +1,88 @@
+import ./events { Change, DamageNote, End, Event, Repair }
+import ./helpers { carpet, house_after, on, oven, pays, replaces }
+
+fn ends(approved: [(DamageId, Amount)]) -> Change {
+  :end(End { deductions: approved.map(((of, amount)) => Deduction { of, amount }) })
+}
+
+fn settled(events: [Event]) -> Settlement {
+  house_after(events).settlement else panic("the last event is the end")
+}
+
+fn Settlement.refunds_of_all(self) -> List<Amount> {
+  [@refund("Ann"), @refund("Bob"), @refund("Cat"), @refund("Dev")]
+}
+
+const ann_is_bought_out: List<Event> = [
+  on(10, replaces("Dev", "Ann"), [carpet]),
+  on(10, pays("Dev", "Ann", 520)),
+]
+
+test "a former tenant gets back only what's left of the holdback" {
+  settlement = settled(ann_is_bought_out + [on(99, ends([("carpet", 50), ("oven", 100)]), [oven])])
+  expect settlement.refunds_of_all() == [30, 466.66, 366.67, 486.67]
+  expect settlement.shortfalls == []
+}
+
+test "someone who was fully bought out gets nothing, and someone who wasn't paid gets the rest" {
+  handover = on(10, replaces("Dev", "Ann"))
+  expect settled([handover, on(10, pays("Dev", "Ann", 600)), on(99, ends([]))]).refunds_of_all()
+    == [0, 500, 400, 600]
+  expect settled([handover, on(10, pays("Dev", "Ann", 200)), on(99, ends([]))]).refunds_of_all()
+    == [400, 500, 400, 200]
+}
+
+test "old housemates cover what a holdback doesn't, and the newcomer doesn't" {
+  settlement = settled(ann_is_bought_out + [on(99, ends([("carpet", 170)]))])
+  expect settlement.refunds_of_all() == [0, 450, 360, 520]
+  expect settlement.draws == [
+    Draw { damage: "carpet", owner: "Ann", debtor: "Ann", amount: 80 },
+    Draw { damage: "carpet", owner: "Bob", debtor: "Ann", amount: 50 },
+    Draw { damage: "carpet", owner: "Cat", debtor: "Ann", amount: 40 },
+  ]
+}
+
+test "what only a newcomer's money could cover is owed straight to the landlord" {
+  settlement = settled(ann_is_bought_out + [on(99, ends([("carpet", 2000)]))])
+  expect settlement.refunds_of_all() == [0, 0, 0, 520]
+  expect settlement.shortfalls == [Shortfall { damage: "carpet", debtor: "Ann", amount: 1020 }]
+}
+
+test "old damage doesn't reach a newcomer by using up a housemate's share" {
+  settlement = settled(ann_is_bought_out + [on(99, ends([("carpet", 980), ("oven", 90)]), [oven])])
+  expect settlement.refund("Dev") == 490
+}
+
+test "a newcomer who accepted damage pays for it, even beyond the estimate" {
+  settlement = settled([
+    on(10, replaces("Dev", "Ann", ["carpet"]), [carpet]),
+    on(10, pays("Dev", "Ann", 520)),
+    on(99, ends([("carpet", 170)])),
+  ])
+
+  expect settlement.refunds_of_all() == [0, 500, 400, 430]
+}
+
+test "an unpaid seller's money doesn't cover damage from after they left" {
+  settlement = settled([on(10, replaces("Dev", "Ann")), on(99, ends([("carpet", 90)]), [carpet])])
+  expect settlement.refunds_of_all() == [600, 450, 360, 0]
+}
+
+test "a buyout can't be paid once the seller has been refunded" {
+  var house = house_after([on(10, replaces("Dev", "Ann")), on(99, ends([]))])
+  expect house.debts() == []
+  expect house.record(on(99, each(pays("Dev", "Ann", 600), ends([])))) fails :already_ended
+}
+
+test "a deduction has to be for open damage, and listed once" {
+  var house = house_after([on(5, :repair(Repair { of: "oven" }), [carpet, oven])])
+  expect house.record(on(9, ends([("roof", 1)]))) fails :unknown_damage("roof")
+  expect house.record(on(9, ends([("oven", 1)]))) fails :already_repaired("oven")
+  expect house.record(on(9, ends([("carpet", 1), ("carpet", 1)]))) fails :damage_listed_twice(
+    "carpet"
+  )
+
+  roof = DamageNote { id: "roof", estimate: 0 }
+  most = Money.units(Int.max_value())
+  expect house.record(on(9, ends([("carpet", most), ("roof", 1)]), [roof])) fails :too_much_money
+}
