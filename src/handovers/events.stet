@@ -1,15 +1,16 @@
 // What the protection service is told about a tenancy.
+import json { Json }
 import time { Date }
 import ./terms { Amount, DamageId, Room, Tenant }
 
-pub data Start { date: Date, rooms: List<Rent>, contributions: List<Contribution> }
-pub data Rent { room: Room, rent: Amount }
-pub data Contribution { tenant: Tenant, room: Room, amount: Amount }
+pub data Start is Json { date: Date, rooms: List<Rent>, contributions: List<Contribution> }
+pub data Rent is Json { room: Room, rent: Amount }
+pub data Contribution is Json { tenant: Tenant, room: Room, amount: Amount }
 
 // The damage is noted just before the change takes effect.
 pub data Event { date: Date, change: Change, damage: List<DamageNote> = [] }
 
-pub data DamageNote {
+pub data DamageNote is Json {
   id: DamageId,  // a label of the caller's choosing, such as "attic carpet"
   estimate: Amount,
   room: Room? = none,  // none for a shared area
@@ -29,32 +30,34 @@ pub type Change =
   | repair(Repair)
   | end(End)
 
-pub data Handover {
+pub Change is Json { tag = :member("type") }
+
+pub data Handover is Json {
   leaving: Tenant,
   arriving: Tenant,
   accepts: List<DamageId> = [],  // the newcomer expressly takes on the leaver's part of these
 }
 
 // A departure that leaves the room empty.
-pub data MoveOut { tenant: Tenant }
+pub data MoveOut is Json { tenant: Tenant }
 
 // An arrival in an empty room.
-pub data MoveIn { tenant: Tenant, room: Room }
+pub data MoveIn is Json { tenant: Tenant, room: Room }
 
 // The tenant moves to this room, and anyone who lives in it takes the tenant's old one.
-pub data RoomSwap { tenant: Tenant, room: Room }
+pub data RoomSwap is Json { tenant: Tenant, room: Room }
 
 // New rents for some rooms, and any money that goes into or out of protection with them.
-pub data RentChange {
+pub data RentChange is Json {
   rents: List<Rent> = [],
   top_ups: List<Payment> = [],
   repayments: List<Payment> = [],
 }
 
-pub data Payment { tenant: Tenant, amount: Amount }
+pub data Payment is Json { tenant: Tenant, amount: Amount }
 
 // A private payment, which buys this much of the seller's share.
-pub data Buyout {
+pub data Buyout is Json {
   buyer: Tenant,
   seller: Tenant,
   amount: Amount,
@@ -63,11 +66,11 @@ pub data Buyout {
 }
 
 // The tenant expressly takes on someone's part of some damage, and gets what was held back for it.
-pub data Acceptance { tenant: Tenant, from: Tenant, of: DamageId }
+pub data Acceptance is Json { tenant: Tenant, from: Tenant, of: DamageId }
 
 // The damage has been put right, so nobody is answerable for it any more.
-pub data Repair { of: DamageId }
+pub data Repair is Json { of: DamageId }
 
 // The tenancy is over. A deduction for anything else, such as cleaning, is noted as damage first.
-pub data End { deductions: List<Deduction> = [] }
-pub data Deduction { of: DamageId, amount: Amount }
+pub data End is Json { deductions: List<Deduction> = [] }
+pub data Deduction is Json { of: DamageId, amount: Amount }

@@ -1,0 +1,41 @@
+import ./helpers { day }
+
+const example: [u8] = embed "../../examples/elm-road.json"
+
+fn edited(from: Str, to: Str) -> History { History.read(example.replace(from, to)) }
+
+test "a history is replayed to its end, or to a given day" {
+  history = History.read(example)
+  expect history.replay().settlement is not none
+  expect history.replay(day(30)).household.has("Ann")
+  expect history.replay(day(31)).deposit.held_back("Ann", "carpet") == 80
+  expect history.replay(day(-200)) fails Refusal.out_of_order(_)
+}
+
+test "a refusal says which event it was" {
+  expect edited("490", "491").replay() fails RefusedEvent {
+    number: 2,
+    reason: :more_than_for_sale("Ann", 490),
+    ..,
+  }
+}
+
+test "a misspelled field, a negative amount and a fraction of a penny are errors" {
+  expect edited("accepts", "accept") fails json.Error { .. }
+  expect edited(`"damage"`, `"damages"`) fails json.Error { .. }
+  expect edited("490", each("-490", "489.999", "1e30")) fails json.Error { .. }
+}
+
+test "the kinds of event that the example lacks can be read too" {
+  more = [
+    `{"date": "2025-10-01", "type": "inspection", "damage": [`,
+    `  {"id": "door", "estimate": 9.99, "caused_by": ["Bob"], "happened": "2025-09-15"}]},`,
+    `{"date": "2025-10-02", "type": "move_out", "tenant": "Bob"},`,
+    `{"date": "2025-10-03", "type": "acceptance", "tenant": "Cat", "from": "Bob", "of": "door"},`,
+    `{"date": "2025-10-04", "type": "repair", "of": "door"},`,
+    `{"date": "2025-10-05", "type": "move_in", "tenant": "Bob", "room": "box"},`,
+  ]
+
+  history = edited(`"events": [`, `"events": [` + more.join("\n"))
+  expect history.replay().damage["door"].accepted_by == ["Cat"]
+}
