@@ -1,1 +1,72 @@
-fn main() {}
+// A command that drives the library in handovers/. It only reads the history that it's given.
+import cli
+import io
+import system
+import time { Date }
+import ./handovers/events { Handover }
+import ./handovers/history { History }
+import ./handovers/quote { Quote }
+import ./handovers/terms { DamageId, Tenant }
+import ./report
+
+// Resettles a shared rental deposit, from a tenancy's history in JSON.
+data Options { command: Command }
+
+type Command =
+  | report(file: cli.FileOrDash, ReportOptions)  // show shares and debts, or the settlement
+  | quote(file: cli.FileOrDash, QuoteOptions)    // work out a handover that isn't recorded yet
+
+data ReportOptions {
+  on: Date?,  // leave out events after this day
+}
+
+data QuoteOptions {
+  on: Date,  // the day of the handover; later events are left out
+  leaving: Text,
+  arriving: Text,
+  accept: List<Text>,  // damage that the newcomer takes on
+}
+
+Options is cli.Cli { command as "COMMAND" }
+ReportOptions is cli.Cli { on as "--on DATE" }
+
+QuoteOptions is cli.Cli {
+  on as "--on DATE"
+  leaving as "--leaving NAME"
+  arriving as "--arriving NAME"
+  accept as "--accept DAMAGE"
+}
+
+fn read_history(file: cli.FileOrDash) -> History {
+  History.read(io.reader_or_stdin(file.path()).read_all())
+}
+
+fn run(command: Command) -> Text {
+  match command {
+    :report(file, options) => report.of_tenancy(read_history(file).replay(options.on))
+    :quote(file, options) => {
+      handover = Handover {
+        leaving: Tenant(options.leaving),
+        arriving: Tenant(options.arriving),
+        accepts: options.accept.map(id => DamageId(id)),
+      }
+
+      tenancy = read_history(file).replay(options.on)
+      report.of_quote(handover, Quote.new(tenancy, options.on, handover))
+    }
+  }
+}
+
+fn complain(exit_code: u8, message: Str) -> u8 {
+  io.report(exit_code, "handovers: {system.unquoted_line(message)}")
+}
+
+fn main() -> u8 {
+  options = cli.read<Options>("handovers") catch e { return cli.report(e) }
+  output = run(options.command) catch e {
+    return complain(if e is io.Error(_) { 2 } else { 1 }, "{e}")
+  }
+
+  io.with_stdout(add => add(output)) catch e { return complain(3, "output was lost: {e}") }
+  0
+}

@@ -34,7 +34,7 @@ pub fn History.read(source: [u8]) -> History {
 
 // Leaves out any events after `until`.
 pub fn History.replay(self, until: Date? = none) -> Tenancy {
-  if until is some(last_day) and last_day < @start.date { fail Refusal.out_of_order(@start.date) }
+  if until is some(last_day) and last_day < @start.date { fail Refusal.not_started(@start.date) }
   var tenancy = Tenancy.new(@start)
   for at, event in @events {
     if until is some(last_day) and event.date > last_day { continue }

@@ -9,7 +9,7 @@ test "a history is replayed to its end, or to a given day" {
   expect history.replay().settlement is not none
   expect history.replay(day(30)).household.has("Ann")
   expect history.replay(day(31)).deposit.held_back("Ann", "carpet") == 80
-  expect history.replay(day(-200)) fails Refusal.out_of_order(_)
+  expect history.replay(day(-200)) fails Refusal.not_started(_)
 }
 
 test "a refusal says which event it was" {

@@ -12,6 +12,7 @@ pub type Refusal =
   | last_tenant(Tenant)
   | unknown_tenant(Tenant)
   | out_of_order(latest: Date)
+  | not_started(start: Date)
   | already_ended
   | too_much_money
   | same_tenant(Tenant)
@@ -37,6 +38,7 @@ pub Refusal is Shown {
       :last_tenant(tenant) => "{tenant} is the last tenant, so record a handover or the end instead"
       :unknown_tenant(tenant) => "nobody called {tenant} has lived here"
       :out_of_order(latest) => "events have to be in date order, and there's one on {latest}"
+      :not_started(start) => "the tenancy doesn't start until {start}"
       :already_ended => "the tenancy has ended, and its deposit has been divided"
       :too_much_money => "the total is too large to count"
       :same_tenant(tenant) => "{tenant} can't be on both sides of this"

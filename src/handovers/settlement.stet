@@ -27,6 +27,32 @@ pub type Settlement {
 
 pub fn Settlement.refund(self, tenant: Tenant) -> Amount { @refunds.get(tenant) else 0 }
 
+// Returns each tenant's part of each deduction, however it's paid.
+pub fn Settlement.charges(self) -> Map<(DamageId, Tenant), Amount> {
+  var charges = Map<(DamageId, Tenant), Amount>()
+  for draw in @draws {
+    charges.get_or_insert((draw.damage, draw.debtor), 0) += draw.amount
+  }
+
+  for rest in @shortfalls {
+    charges.get_or_insert((rest.damage, rest.debtor), 0) += rest.amount
+  }
+
+  charges
+}
+
+// Returns what each debtor owes each housemate who covered for them.
+pub fn Settlement.reimbursements(self) -> Map<(Tenant, Tenant), Amount> {
+  var owed = Map<(Tenant, Tenant), Amount>()
+  for draw in @draws {
+    if draw.owner != draw.debtor {
+      owed.get_or_insert((draw.debtor, draw.owner), 0) += draw.amount
+    }
+  }
+
+  owed
+}
+
 pub spec fn Settlement.due_to_landlord(self) -> Money {
   @draws.sum(draw => draw.amount) + @shortfalls.sum(shortfall => shortfall.amount)
 }

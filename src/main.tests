@@ -1,0 +1,120 @@
+import server/scenarios { CommandResult, run_command }
+
+const example: [u8] = embed "../examples/elm-road.json"
+
+fn example_text() -> Text { example.utf8() else panic("the example is text") }
+
+fn with_tool(scene: fn()) {
+  scenarios.run(main, autostart: false, files: [("house.json", example_text())], scene)
+}
+
+test "a report on a running tenancy" with scenarios {
+  with_tool(() => {
+    expect run_command("report house.json --on 2026-10-01") == CommandResult {
+      stdout: """
+        Protected deposit: 1550.00
+
+        Tenant  Room     Share  Held back
+        Ann     (left)   80.00      80.00
+        Bob     garden  500.00       0.00
+        Cat     (left)  100.00      55.00
+        Dev     attic   570.00       0.00
+        Eve     box     300.00       0.00
+
+        Damage  Dated       Estimate  Answerable
+        carpet  2026-02-01     80.00  Ann 80.00
+        oven    2026-02-01     90.00  Dev 30.00, Bob 30.00, Cat 30.00
+        blind   2026-05-01     25.00  Cat 25.00
+
+        Eve owes Cat 45.00
+
+        """,
+    }
+  })
+}
+
+test "a report on a tenancy that has ended" with scenarios {
+  with_tool(() => {
+    expect run_command("report house.json") == CommandResult {
+      stdout: """
+        Protected deposit: 1550.00
+        Kept by the landlord: 280.00
+
+        Tenant   Share   Kept  Refund
+        Ann      80.00  80.00    0.00
+        Bob     500.00  86.28  413.72
+        Cat     100.00  27.06   72.94
+        Dev     570.00  53.33  516.67
+        Eve     300.00  33.33  266.67
+
+        Deduction  Charged to  Amount
+        cleaning   Bob          33.34
+        cleaning   Dev          33.33
+        cleaning   Eve          33.33
+        carpet     Ann         120.00
+        oven       Dev          20.00
+        oven       Bob          20.00
+        oven       Cat          20.00
+
+        Ann owes Bob 32.94
+        Ann owes Cat 7.06
+
+        """,
+    }
+
+    dearer = example_text().replace(`"amount": 120`, `"amount": 1000`)
+    expect run_command("report -", input: dearer).stdout.lines().last_items(5) == [
+      "Ann owes Bob 466.66",
+      "Ann owes Cat 100.00",
+      "Ann owes the landlord 353.34 for carpet",
+      "Bob owes the landlord 20.00 for oven",
+      "Cat owes the landlord 20.00 for oven",
+    ]
+  })
+}
+
+test "a quote" with scenarios {
+  with_tool(() => {
+    arguments = "quote house.json --on 2026-09-30 --leaving Cat --arriving Eve --accept blind"
+    expect run_command(arguments) == CommandResult {
+      stdout: """
+        Cat's share: 400.00
+
+        Damage  Cat's part  Off the price  Outcome
+        oven         30.00          30.00  held back from Cat
+        blind        25.00          25.00  passes to Eve
+
+        Eve owes Cat 345.00
+
+        """,
+    }
+  })
+}
+
+test "a name can't send escapes to the terminal" with scenarios {
+  with_tool(() => {
+    hostile = example_text().replace("Ann", `A\u001bnn`)
+    result = run_command("report -", input: hostile)
+    expect result.exit_code == 0 and not result.stdout.bytes.has(27)
+  })
+}
+
+test "each kind of failure has its message and exit code" with scenarios {
+  with_tool(() => {
+    expect run_command("report -", input: example_text().replace("490", "491")) == CommandResult {
+      exit_code: 1,
+      stderr: "handovers: event 2, on 2026-02-03: Ann has only 490.00 for sale\n",
+    }
+
+    expect run_command("report -", input: example_text().replace("490", "-1")) == CommandResult {
+      exit_code: 1,
+      stderr: "handovers: \"events[1].amount\": must be at least 0\n",
+    }
+
+    expect run_command("quote house.json --on 2026-03-01 --leaving Ann --arriving Eve")
+      == CommandResult { exit_code: 1, stderr: "handovers: Ann doesn't live here\n" }
+    expect run_command("report gone")
+      == CommandResult { exit_code: 2, stderr: "handovers: \"gone\": no such file or folder\n" }
+    expect run_command("quote house.json").exit_code == 2
+  })
+}
