@@ -2,11 +2,11 @@
 import time { Date }
 import ./damage { Damage }
 import ./deposit { Deposit, Stake }
-import ./events { Acceptance, Buyout, DamageNote, Event, Handover, RentChange, Start }
+import ./events { Acceptance, Buyout, Change, DamageNote, Event, Handover, RentChange, Start }
 import ./household { Household }
 import ./refusal { Refusal }
 import ./settlement { Settlement }
-import ./terms { Amount, DamageId, Money, Room, Tenant }
+import ./terms { Amount, DamageId, Money, Room, Tenant, only_if }
 
 pub type Tenancy {
   pub readonly household: Household,
@@ -52,29 +52,65 @@ pub fn Tenancy.record(edit self, event: Event) {
 // Returns the tenancy as it would be after the event. This copies the tenancy only if the caller
 // goes on using it, so it's the quick way to replay a long history.
 pub fn Tenancy.after(take self, event: Event) -> Tenancy {
+  claim if (old self).settlement is not none { fails }
+  claim if succeeds { result.moves_money_fairly(old self, event.change) }
+  claim if succeeds { result.settles_fairly(event.change) }
+
   if @settlement is not none { fail Refusal.already_ended }
-  day = event.date
-  if day < @latest { fail Refusal.out_of_order(@latest) }
-  @latest = day
+  if event.date < @latest { fail Refusal.out_of_order(@latest) }
+  @latest = event.date
   for note in event.damage { @note_damage(note) }
   @hold_back()
+  @apply(event.change)
+  @hold_back()
+  @offset_debts()
+  self
+}
 
-  match event.change {
+// A former tenant's share never grows, and a buyout takes just what was paid off the seller's.
+pub spec fn Tenancy.moves_money_fairly(self, was: Tenancy, change: Change) -> Bool {
+  (change is :rent_change(_) or @deposit.protected == was.deposit.protected)
+    and every tenant: Tenant {
+      (@household.has(tenant) or @deposit.owned_by(tenant) <= was.deposit.owned_by(tenant))
+        and if change is :buyout(buyout) {
+          @deposit.owned_by(tenant) + only_if(tenant == buyout.seller, buyout.amount)
+            == was.deposit.owned_by(tenant) + only_if(tenant == buyout.buyer, buyout.amount)
+        }
+    }
+}
+
+// The end divides the tenants' real shares, and charges just what was approved, to the right
+// people.
+pub spec fn Tenancy.settles_fairly(self, change: Change) -> Bool {
+  :end(end) = change else return @settlement is none
+  @settlement is some(settlement)
+    and settlement.shares.values().sum() == @deposit.protected
+    and settlement.due_to_landlord() == end.deductions.sum(deduction => deduction.amount)
+    and settlement.spares_outsiders(@damage)
+    and every tenant: Tenant {
+      (settlement.shares.get(tenant) else 0) == @deposit.owned_by(tenant)
+    }
+}
+
+fn Tenancy.apply(edit self, change: Change) {
+  proved require @settlement is none
+  claim if succeeds {
+    @moves_money_fairly(old self, change) and @settles_fairly(change)
+  }
+
+  day = @latest
+  match change {
     :inspection => {}
     :handover(handover) => @hand_over(handover)
     :move_out(move) => @household.move_out(day, move.tenant)
     :move_in(move) => @household.move_in(day, move.tenant, move.room)
     :room_swap(swap) => @household.swap_rooms(day, swap.tenant, swap.room)
-    :rent_change(change) => @change_rents(change)
+    :rent_change(rents) => @change_rents(rents)
     :buyout(buyout) => @buy_out(buyout)
     :acceptance(acceptance) => @accept(acceptance)
     :repair(repair) => @repair(repair.of)
     :end(end) => @settlement = Settlement.new(@deposit.shares(), @damage, end.deductions)
   }
-
-  @hold_back()
-  @offset_debts()
-  self
 }
 
 // Lists who should pay whom, by room and then by seller. At the end these lapse, since each
@@ -93,16 +129,24 @@ pub fn Tenancy.debts(self) -> List<Debt> {
 }
 
 fn Tenancy.hand_over(edit self, handover: Handover) {
+  claim if succeeds {
+    @household.has(handover.arriving) and @only_adds_to(old self, handover.arriving)
+  }
+
   @household.hand_over(@latest, handover.leaving, handover.arriving)
 
   // Accepted damage is held back for too, since that money is what the newcomer gets for it.
   @hold_back()
   for id in handover.accepts {
+    invariant @household.has(handover.arriving) and @only_adds_to(old self, handover.arriving)
+
     @accept(Acceptance { tenant: handover.arriving, from: handover.leaving, of: id })
   }
 }
 
 fn Tenancy.change_rents(edit self, change: RentChange) {
+  claim if succeeds { @no_former_tenant_gains(old self) }
+
   var changed = Set<Room>()
   for listed in change.rents {
     if not changed.add(listed.room) { fail Refusal.room_listed_twice(listed.room) }
@@ -111,6 +155,8 @@ fn Tenancy.change_rents(edit self, change: RentChange) {
   }
 
   for paid in change.top_ups {
+    invariant @no_former_tenant_gains(old self)
+
     @deposit.pay_in(
       Stake { owner: paid.tenant, room: @household.room_of(paid.tenant) },
       paid.amount,
@@ -118,6 +164,8 @@ fn Tenancy.change_rents(edit self, change: RentChange) {
   }
 
   for paid in change.repayments {
+    invariant @no_former_tenant_gains(old self)
+
     @household.check_known(paid.tenant)
     repaid = @deposit.repay(paid.tenant, paid.amount)
     if repaid < paid.amount { fail Refusal.more_than_free(paid.tenant, repaid) }
@@ -127,6 +175,8 @@ fn Tenancy.change_rents(edit self, change: RentChange) {
 }
 
 fn Tenancy.divide_by_rent(edit self) {
+  claim @deposit.has_same_shares(old @deposit)
+
   parts = Money(@deposit.protected).split_by_weights(@rents.values().map(rent => rent.units))
     else fail Refusal.no_rent
   var targets = Map<Room, Money>()
@@ -170,6 +220,10 @@ fn Tenancy.note_damage(edit self, note: DamageNote) {
 }
 
 fn Tenancy.accept(edit self, acceptance: Acceptance) {
+  claim if succeeds {
+    @household.has(acceptance.tenant) and @only_adds_to(old self, acceptance.tenant)
+  }
+
   Acceptance { tenant, from, of: id } = acceptance
   _ = @household.room_of(tenant)
   edit damage = @damage.get(id) else fail Refusal.unknown_damage(id)
@@ -188,8 +242,14 @@ fn Tenancy.repair(edit self, id: DamageId) {
 // Keeps each former tenant's part of each estimate off the market, as far as their unsold money
 // goes. The damage that was noted first is covered first.
 fn Tenancy.hold_back(edit self) {
+  claim @deposit.has_same_shares(old @deposit)
+
   for seller in @former_tenants_with_free_money() {
+    invariant @deposit.has_same_shares(old @deposit)
+
     for id, damage in @damage {
+      invariant @deposit.has_same_shares(old @deposit)
+
       if damage.is_open_against(seller) {
         @deposit.hold_back(seller, id, damage.estimate_for(seller))
       }
@@ -199,7 +259,11 @@ fn Tenancy.hold_back(edit self) {
 
 // Where two housemates owe each other, leaves only the difference.
 fn Tenancy.offset_debts(edit self) {
+  claim @deposit.has_same_shares(old @deposit)
+
   for debt in @debts() {
+    invariant @deposit.has_same_shares(old @deposit)
+
     buyer = debt.buyer else continue
     sellers_room = @household.now.residents.get(debt.seller) else continue
     @deposit.offset(
@@ -213,4 +277,16 @@ fn Tenancy.former_tenants_with_free_money(self) -> Set<Tenant> {
   Set.of(@deposit.stakes.filter_map((stake, _) => {
     if stake.held_for is none and not @household.has(stake.owner) { stake.owner } else { none }
   }))
+}
+
+spec fn Tenancy.only_adds_to(self, was: Tenancy, gainer: Tenant) -> Bool {
+  @deposit.protected == was.deposit.protected and every tenant: Tenant {
+    tenant == gainer or @deposit.owned_by(tenant) <= was.deposit.owned_by(tenant)
+  }
+}
+
+spec fn Tenancy.no_former_tenant_gains(self, was: Tenancy) -> Bool {
+  every tenant: Tenant {
+    @household.has(tenant) or @deposit.owned_by(tenant) <= was.deposit.owned_by(tenant)
+  }
 }
