@@ -1,6 +1,6 @@
 // One item of damage, and who is answerable for it.
 import time { Date }
-import ./events { DamageNote }
+import ./events { Change, DamageNote }
 import ./household { Period }
 import ./refusal { Refusal }
 import ./terms { Amount, DamageId, Money, Tenant, only_if }
@@ -40,6 +40,13 @@ pub fn Damage.new(note: DamageNote, happened: Date, period: Period) -> Damage {
 
   answerable = if blamed.is_empty() { residents } else { blamed }
   Damage { id: note.id, happened, estimate: note.estimate, residents, answerable }
+}
+
+// Says that this is the same damage as before, and that the change made any new acceptance.
+pub spec fn Damage.follows(self, before: Damage, id: DamageId, change: Change) -> Bool {
+  @happened == before.happened and @residents == before.residents and every tenant in @accepted_by {
+    before.accepted_by.has(tenant) or change.accepts(tenant, id)
+  }
 }
 
 pub fn Damage.is_open_against(self, tenant: Tenant) -> Bool {

@@ -32,6 +32,15 @@ pub type Change =
 
 pub Change is Json { tag = :member("type") }
 
+// What counts as expressly accepting some damage.
+pub spec fn Change.accepts(self, tenant: Tenant, id: DamageId) -> Bool {
+  match self {
+    :handover(handover) => handover.arriving == tenant and handover.accepts.has(id)
+    :acceptance(acceptance) => acceptance.tenant == tenant and acceptance.of == id
+    else => false
+  }
+}
+
 pub data Handover is Json {
   leaving: Tenant,
   arriving: Tenant,

@@ -55,6 +55,7 @@ pub fn Household.first_period(self) -> Period { @earlier.first() else @now }
 // period.
 pub fn Household.period_on(self, day: Date) -> Period {
   claim result.began < day or identical(result, @first_period())
+  claim identical(result, @now) or any period in @earlier { identical(result, period) }
 
   if @now.began < day { return @now }
   @earlier.last_where(period => period.began < day) else @first_period()

@@ -54,12 +54,19 @@ pub fn Tenancy.record(edit self, event: Event) {
 pub fn Tenancy.after(take self, event: Event) -> Tenancy {
   claim if (old self).settlement is not none { fails }
   claim if succeeds { result.moves_money_fairly(old self, event.change) }
+  claim if succeeds { result.blames_fairly(old self, event) }
   claim if succeeds { result.settles_fairly(event.change) }
 
   if @settlement is not none { fail Refusal.already_ended }
   if event.date < @latest { fail Refusal.out_of_order(@latest) }
   @latest = event.date
-  for note in event.damage { @note_damage(note) }
+  for note in event.damage {
+    invariant @blames_fairly(old self, event)
+    invariant every id, _ in (old self).damage { @damage.has(id) }
+
+    @note_damage(note)
+  }
+
   @hold_back()
   @apply(event.change)
   @hold_back()
@@ -79,6 +86,19 @@ pub spec fn Tenancy.moves_money_fairly(self, was: Tenancy, change: Change) -> Bo
     }
 }
 
+// Damage is tied for good to those who lived there when it happened. A Damage lets anyone else be
+// answerable only if they're in `accepted_by`, which takes an event that names them and it.
+pub spec fn Tenancy.blames_fairly(self, was: Tenancy, event: Event) -> Bool {
+  every id, damage in @damage {
+    match was.damage.get(id) {
+      some(before) => damage.follows(before, id, event.change)
+      none => damage.happened <= event.date
+        and damage.residents == was.household.period_on(damage.happened).residents.keys()
+        and every tenant in damage.accepted_by { event.change.accepts(tenant, id) }
+    }
+  }
+}
+
 // The end divides the tenants' real shares, and charges just what was approved, to the right
 // people.
 pub spec fn Tenancy.settles_fairly(self, change: Change) -> Bool {
@@ -94,6 +114,7 @@ pub spec fn Tenancy.settles_fairly(self, change: Change) -> Bool {
 
 fn Tenancy.apply(edit self, change: Change) {
   proved require @settlement is none
+  claim if succeeds { @damage_follows(old self, change) }
   claim if succeeds {
     @moves_money_fairly(old self, change) and @settles_fairly(change)
   }
@@ -129,6 +150,7 @@ pub fn Tenancy.debts(self) -> List<Debt> {
 }
 
 fn Tenancy.hand_over(edit self, handover: Handover) {
+  claim if succeeds { @damage_follows(old self, :handover(handover)) }
   claim if succeeds {
     @household.has(handover.arriving) and @only_adds_to(old self, handover.arriving)
   }
@@ -138,6 +160,7 @@ fn Tenancy.hand_over(edit self, handover: Handover) {
   // Accepted damage is held back for too, since that money is what the newcomer gets for it.
   @hold_back()
   for id in handover.accepts {
+    invariant @damage_follows(old self, :handover(handover))
     invariant @household.has(handover.arriving) and @only_adds_to(old self, handover.arriving)
 
     @accept(Acceptance { tenant: handover.arriving, from: handover.leaving, of: id })
@@ -220,6 +243,7 @@ fn Tenancy.note_damage(edit self, note: DamageNote) {
 }
 
 fn Tenancy.accept(edit self, acceptance: Acceptance) {
+  claim if succeeds { @damage_follows(old self, :acceptance(acceptance)) }
   claim if succeeds {
     @household.has(acceptance.tenant) and @only_adds_to(old self, acceptance.tenant)
   }
@@ -288,5 +312,11 @@ spec fn Tenancy.only_adds_to(self, was: Tenancy, gainer: Tenant) -> Bool {
 spec fn Tenancy.no_former_tenant_gains(self, was: Tenancy) -> Bool {
   every tenant: Tenant {
     @household.has(tenant) or @deposit.owned_by(tenant) <= was.deposit.owned_by(tenant)
+  }
+}
+
+spec fn Tenancy.damage_follows(self, was: Tenancy, change: Change) -> Bool {
+  every id, damage in @damage {
+    was.damage.get(id) is some(before) and damage.follows(before, id, change)
   }
 }
