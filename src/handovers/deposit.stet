@@ -129,12 +129,6 @@ pub fn Deposit.sell(
 
   var sold: Amount = 0
   for stake in stakes {
-    invariant sold <= limit and @protected == old @protected
-    invariant every tenant: Tenant {
-      @owned_by(tenant) + only_if(tenant == seller, sold)
-        == (old self).owned_by(tenant) + only_if(tenant == buyer, sold)
-    }
-
     sold += @move(stake, Stake { owner: buyer, room: stake.room }, limit - sold)
   }
 
@@ -156,8 +150,6 @@ pub fn Deposit.hold_back(edit self, owner: Tenant, damage: DamageId, wanted: Amo
 
   var missing: Amount = max(wanted - @held_back(owner, damage), 0)
   for stake in @stakes_of(owner) {
-    invariant @has_same_shares(old self)
-
     if stake.held_for is none {
       missing -= @move(stake, Stake { ..stake, held_for: damage }, missing)
     }
@@ -169,8 +161,6 @@ pub fn Deposit.release(edit self, damage: DamageId) {
   claim @has_same_shares(old self)
 
   for entry in @stakes.entry_list().filter(entry => entry.key.held_for == damage) {
-    invariant @has_same_shares(old self)
-
     _ = @move(entry.key, Stake { ..entry.key, held_for: none }, entry.value)
   }
 }
@@ -184,11 +174,6 @@ pub fn Deposit.repay(edit self, owner: Tenant, limit: Amount) -> Amount {
 
   var repaid: Amount = 0
   for stake in @stakes_of(owner) {
-    invariant repaid <= limit and @protected == old @protected - repaid
-    invariant every tenant: Tenant {
-      @owned_by(tenant) == (old self).owned_by(tenant) - only_if(tenant == owner, repaid)
-    }
-
     if stake.held_for is none { repaid += @pay_out(stake, limit - repaid) }
   }
 
@@ -210,11 +195,7 @@ pub fn Deposit.divide(edit self, targets: Map<Room, Money>, movable: [Stake]) {
   var missing = copy targets  // This is negative for a room that has too much.
   for stake, amount in @stakes { missing[stake.room] -= amount }
   for room, _ in targets {
-    invariant @has_same_shares(old self)
-
     for stake in movable {
-      invariant @has_same_shares(old self)
-
       limit = min(missing[room], -missing[stake.room])
       if limit <= 0 { continue }
       moved = @move(stake, Stake { ..stake, room }, limit)

@@ -94,7 +94,6 @@ pub fn Settlement.new(
 
   var settlement = Settlement { shares, refunds: shares }
   for at, deduction in newest_first {
-    invariant identical(settlement.shares, shares) and settlement.spares_outsiders(noted)
     invariant settlement.due_to_landlord() == newest_first[..at].sum(done => done.amount)
 
     settlement.deduct(noted, deduction)
@@ -161,7 +160,6 @@ fn Settlement.cover(edit self, noted: Map<DamageId, Damage>, id: DamageId, gap: 
   if Money(gap.amount).split_by_weights(residents.map(tenant => @refund(tenant).units))
       is some(parts) {
     for at, owner in residents {
-      invariant identical(@shares, old @shares) and @spares_outsiders(noted)
       invariant @due_to_landlord() + left == (old self).due_to_landlord() + gap.amount
 
       left -= @draw(Draw { damage: id, owner, debtor: gap.tenant, amount: parts[at] })

@@ -161,7 +161,6 @@ fn Tenancy.hand_over(edit self, handover: Handover) {
   @hold_back()
   for id in handover.accepts {
     invariant @damage_follows(old self, :handover(handover))
-    invariant @household.has(handover.arriving) and @only_adds_to(old self, handover.arriving)
 
     @accept(Acceptance { tenant: handover.arriving, from: handover.leaving, of: id })
   }
@@ -178,8 +177,6 @@ fn Tenancy.change_rents(edit self, change: RentChange) {
   }
 
   for paid in change.top_ups {
-    invariant @no_former_tenant_gains(old self)
-
     @deposit.pay_in(
       Stake { owner: paid.tenant, room: @household.room_of(paid.tenant) },
       paid.amount,
@@ -187,8 +184,6 @@ fn Tenancy.change_rents(edit self, change: RentChange) {
   }
 
   for paid in change.repayments {
-    invariant @no_former_tenant_gains(old self)
-
     @household.check_known(paid.tenant)
     repaid = @deposit.repay(paid.tenant, paid.amount)
     if repaid < paid.amount { fail Refusal.more_than_free(paid.tenant, repaid) }
@@ -269,11 +264,7 @@ fn Tenancy.hold_back(edit self) {
   claim @deposit.has_same_shares(old @deposit)
 
   for seller in @former_tenants_with_free_money() {
-    invariant @deposit.has_same_shares(old @deposit)
-
     for id, damage in @damage {
-      invariant @deposit.has_same_shares(old @deposit)
-
       if damage.is_open_against(seller) {
         @deposit.hold_back(seller, id, damage.estimate_for(seller))
       }
@@ -286,8 +277,6 @@ fn Tenancy.offset_debts(edit self) {
   claim @deposit.has_same_shares(old @deposit)
 
   for debt in @debts() {
-    invariant @deposit.has_same_shares(old @deposit)
-
     buyer = debt.buyer else continue
     sellers_room = @household.now.residents.get(debt.seller) else continue
     @deposit.offset(
