@@ -1,4 +1,4 @@
-import ./events { Acceptance, Buyout, MoveOut, Repair }
+import ./events { Acceptance, Buyout, MoveOut, Repair, RoomSwap }
 import ./helpers { carpet, day, debts_of, house_after, on, oven, pays, replaces }
 
 test "the leaver's part of each estimate is held back from the buyout" {
@@ -26,6 +26,17 @@ test "a buyer may waive the holdback, and the seller stays answerable" {
   ])
 
   expect house.deposit.share("Ann") == 0 and house.damage["carpet"].answerable == ["Ann"]
+}
+
+test "a holdback that's sold is made up from the seller's money in another room" {
+  house = house_after([
+    on(5, :room_swap(RoomSwap { tenant: "Cat", room: "attic" }), [carpet]),
+    on(10, replaces("Dev", "Ann")),
+    on(11, :buyout(Buyout { buyer: "Cat", seller: "Ann", amount: 200, waives_holdback: true })),
+  ])
+
+  expect house.deposit.held_back("Ann", "carpet") == 80
+  expect debts_of(house) == ["Dev owes Ann 320.00"]
 }
 
 test "damage noted on the day of arrival isn't the newcomer's, even if it's entered second" {

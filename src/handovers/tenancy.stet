@@ -67,9 +67,7 @@ pub fn Tenancy.after(take self, event: Event) -> Tenancy {
     @note_damage(note)
   }
 
-  @hold_back()
   @apply(event.change)
-  @hold_back()
   @offset_debts()
   self
 }
@@ -123,7 +121,10 @@ fn Tenancy.apply(edit self, change: Change) {
   match change {
     :inspection => {}
     :handover(handover) => @hand_over(handover)
-    :move_out(move) => @household.move_out(day, move.tenant)
+    :move_out(move) => {
+      @household.move_out(day, move.tenant)
+      @hold_back(move.tenant)
+    }
     :move_in(move) => @household.move_in(day, move.tenant, move.room)
     :room_swap(swap) => @household.swap_rooms(day, swap.tenant, swap.room)
     :rent_change(rents) => @change_rents(rents)
@@ -140,8 +141,9 @@ pub fn Tenancy.debts(self) -> List<Debt> {
   if @settlement is not none { return [] }
   var debts = List<Debt>()
   for stake, amount in @deposit.stakes {
+    if stake.held_for is not none { continue }
     buyer = @household.now.occupant(stake.room)
-    if stake.held_for is none and buyer != stake.owner {
+    if buyer != stake.owner {
       debts.push(Debt { room: stake.room, seller: stake.owner, buyer, amount })
     }
   }
@@ -158,7 +160,7 @@ fn Tenancy.hand_over(edit self, handover: Handover) {
   @household.hand_over(@latest, handover.leaving, handover.arriving)
 
   // Accepted damage is held back for too, since that money is what the newcomer gets for it.
-  @hold_back()
+  @hold_back(handover.leaving)
   for id in handover.accepts {
     invariant @damage_follows(old self, :handover(handover))
 
@@ -224,9 +226,12 @@ fn Tenancy.buy_out(edit self, buyout: Buyout) {
 
   sold = @deposit.sell(seller, buyer, for_sale, amount)
   if sold < amount { fail Refusal.more_than_for_sale(seller, sold) }
+  if waives_holdback { @hold_back(seller) }
 }
 
 fn Tenancy.note_damage(edit self, note: DamageNote) {
+  claim @deposit.has_same_shares(old @deposit)
+
   if @damage.has(note.id) { fail Refusal.damage_listed_twice(note.id) }
   if note.room is some(room) and not @household.rooms.has(room) { fail Refusal.unknown_room(room) }
   happened = note.happened else @latest
@@ -234,7 +239,9 @@ fn Tenancy.note_damage(edit self, note: DamageNote) {
     fail Refusal.impossible_date(note.id)
   }
 
-  @damage[note.id] = Damage.new(note, happened, @household.period_on(happened))
+  damage = Damage.new(note, happened, @household.period_on(happened))
+  @damage[note.id] = damage
+  for tenant in damage.answerable { @hold_back(tenant) }
 }
 
 fn Tenancy.accept(edit self, acceptance: Acceptance) {
@@ -255,19 +262,21 @@ fn Tenancy.accept(edit self, acceptance: Acceptance) {
 fn Tenancy.repair(edit self, id: DamageId) {
   edit damage = @damage.get(id) else fail Refusal.unknown_damage(id)
   damage.repair()
+  answerable = copy damage.answerable
   @deposit.release(id)
+  for tenant in answerable { @hold_back(tenant) }
 }
 
-// Keeps each former tenant's part of each estimate off the market, as far as their unsold money
-// goes. The damage that was noted first is covered first.
-fn Tenancy.hold_back(edit self) {
+// Keeps a former tenant's part of each estimate off the market, as far as their unsold money goes.
+// The damage that was noted first is covered first. This has to be called whenever someone leaves,
+// and whenever a former tenant gets new damage, has money freed or sells a holdback.
+fn Tenancy.hold_back(edit self, tenant: Tenant) {
   claim @deposit.has_same_shares(old @deposit)
 
-  for seller in @former_tenants_with_free_money() {
-    for id, damage in @damage {
-      if damage.is_open_against(seller) {
-        @deposit.hold_back(seller, id, damage.estimate_for(seller))
-      }
+  if @household.has(tenant) { return }
+  for id, damage in @damage {
+    if damage.is_open_against(tenant) {
+      @deposit.hold_back(tenant, id, damage.estimate_for(tenant))
     }
   }
 }
@@ -284,12 +293,6 @@ fn Tenancy.offset_debts(edit self) {
       Stake { owner: buyer, room: sellers_room },
     )
   }
-}
-
-fn Tenancy.former_tenants_with_free_money(self) -> Set<Tenant> {
-  Set.of(@deposit.stakes.filter_map((stake, _) => {
-    if stake.held_for is none and not @household.has(stake.owner) { stake.owner } else { none }
-  }))
 }
 
 spec fn Tenancy.only_adds_to(self, was: Tenancy, gainer: Tenant) -> Bool {
