@@ -20,3 +20,29 @@
    due exactly what was approved.
 5. After I leave, I don't pay for damage that happens later.
 6. An event that's refused changes nothing.
+
+## Other rules
+- Damage falls on those whom its note names, or else on the room's occupant, or else on everyone in
+  the house. That last case covers shared areas and empty rooms. They bear it equally, whatever their
+  rents, and odd pennies fall on those who arrived first.
+- Damage belongs to those who lived there as its day began, so the day of a handover or a swap is the
+  old occupant's. It's dated on the day it's noted unless `happened` is earlier.
+- A holdback isn't a cap: the approved deduction is divided, whatever the estimate was.
+- No more is held back than the leaver has left to sell, and the damage noted first is covered first.
+  A newcomer who accepts damage gets only what would have been held back for it.
+- Accepted damage doesn't pass to the next newcomer, but an unpaid buyout does, along with the room.
+- Only someone who lives in the house can buy, top up or accept, so a payment made before moving in is
+  recorded after the handover. Nobody can sell the money in their own room's part.
+- A buyout's amount is the share that's bought. If the two agree on another price, that's their affair.
+- A buyout clears the buyer's own debt first. Any more pays on behalf of another room, whose occupant
+  then owes the buyer. One for more than the seller has for sale is refused.
+- With `waives_holdback`, a buyout can buy held-back money too. The seller stays answerable.
+- Two housemates' debts to each other are offset.
+- A rent change never moves or repays held-back money, so a room's part may stay above its rent's share.
+- Deductions are paid newest damage first, and then by id, so that old damage can't reach a newcomer
+  by using up a housemate's share. By then a holdback is just part of its owner's share.
+- Housemates cover a gap in proportion to what they have left. Deductions may exceed the deposit.
+- Repaired damage can't be deducted for or accepted.
+- The last tenant can't move out, except by a handover or the end. A former tenant can move back in.
+- A room has one tenant, so a couple lists theirs as two. Rooms are all listed at the start.
+- Names and ids are compared exactly, so "ann" isn't "Ann".
