@@ -36,7 +36,8 @@
 - A buyout's amount is the share that's bought. If the two agree on another price, that's their affair.
 - A buyout clears the buyer's own debt first. Any more pays on behalf of another room, whose occupant
   then owes the buyer. One for more than the seller has for sale is refused.
-- With `waives_holdback`, a buyout can buy held-back money too. The seller stays answerable.
+- With `waives_holdback`, a buyout can buy held-back money too. The seller stays answerable, and
+  what's still held back covers the damage noted first.
 - Two housemates' debts to each other are offset.
 - A rent change never moves or repays held-back money, so a room's part may stay above its rent's share.
 - Deductions are paid newest damage first, and then by id, so that old damage can't reach a newcomer
@@ -44,5 +45,6 @@
 - Housemates cover a gap in proportion to what they have left. Deductions may exceed the deposit.
 - Repaired damage can't be deducted for or accepted.
 - The last tenant can't move out, except by a handover or the end. A former tenant can move back in.
+  Their holdbacks stay, but no more is held back until they leave again.
 - A room has one tenant, so a couple lists theirs as two. Rooms are all listed at the start.
 - Names and ids are compared exactly, so "ann" isn't "Ann".

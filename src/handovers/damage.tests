@@ -1,4 +1,4 @@
-import ./events { Acceptance, Buyout, MoveOut, Repair, RoomSwap }
+import ./events { Acceptance, Buyout, MoveIn, MoveOut, Repair, RoomSwap }
 import ./helpers { carpet, day, debts_of, house_after, on, oven, pays, replaces }
 
 test "the leaver's part of each estimate is held back from the buyout" {
@@ -37,6 +37,54 @@ test "a holdback that's sold is made up from the seller's money in another room"
 
   expect house.deposit.held_back("Ann", "carpet") == 80
   expect debts_of(house) == ["Dev owes Ann 320.00"]
+}
+
+const door = DamageNote { id: "door", estimate: 50, room: "attic" }
+const window = DamageNote { id: "window", estimate: 50, room: "attic" }
+
+fn waives(buyer: Tenant, seller: Tenant, amount: Amount) -> Change {
+  :buyout(Buyout { buyer, seller, amount, waives_holdback: true })
+}
+
+test "when part of a holdback is bought, the damage noted first stays covered" {
+  // The order of the deposit's stakes depends on whether the free money was all bought earlier.
+  paid_earlier: Amount = each(0, 500)
+  var house = house_after([
+    on(10, replaces("Dev", "Ann"), [window, door]),
+    on(10, pays("Dev", "Ann", paid_earlier)),
+    on(11, waives("Dev", "Ann", 550 - paid_earlier)),
+  ])
+
+  expect house.deposit.held_back("Ann", "window") == 50
+  expect house.deposit.held_back("Ann", "door") == 0
+  house.record(on(12, :acceptance(Acceptance { tenant: "Bob", from: "Ann", of: "window" })))
+  expect house.deposit.share("Bob") == 550
+}
+
+test "the damage noted first stays covered for a seller who has moved back in, too" {
+  house = house_after([
+    on(10, replaces("Dev", "Ann"), [window, door]),
+    on(20, replaces("Ann", "Bob")),
+    on(21, waives("Dev", "Ann", 570)),
+  ])
+
+  expect house.deposit.held_back("Ann", "window") == 30
+  expect house.deposit.held_back("Ann", "door") == 0
+}
+
+test "someone who leaves a second time has the damage noted first covered first" {
+  house = house_after([
+    on(5, :inspection, [DamageNote { ..door, room: "box" }, window]),
+    on(10, replaces("Dev", "Ann")),
+    on(10, pays("Dev", "Ann", 550)),
+    on(20, :move_out(MoveOut { tenant: "Cat" })),
+    on(21, :move_in(MoveIn { tenant: "Ann", room: "cellar" })),
+    on(22, :acceptance(Acceptance { tenant: "Ann", from: "Bob", of: "door" })),
+    on(30, :move_out(MoveOut { tenant: "Ann" })),
+  ])
+
+  expect house.deposit.held_back("Ann", "door") == 50
+  expect house.deposit.held_back("Ann", "window") == 0
 }
 
 test "damage noted on the day of arrival isn't the newcomer's, even if it's entered second" {

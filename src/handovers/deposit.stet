@@ -144,15 +144,21 @@ pub fn Deposit.held_back(self, owner: Tenant, damage: DamageId) -> Amount {
   held
 }
 
-// Holds back the owner's free money until `wanted` is held for the damage, or none is left.
-pub fn Deposit.hold_back(edit self, owner: Tenant, damage: DamageId, wanted: Amount) {
+// Holds back money from these stakes of the owner's, in order, until `wanted` is held for the
+// damage or none is left.
+pub fn Deposit.hold_back(
+  edit self,
+  owner: Tenant,
+  damage: DamageId,
+  wanted: Amount,
+  sources: [Stake],
+) {
+  require every stake in sources { stake.owner == owner }
   claim @has_same_shares(old self)
 
   var missing: Amount = max(wanted - @held_back(owner, damage), 0)
-  for stake in @stakes_of(owner) {
-    if stake.held_for is none {
-      missing -= @move(stake, Stake { ..stake, held_for: damage }, missing)
-    }
+  for stake in sources {
+    missing -= @move(stake, Stake { ..stake, held_for: damage }, missing)
   }
 }
 

@@ -226,7 +226,7 @@ fn Tenancy.buy_out(edit self, buyout: Buyout) {
 
   sold = @deposit.sell(seller, buyer, for_sale, amount)
   if sold < amount { fail Refusal.more_than_for_sale(seller, sold) }
-  if waives_holdback { @hold_back(seller) }
+  if waives_holdback { @cover_in_order(seller) }
 }
 
 fn Tenancy.note_damage(edit self, note: DamageNote) {
@@ -268,16 +268,33 @@ fn Tenancy.repair(edit self, id: DamageId) {
 }
 
 // Keeps a former tenant's part of each estimate off the market, as far as their unsold money goes.
-// The damage that was noted first is covered first. This has to be called whenever someone leaves,
-// and whenever a former tenant gets new damage, has money freed or sells a holdback.
+// This has to be called whenever someone leaves, and whenever a former tenant gets new damage or
+// has money freed.
 fn Tenancy.hold_back(edit self, tenant: Tenant) {
   claim @deposit.has_same_shares(old @deposit)
 
-  if @household.has(tenant) { return }
+  if not @household.has(tenant) { @cover_in_order(tenant) }
+}
+
+// Covers the damage that was noted first before any other, from the tenant's free money if they've
+// left, and then from what's held for later damage.
+fn Tenancy.cover_in_order(edit self, tenant: Tenant) {
+  claim @deposit.has_same_shares(old @deposit)
+
+  has_left = not @household.has(tenant)
+  var covered = Set<DamageId>()
   for id, damage in @damage {
-    if damage.is_open_against(tenant) {
-      @deposit.hold_back(tenant, id, damage.estimate_for(tenant))
-    }
+    if not damage.is_open_against(tenant) { continue }
+    _ = covered.add(id)
+    sources = @deposit.stakes_of(tenant)
+      .filter(stake => if stake.held_for is some(other) {
+        not covered.has(other)
+      } else {
+        has_left
+      })
+      .sorted_by(stake => stake.held_for is not none)
+
+    @deposit.hold_back(tenant, id, damage.estimate_for(tenant), sources)
   }
 }
 
