@@ -1,0 +1,174 @@
+// A slow, plain model of a tenancy, which is kept from the events alone. It calls none of the
+// library's functions, and knows each person's share but not which room's part it's in.
+import time { Date }
+import ./events { Change, DamageNote, Event, Start }
+import ./terms { DamageId, Money, Room, Tenant }
+
+// Damage on the day of arrival is before the stay, and on the day of departure is within it.
+pub data Stay { tenant: Tenant, after: Date, until: Date? = none }
+
+pub data Move { tenant: Tenant, room: Room, after: Date }
+
+// One item of damage.
+pub data Mark { happened: Date, estimate: Money, bearers: List<Tenant>, is_repaired: Bool = false }
+
+pub data Diary {
+  began: Date,
+  stays: List<Stay> = [],
+  moves: List<Move> = [],
+  // what each person has paid or been given for accepting damage, less what they've been paid or
+  // have given
+  shares: Map<Tenant, Money> = Map(),
+  marks: Map<DamageId, Mark> = Map(),
+  held: Map<(Tenant, DamageId), Money> = Map(),
+  accepted: Set<(Tenant, DamageId)> = Set(),
+}
+
+pub fn Diary.new(start: Start) -> Diary {
+  eve = start.date.plus_days(-1) else panic("the tests use ordinary dates")
+  var diary = Diary { began: start.date }
+  for paid in start.contributions {
+    diary.arrive(paid.tenant, paid.room, eve)
+    diary.credit(paid.tenant, paid.amount)
+  }
+
+  diary
+}
+
+// Lists them in the order that they arrived.
+pub fn Diary.residents_on(self, date: Date) -> List<Tenant> {
+  @stays.filter(stay => stay.after < date <= (stay.until else date)).map(stay => stay.tenant)
+}
+
+pub fn Diary.room_on(self, tenant: Tenant, date: Date) -> Room? {
+  @moves.last_where(move => move.tenant == tenant and move.after < date)?.room
+}
+
+// Returns none for someone who doesn't live here now.
+pub fn Diary.room_of(self, tenant: Tenant) -> Room? {
+  if not @stays.any(stay => stay.tenant == tenant and stay.until is none) { return none }
+  @moves.last_where(move => move.tenant == tenant)?.room
+}
+
+fn Diary.occupant(self, room: Room) -> Tenant? {
+  @shares.keys().first_where(tenant => @room_of(tenant) == room)
+}
+
+pub fn Diary.lived_through(self, tenant: Tenant, id: DamageId) -> Bool {
+  @residents_on(@marks[id].happened).has(tenant)
+}
+
+pub fn Diary.may_bear(self, tenant: Tenant, id: DamageId) -> Bool {
+  @lived_through(tenant, id) or @accepted.has((tenant, id))
+}
+
+// Returns the tenant's equal part of the cost. The odd pennies fall on the first bearers.
+pub fn Mark.part_of(self, cost: Money, tenant: Tenant) -> Money {
+  if @is_repaired { return 0 }
+  var pence = 0
+  for at, bearer in @bearers {
+    if bearer == tenant { pence += (cost.units - at).ceil_div(@bearers.size) }
+  }
+
+  Money.units(pence)
+}
+
+pub fn Diary.held_for(self, tenant: Tenant, id: DamageId) -> Money {
+  @held.get((tenant, id)) else 0
+}
+
+pub fn Diary.all_held(self, tenant: Tenant) -> Money {
+  @marks.keys().sum(id => @held_for(tenant, id))
+}
+
+pub fn Diary.write(edit self, event: Event) {
+  for note in event.damage { @note(note, note.happened else event.date) }
+  @hold_back()
+  @change(event.change, event.date)
+  @hold_back()
+}
+
+fn Diary.note(edit self, note: DamageNote, happened: Date) {
+  residents = @residents_on(happened)
+  named = residents.filter(tenant => note.caused_by.has(tenant))
+  in_room = residents.filter(tenant => @room_on(tenant, happened) == note.room)
+  bearers = if named.size > 0 { named } else if in_room.size > 0 { in_room } else { residents }
+  @marks[note.id] = Mark { happened, estimate: note.estimate, bearers }
+}
+
+fn Diary.change(edit self, change: Change, date: Date) {
+  match change {
+    :handover(handover) => {
+      room = @room_of(handover.leaving) else panic("only a resident can hand over")
+      @leave(handover.leaving, date)
+      @arrive(handover.arriving, room, date)
+      @hold_back()
+      for id in handover.accepts { @accept(handover.arriving, handover.leaving, id) }
+    }
+    :move_out(move) => @leave(move.tenant, date)
+    :move_in(move) => @arrive(move.tenant, move.room, date)
+    :room_swap(swap) => {
+      room = @room_of(swap.tenant) else panic("only a resident can swap")
+      if @occupant(swap.room) is some(tenant) { @moves.push(Move { tenant, room, after: date }) }
+      @moves.push(Move { tenant: swap.tenant, room: swap.room, after: date })
+    }
+    :acceptance(acceptance) => @accept(acceptance.tenant, acceptance.from, acceptance.of)
+    :buyout(buyout) => {
+      @credit(buyout.buyer, buyout.amount)
+      @credit(buyout.seller, -buyout.amount)
+    }
+    :rent_change(rents) => {
+      for paid in rents.top_ups { @credit(paid.tenant, paid.amount) }
+      for paid in rents.repayments { @credit(paid.tenant, -paid.amount) }
+    }
+    :repair(repair) => {
+      @marks[repair.of].is_repaired = true
+      @held.retain((key, _) => key.1 != repair.of)
+    }
+    :inspection | :end(_) => {}
+  }
+}
+
+fn Diary.arrive(edit self, tenant: Tenant, room: Room, date: Date) {
+  @stays.push(Stay { tenant, after: date })
+  @moves.push(Move { tenant, room, after: date })
+  @credit(tenant, 0)
+}
+
+fn Diary.leave(edit self, tenant: Tenant, date: Date) {
+  for edit stay in @stays {
+    if stay.tenant == tenant and stay.until is none { stay.until = date }
+  }
+}
+
+fn Diary.credit(edit self, tenant: Tenant, amount: Money) {
+  @shares.get_or_insert(tenant, 0) += amount
+}
+
+fn Diary.accept(edit self, tenant: Tenant, from: Tenant, id: DamageId) {
+  _ = @accepted.add((tenant, id))
+  for edit bearer in @marks[id].bearers {
+    if bearer == from { bearer = tenant }
+  }
+
+  amount = @held.swap_remove((from, id)) else 0
+  @credit(tenant, amount)
+  @credit(from, -amount)
+}
+
+// Works out each former tenant's holdbacks afresh.
+fn Diary.hold_back(edit self) {
+  for tenant in @shares.keys() {
+    if @room_of(tenant) is none { @cover(tenant, @shares[tenant]) }
+  }
+}
+
+// Sets this much money against the tenant's part of each estimate, in the order they were noted.
+pub fn Diary.cover(edit self, tenant: Tenant, amount: Money) {
+  var left = amount
+  for id, mark in @marks {
+    covered = min(left, mark.part_of(mark.estimate, tenant))
+    @held[(tenant, id)] = covered
+    left -= covered
+  }
+}
