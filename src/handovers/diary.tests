@@ -1,7 +1,7 @@
 // A slow, plain model of a tenancy, which is kept from the events alone. It calls none of the
 // library's functions, and knows each person's share but not which room's part it's in.
 import time { Date }
-import ./events { Change, DamageNote, Event, Start }
+import ./events { Buyout, Change, DamageNote, Event, RentChange, Start }
 import ./terms { DamageId, Money, Room, Tenant }
 
 // Damage on the day of arrival is before the stay, and on the day of departure is within it.
@@ -14,6 +14,7 @@ pub data Mark { happened: Date, estimate: Money, bearers: List<Tenant>, is_repai
 
 pub data Diary {
   began: Date,
+  rents: Map<Room, Money>,
   stays: List<Stay> = [],
   moves: List<Move> = [],
   // what each person has paid or been given for accepting damage, less what they've been paid or
@@ -26,7 +27,11 @@ pub data Diary {
 
 pub fn Diary.new(start: Start) -> Diary {
   eve = start.date.plus_days(-1) else panic("the tests use ordinary dates")
-  var diary = Diary { began: start.date }
+  var diary = Diary {
+    began: start.date,
+    rents: Map.of(start.rooms, listed => (listed.room, Money(listed.rent))),
+  }
+
   for paid in start.contributions {
     diary.arrive(paid.tenant, paid.room, eve)
     diary.credit(paid.tenant, paid.amount)
@@ -118,6 +123,7 @@ fn Diary.change(edit self, change: Change, date: Date) {
       @credit(buyout.seller, -buyout.amount)
     }
     :rent_change(rents) => {
+      for listed in rents.rents { @rents[listed.room] = listed.rent }
       for paid in rents.top_ups { @credit(paid.tenant, paid.amount) }
       for paid in rents.repayments { @credit(paid.tenant, -paid.amount) }
     }
@@ -171,4 +177,62 @@ pub fn Diary.cover(edit self, tenant: Tenant, amount: Money) {
     @held[(tenant, id)] = covered
     left -= covered
   }
+}
+
+// Says whether a generated event has to be recorded or has to be refused. Returns none if that
+// depends on which rooms a resident's money is in.
+pub fn Diary.allows(self, event: Event) -> Bool? {
+  for note in event.damage {
+    happened = note.happened else event.date
+    if happened < @began or not note.caused_by.all(tenant => @residents_on(happened).has(tenant)) {
+      return false
+    }
+  }
+
+  var inspected = copy self
+  inspected.write(Event { ..event, change: :inspection })
+  inspected.allows_change(event.change)
+}
+
+fn Diary.allows_change(self, change: Change) -> Bool? {
+  match change {
+    :inspection => true
+    :handover(handover) => @has(handover.leaving)
+      and not @has(handover.arriving)
+      and handover.accepts.all(id => @is_open(id, handover.leaving))
+    :move_out(move) => @has(move.tenant) and @shares.count((tenant, _) => @has(tenant)) > 1
+    :move_in(move) => not @has(move.tenant) and @occupant(move.room) is none
+    :room_swap(swap) => @has(swap.tenant)
+    :rent_change(rents) => @allows_rents(rents)
+    :buyout(buyout) => @allows_buyout(buyout)
+    :acceptance(acceptance) => @has(acceptance.tenant)
+      and acceptance.tenant != acceptance.from
+      and @is_open(acceptance.of, acceptance.from)
+    :repair(repair) => not @marks[repair.of].is_repaired
+    :end(_) => panic("the end isn't generated")
+  }
+}
+
+fn Diary.has(self, tenant: Tenant) -> Bool { @room_of(tenant) is not none }
+
+fn Diary.is_open(self, id: DamageId, tenant: Tenant) -> Bool {
+  not @marks[id].is_repaired and @marks[id].bearers.has(tenant)
+}
+
+fn Diary.allows_rents(self, rents: RentChange) -> Bool {
+  var changed = copy self
+  changed.change(:rent_change(rents), @began)
+  rents.top_ups.all(paid => @has(paid.tenant))
+    and changed.rents.values().sum() > 0
+    and changed.shares.all((tenant, share) => share >= @all_held(tenant))
+}
+
+fn Diary.allows_buyout(self, buyout: Buyout) -> Bool? {
+  share = @shares.get(buyout.seller) else return false
+  for_sale = if buyout.waives_holdback { share } else { share - @all_held(buyout.seller) }
+  if not @has(buyout.buyer) or buyout.buyer == buyout.seller or buyout.amount > for_sale {
+    return false
+  }
+
+  if @has(buyout.seller) { none } else { true }
 }

@@ -143,7 +143,13 @@ pub fn play(turns: Turns) -> (Tenancy, Diary) {
   for turn in all {
     if not turn.is_same_day { today += 1 }
     event = event_for(turn, house, today) else continue
-    house.record(event) catch _ { continue }
+    is_allowed = diary.allows(event)
+    house.record(event) catch _ {
+      expect is_allowed != true
+      continue
+    }
+
+    expect is_allowed != false
     diary.write(event)
     if event.change is :buyout(buyout) and buyout.waives_holdback {
       follow_waiver(house, edit diary, buyout)
