@@ -11,6 +11,12 @@
 3. **What do room swaps and rent changes do to the deposit?** Each room carries a part of it, which
    its occupant is expected to own. That part starts as the first occupant's contribution, stays
    with the room in a swap, and is divided afresh in proportion to rent at each rent change.
+4. **May later damage lower a leaver's refund, if they're owed the difference?** It may. The newest
+   damage is paid for first, which spares newcomers but can use up a housemate's share. A leaver then
+   helps to cover that housemate's part of damage from the leaver's own stay. Say that Ann has 30.00
+   held back, and an oven that she shared with Bob and Cat is approved at 30.00. She gets 20.00. If
+   later damage takes all of Bob's share and Cat's is 500.00, she gets 19.61 and Bob owes her 0.39.
+   Sparing Ann's refund too would put that on Cat, or leave the landlord to collect it from Bob.
 
 ## Rules that must always hold
 1. Our shares always add up to the protected deposit, to the penny.
@@ -18,7 +24,10 @@
 3. Once I've been paid for my share, I never get it again, from a buyer or from the deposit.
 4. At the end, every penny of the deposit goes to a tenant or to the landlord, and the landlord is
    due exactly what was approved.
-5. After I leave, I don't pay for damage that happens later.
+5. After I leave, I'm never charged for damage that happens while I'm gone, and none of my share is
+   kept for it, unless I come back and accept it. Whatever is approved for it, I'm left with the
+   same: my refund, plus what housemates owe me, less what I owe. The refund itself is the same too,
+   unless I cover for a housemate (question 4).
 6. An event that's refused changes nothing.
 
 ## Other rules

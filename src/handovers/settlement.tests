@@ -1,5 +1,6 @@
 import ./events { Change, DamageNote, End, Event, Repair }
-import ./helpers { carpet, house_after, on, oven, pays, replaces }
+import ./helpers { carpet, house_after, on, oven, pays, replaces, start }
+import ./tenancy { Tenancy }
 
 fn ends(approved: [(DamageId, Amount)]) -> Change {
   :end(End { deductions: approved.map(((of, amount)) => Deduction { of, amount }) })
@@ -51,6 +52,23 @@ test "what only a newcomer's money could cover is owed straight to the landlord"
 test "old damage doesn't reach a newcomer by using up a housemate's share" {
   settlement = settled(ann_is_bought_out + [on(99, ends([("carpet", 980), ("oven", 90)]), [oven])])
   expect settlement.refund("Dev") == 490
+}
+
+test "if later damage uses up a housemate's share, they owe a leaver what was covered for them" {
+  var equal_shares = start()
+  for edit paid in equal_shares.contributions { paid.amount = 500 }
+  house = Tenancy.new(equal_shares)
+    .after(on(10, replaces("Dev", "Ann"), [DamageNote { ..oven, estimate: 90 }]))
+    .after(on(10, pays("Dev", "Ann", 470)))
+    .after(on(50, :inspection, [DamageNote { id: "wall", estimate: 500, room: "box" }]))
+
+  expect house.after(on(99, ends([("oven", 30)]))).settlement?.refund("Ann") == 20
+  settlement =
+    house.after(on(99, ends([("oven", 30), ("wall", 500)]))).settlement else panic("it has ended")
+
+  expect settlement.refunds_of_all() == [19.61, 0, 480.39, 470]
+  expect settlement.reimbursements().get(("Bob", "Ann")) == 0.39
+  expect settlement.draws.all(draw => draw.owner != "Ann" or draw.damage == "oven")
 }
 
 test "a newcomer who accepted damage pays for it, even beyond the estimate" {

@@ -15,6 +15,15 @@ fn settle(house: Tenancy, deductions: List<Deduction>) -> Settlement {
   ended.settlement else panic("it has ended")
 }
 
+// Returns the tenant's refund, plus what housemates owe them, less what they owe anyone.
+fn left_with(settlement: Settlement, tenant: Tenant) -> Money {
+  owed = settlement.reimbursements().entry_list()
+  settlement.refund(tenant)
+    + owed.filter(debt => debt.key.1 == tenant).sum(debt => debt.value)
+    - owed.filter(debt => debt.key.0 == tenant).sum(debt => debt.value)
+    - settlement.shortfalls.filter(rest => rest.debtor == tenant).sum(rest => rest.amount)
+}
+
 test "nobody pays for damage outside their stay, and every penny is accounted for" (
   turns: Turns,
   approved: List<Pence>,
@@ -36,16 +45,17 @@ test "nobody pays for damage outside their stay, and every penny is accounted fo
   }
 
   // Once everyone has paid what they owe, each is left with their share less their own charges.
-  charges = settlement.charges().entry_list()
-  owed = settlement.reimbursements().entry_list()
-  expect charges.sum(charge => charge.value) == deductions.sum(deduction => deduction.amount)
-  for tenant in house.household.everyone {
-    receives =
-      settlement.refund(tenant) + owed.filter(debt => debt.key.1 == tenant).sum(debt => debt.value)
-    pays = owed.filter(debt => debt.key.0 == tenant).sum(debt => debt.value)
-      + settlement.shortfalls.filter(rest => rest.debtor == tenant).sum(rest => rest.amount)
-    charged = charges.filter(charge => charge.key.1 == tenant).sum(charge => charge.value)
-    expect receives - pays == house.deposit.share(tenant) - charged
+  charges = settlement.charges()
+  expect charges.values().sum() == deductions.sum(deduction => deduction.amount)
+  for tenant, share in diary.shares {
+    var charged: Money = 0
+    for Deduction { of, amount } in deductions {
+      part = diary.marks[of].part_of(amount, tenant)
+      expect (charges.get((of, tenant)) else 0) == part
+      charged += part
+    }
+
+    expect left_with(settlement, tenant) == share - charged
   }
 }
 
@@ -65,6 +75,29 @@ test "a newcomer's refund is the same whatever is approved for older damage" (
     })
 
     expect settle(house, without_older.reversed()).refund(tenant) == settlement.refund(tenant)
+  }
+}
+
+test "a leaver is left with the same whatever is approved for later damage" (
+  turns: Turns,
+  approved: List<Pence>,
+) {
+  (house, diary) = play(turns)
+  deductions = deductions_for(house, approved)
+  settlement = settle(house, deductions)
+  for tenant in house.household.everyone {
+    left = diary.stays.first_where(stay => stay.tenant == tenant)?.until else continue
+    without_later = settle(house, deductions.filter(deduction => {
+      diary.marks[deduction.of].happened <= left or diary.may_bear(tenant, deduction.of)
+    }))
+
+    expect left_with(settlement, tenant) == left_with(without_later, tenant)
+
+    // Even the refund is the same, unless the leaver covers for a housemate.
+    draws = settlement.draws + without_later.draws
+    if not draws.any(draw => draw.owner == tenant and draw.debtor != tenant) {
+      expect settlement.refund(tenant) == without_later.refund(tenant)
+    }
   }
 }
 
