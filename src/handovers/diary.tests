@@ -15,6 +15,7 @@ pub data Mark { happened: Date, estimate: Money, bearers: List<Tenant>, is_repai
 pub data Diary {
   began: Date,
   rents: Map<Room, Money>,
+  events: List<Event> = [],
   stays: List<Stay> = [],
   moves: List<Move> = [],
   // what each person has paid or been given for accepting damage, less what they've been paid or
@@ -87,6 +88,7 @@ pub fn Diary.all_held(self, tenant: Tenant) -> Money {
 }
 
 pub fn Diary.write(edit self, event: Event) {
+  @events.push(event)
   for note in event.damage { @note(note, note.happened else event.date) }
   @hold_back()
   @change(event.change, event.date)

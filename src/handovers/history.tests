@@ -1,4 +1,5 @@
-import ./helpers { day }
+import ./generated { Turns, play }
+import ./helpers { day, house_after, on, replaces, start }
 
 const example: [u8] = embed "../../examples/elm-road.json"
 
@@ -38,4 +39,23 @@ test "the kinds of event that the example lacks can be read too" {
 
   history = edited(`"events": [`, `"events": [` + more.join("\n"))
   expect history.replay().damage["door"].accepted_by == ["Cat"]
+}
+
+test "a replay gives the same tenancy as recording each event up to that day" (
+  turns: Turns,
+  last_day: u8,
+) {
+  (house, diary) = play(turns)
+  history = History { start: start(), events: diary.events }
+  expect history.replay() == house
+
+  until = day(last_day % 16)
+  expect history.replay(until) == house_after(diary.events.filter(event => event.date <= until))
+}
+
+test "events out of order are refused, unless the later one is left out" {
+  events = [on(20, replaces("Dev", "Ann")), on(10, replaces("Eve", "Bob"))]
+  history = History { start: start(), events }
+  expect history.replay() fails RefusedEvent { number: 2, reason: :out_of_order(_), .. }
+  expect history.replay(day(10)) == house_after([events[1]])
 }

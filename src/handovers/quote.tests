@@ -1,3 +1,5 @@
+import ./events { Buyout }
+import ./generated { Note, Person, Turn, Turns, event_for, play }
 import ./helpers { carpet, day, house_after, on, oven, pays, replaces }
 
 test "a quote gives the price, the holdback and what passes along" {
@@ -25,4 +27,56 @@ test "a quote shows an unpaid buyout, and damage that the leaver's share can't c
 test "a handover that would be refused can't be quoted" {
   handover = Handover { leaving: "Ann", arriving: "Dev", accepts: ["oven"] }
   expect Quote.new(house_after([]), day(10), handover) fails :unknown_damage("oven")
+}
+
+test "a quote gives the terms of the same handover once it's recorded" (
+  turns: Turns,
+  leaver: u8,
+  newcomer: Person,
+  accepted: u8,
+  notes: (Note?, Note?),
+  is_same_day: Bool,
+) {
+  (before, diary) = play(turns)
+  turn = Turn { step: :hand_over(leaver, newcomer, accepted), is_same_day, notes }
+  today = before.latest.day_number() - day(0).day_number() + (if is_same_day { 0 } else { 1 })
+  event = event_for(turn, before, today) else panic("someone always lives here")
+  :handover(handover) = event.change else panic("that's the step")
+  Handover { leaving, arriving, accepts } = handover
+
+  var house = copy before
+  house.record(event) catch reason {
+    expect Quote.new(before, event.date, handover, event.damage) fails refusal and refusal == reason
+    return
+  }
+
+  quote = Quote.new(before, event.date, handover, event.damage)
+  expect quote.share == diary.shares[leaving]
+  expect quote.owed == house.debts().filter(debt => debt.buyer == arriving)
+
+  var nothing_accepted = copy diary
+  nothing_accepted.write(Event { ..event, change: replaces(arriving, leaving) })
+  open =
+    nothing_accepted.marks.filter((_, mark) => mark.bearers.has(leaving) and not mark.is_repaired)
+  expect quote.liabilities == open.map((id, mark) => Liability {
+    damage: id,
+    estimate: mark.part_of(mark.estimate, leaving),
+    covered: nothing_accepted.held_for(leaving, id),
+    is_accepted: accepts.has(id),
+  })
+
+  // What's off the price is really held back, or really goes to the newcomer.
+  passed = quote.liabilities.filter(item => item.is_accepted).sum(item => item.covered)
+  expect house.deposit.share(arriving) == before.deposit.share(arriving) + passed
+  for item in quote.liabilities {
+    expect house.deposit.held_back(leaving, item.damage)
+      == if item.is_accepted { 0 } else { item.covered }
+  }
+
+  // The quoted prices can be paid, and then the newcomer owes nothing.
+  for debt in quote.owed {
+    house.record(on(today, pays(arriving, debt.seller, debt.amount)))
+  }
+
+  expect house.debts().all(debt => debt.buyer != arriving)
 }
