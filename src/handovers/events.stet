@@ -32,6 +32,19 @@ pub type Change =
 
 pub Change is Json { tag = :member("type") }
 
+// The room that the tenant has after the change, or none if they don't live in the house then.
+pub spec fn Change.room_after(self, tenant: Tenant, before: Map<Tenant, Room>) -> Room? {
+  match self {
+    :handover(handover) if tenant == handover.leaving => none
+    :handover(handover) if tenant == handover.arriving => before.get(handover.leaving)
+    :move_out(move) if tenant == move.tenant => none
+    :move_in(move) if tenant == move.tenant => move.room
+    :room_swap(swap) if tenant == swap.tenant => swap.room
+    :room_swap(swap) if before.get(tenant) == swap.room => before.get(swap.tenant)
+    else => before.get(tenant)
+  }
+}
+
 // What counts as expressly accepting some damage.
 pub spec fn Change.accepts(self, tenant: Tenant, id: DamageId) -> Bool {
   match self {

@@ -1,5 +1,6 @@
 // Who has lived in which room, and when.
 import time { Date }
+import ./events { Change, Handover, MoveIn, MoveOut, RoomSwap }
 import ./refusal { Refusal }
 import ./terms { Room, Tenant }
 
@@ -8,6 +9,9 @@ pub data Period { began: Date, residents: Map<Tenant, Room> }
 
 pub fn Period.occupant(self, room: Room) -> Tenant? {
   claim if result is some(tenant) { @residents.get(tenant) == room }
+  claim if result is none {
+    every tenant: Tenant { @residents.get(tenant) != room }
+  }
 
   for tenant, lives_in in @residents {
     if lives_in == room { return tenant }
@@ -22,8 +26,44 @@ pub type Household {
   pub readonly earlier: List<Period> = [],     // The oldest is first.
   pub readonly now: Period,
 }
+  // A room has one tenant.
+  claim every tenant, room in @now.residents {
+    every other, other_room in @now.residents { other == tenant or other_room != room }
+  }
+
+// What the claims mean by who lived in which room as a day began.
+pub spec fn Household.residents_on(self, day: Date) -> Map<Tenant, Room> {
+  periods = @earlier + [@now]
+  (periods.last_where(period => period.began < day) else periods[0]).residents
+}
+
+// Says that the past is as it was, up to and including `last_day`, and that each later day belongs
+// to the present residents.
+pub spec fn Household.continues(self, was: Household, last_day: Date) -> Bool {
+  @now.began <= last_day and every day: Date {
+    identical(
+      @residents_on(day),
+      if day <= last_day { was.residents_on(day) } else { @now.residents },
+    )
+  }
+}
+
+// Says that the change put everyone in the right room, or in none, and left the past alone.
+pub spec fn Household.follows(self, was: Household, day: Date, change: Change) -> Bool {
+  @continues(was, day) and every tenant: Tenant {
+    @now.residents.get(tenant) == change.room_after(tenant, was.now.residents)
+  }
+}
 
 pub fn Household.new(began: Date, rooms: [Room], first_tenants: [(Tenant, Room)]) -> Household {
+  claim if succeeds {
+    result.now.began == began and result.earlier.is_empty() and every tenant: Tenant {
+      every room: Room {
+        (result.now.residents.get(tenant) == room) == first_tenants.has((tenant, room))
+      }
+    }
+  }
+
   if first_tenants.is_empty() { fail Refusal.no_tenants }
   var household = Household { rooms: Set(), now: Period { began, residents: Map() } }
   for room in rooms {
@@ -54,6 +94,7 @@ pub fn Household.first_period(self) -> Period { @earlier.first() else @now }
 // isn't in it, and someone who leaves on that day is. The tenancy's first day is in the first
 // period.
 pub fn Household.period_on(self, day: Date) -> Period {
+  claim identical(result.residents, @residents_on(day))
   claim result.began < day or identical(result, @first_period())
   claim identical(result, @now) or any period in @earlier { identical(result, period) }
 
@@ -62,12 +103,16 @@ pub fn Household.period_on(self, day: Date) -> Period {
 }
 
 pub fn Household.move_in(edit self, day: Date, tenant: Tenant, room: Room) {
+  claim if succeeds { @follows(old self, day, :move_in(MoveIn { tenant, room })) }
+
   @check_arrival(tenant, room)
   @begin_period(day)
   @admit(tenant, room)
 }
 
 pub fn Household.move_out(edit self, day: Date, tenant: Tenant) {
+  claim if succeeds { @follows(old self, day, :move_out(MoveOut { tenant })) }
+
   _ = @room_of(tenant)
   if @now.residents.size == 1 { fail Refusal.last_tenant(tenant) }
   @begin_period(day)
@@ -75,6 +120,10 @@ pub fn Household.move_out(edit self, day: Date, tenant: Tenant) {
 }
 
 pub fn Household.hand_over(edit self, day: Date, leaving: Tenant, arriving: Tenant) {
+  claim if succeeds {
+    @follows(old self, day, :handover(Handover { leaving, arriving }))
+  }
+
   room = @room_of(leaving)
   if @has(arriving) { fail Refusal.already_living_here(arriving) }
   @begin_period(day)
@@ -84,6 +133,10 @@ pub fn Household.hand_over(edit self, day: Date, leaving: Tenant, arriving: Tena
 
 // Moves the tenant to the room. If someone lives there, they get the tenant's old room.
 pub fn Household.swap_rooms(edit self, day: Date, tenant: Tenant, room: Room) {
+  claim if succeeds {
+    @follows(old self, day, :room_swap(RoomSwap { tenant, room }))
+  }
+
   old_room = @room_of(tenant)
   if not @rooms.has(room) { fail Refusal.unknown_room(room) }
   @begin_period(day)
@@ -98,6 +151,8 @@ fn Household.check_arrival(self, tenant: Tenant, room: Room) {
 }
 
 fn Household.admit(edit self, tenant: Tenant, room: Room) {
+  proved require every other: Tenant { @now.residents.get(other) != room }
+
   @now.residents[tenant] = room
   _ = @everyone.add(tenant)
 }

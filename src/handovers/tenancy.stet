@@ -18,6 +18,7 @@ pub type Tenancy {
   pub readonly latest: Date,                           // the date of the latest event
   pub readonly settlement: Settlement? = none,         // none until the tenancy ends
 }
+  claim @household.now.began <= @latest
 
 // Money in a room's part of the deposit that its occupant has yet to buy. If the room is empty,
 // there's no buyer until someone moves in.
@@ -55,6 +56,14 @@ pub fn Tenancy.record(edit self, event: Event) {
 // goes on using it, so it's the quick way to replay a long history.
 pub fn Tenancy.after(take self, event: Event) -> Tenancy {
   claim if (old self).settlement is not none { fails }
+  claim if succeeds {
+    (old self).latest <= event.date and result.latest == event.date
+  }
+
+  claim if succeeds {
+    result.household.follows((old self).household, event.date, event.change)
+  }
+
   claim if succeeds { result.moves_money_fairly(old self, event.change) }
   claim if succeeds { result.blames_fairly(old self, event) }
   claim if succeeds { result.settles_fairly(event.change) }
@@ -76,6 +85,7 @@ pub fn Tenancy.after(take self, event: Event) -> Tenancy {
 
 fn Tenancy.apply(edit self, change: Change) {
   proved require @settlement is none
+  claim if succeeds { @household.follows(old @household, @latest, change) }
   claim if succeeds { @damage_follows(old self, change) }
   claim if succeeds {
     @moves_money_fairly(old self, change) and @settles_fairly(change)
@@ -116,6 +126,10 @@ pub fn Tenancy.debts(self) -> List<Debt> {
 }
 
 fn Tenancy.hand_over(edit self, handover: Handover) {
+  claim if succeeds {
+    @household.follows(old @household, @latest, :handover(handover))
+  }
+
   claim if succeeds { @damage_follows(old self, :handover(handover)) }
   claim if succeeds {
     @household.has(handover.arriving) and @only_adds_to(old self, handover.arriving)
