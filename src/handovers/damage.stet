@@ -3,7 +3,7 @@ import time { Date }
 import ./events { Change, DamageNote }
 import ./household { Period }
 import ./refusal { Refusal }
-import ./terms { Amount, DamageId, Money, Tenant, only_if }
+import ./terms { Amount, DamageId, Money, Room, Tenant, only_if }
 
 pub type Damage {
   pub readonly id: DamageId,
@@ -23,8 +23,9 @@ pub data Part { tenant: Tenant, amount: Amount }
 // Blames those whom the note names, or else the room's occupant, or else the whole house.
 pub fn Damage.new(note: DamageNote, happened: Date, period: Period) -> Damage {
   require not period.residents.is_empty()
+  claim fails == note.caused_by.any(tenant => not period.residents.has(tenant))
   claim if succeeds {
-    result.id == note.id and result.residents == period.residents.keys()
+    result.records(note, happened, period.residents, :inspection)
   }
 
   residents = period.residents.keys()
@@ -42,11 +43,35 @@ pub fn Damage.new(note: DamageNote, happened: Date, period: Period) -> Damage {
   Damage { id: note.id, happened, estimate: note.estimate, residents, answerable }
 }
 
-// Says that this is the same damage as before, and that the change made any new acceptance.
-pub spec fn Damage.follows(self, before: Damage, id: DamageId, change: Change) -> Bool {
-  @happened == before.happened and @residents == before.residents and every tenant in @accepted_by {
-    before.accepted_by.has(tenant) or change.accepts(tenant, id)
-  }
+// Says that this is the damage in the note, as the change that came with the note left it.
+pub spec fn Damage.records(
+  self,
+  note: DamageNote,
+  happened: Date,
+  residents: Map<Tenant, Room>,
+  change: Change,
+) -> Bool {
+  @id == note.id
+    and @happened == happened
+    and @estimate == note.estimate
+    and @residents == residents.keys()
+    and @answerable == note.falls_on(residents).map(tenant => change.bearer_after(tenant, @id))
+    and @is_repaired == change.repairs(@id)
+    and every tenant in @accepted_by { change.accepts(tenant, @id) }
+}
+
+// Says that this is the same damage as before, and that only the change has accepted or repaired
+// it.
+pub spec fn Damage.follows(self, before: Damage, change: Change) -> Bool {
+  @id == before.id
+    and @happened == before.happened
+    and @estimate == before.estimate
+    and @residents == before.residents
+    and @answerable == before.answerable.map(tenant => change.bearer_after(tenant, @id))
+    and @is_repaired == (before.is_repaired or change.repairs(@id))
+    and every tenant in @accepted_by {
+      before.accepted_by.has(tenant) or change.accepts(tenant, @id)
+    }
 }
 
 pub fn Damage.is_open_against(self, tenant: Tenant) -> Bool {

@@ -18,6 +18,18 @@ pub data DamageNote is Json {
   happened: Date? = none,  // for damage that's found late
 }
 
+// Those whom the note makes answerable, of the people who lived there when the damage happened.
+pub spec fn DamageNote.falls_on(self, residents: Map<Tenant, Room>) -> [Tenant] {
+  everyone = residents.keys()
+  if not @caused_by.is_empty() {
+    everyone.filter(tenant => @caused_by.has(tenant))
+  } else if everyone.any(tenant => residents.get(tenant) == @room) {
+    everyone.filter(tenant => residents.get(tenant) == @room)
+  } else {
+    everyone
+  }
+}
+
 pub type Change =
   | inspection
   | handover(Handover)
@@ -52,6 +64,21 @@ pub spec fn Change.accepts(self, tenant: Tenant, id: DamageId) -> Bool {
     :acceptance(acceptance) => acceptance.tenant == tenant and acceptance.of == id
     else => false
   }
+}
+
+// Who bears the tenant's part of some damage after the change.
+pub spec fn Change.bearer_after(self, tenant: Tenant, id: DamageId) -> Tenant {
+  match self {
+    :handover(handover) if tenant == handover.leaving and handover.accepts.has(id) =>
+      handover.arriving
+    :acceptance(acceptance) if tenant == acceptance.from and id == acceptance.of =>
+      acceptance.tenant
+    else => tenant
+  }
+}
+
+pub spec fn Change.repairs(self, id: DamageId) -> Bool {
+  self is :repair(repair) and repair.of == id
 }
 
 pub data Handover is Json {

@@ -13,17 +13,42 @@ pub spec fn Tenancy.moves_money_fairly(self, was: Tenancy, change: Change) -> Bo
     }
 }
 
-// Damage is tied for good to those who lived there when it happened. A Damage lets anyone else be
-// answerable only if they're in `accepted_by`, which takes an event that names them and it.
+// Damage is never lost or made up, and is tied for good to those who lived there when it happened.
+// Blame moves only to someone whom an event names as accepting it.
 pub spec fn Tenancy.blames_fairly(self, was: Tenancy, event: Event) -> Bool {
-  every id, damage in @damage {
-    match was.damage.get(id) {
-      some(before) => damage.follows(before, id, event.change)
-      none => damage.happened <= event.date
-        and damage.residents == was.household.period_on(damage.happened).residents.keys()
-        and every tenant in damage.accepted_by { event.change.accepts(tenant, id) }
-    }
+  @keeps_damage(was, event.change) and @notes_damage(was, event.damage, event.date, event.change)
+}
+
+spec fn Tenancy.keeps_damage(self, was: Tenancy, change: Change) -> Bool {
+  every id, before in was.damage {
+    @damage.get(id) is some(damage) and damage.follows(before, change)
   }
+}
+
+spec fn Tenancy.notes_damage(
+  self,
+  was: Tenancy,
+  notes: [DamageNote],
+  day: Date,
+  change: Change,
+) -> Bool {
+  (every id, _ in @damage { was.damage.has(id) or notes.any(note => note.id == id) })
+    and every note in notes {
+      not was.damage.has(note.id) and @has_noted(note, was.household, day, change)
+    }
+}
+
+spec fn Tenancy.has_noted(
+  self,
+  note: DamageNote,
+  household: Household,
+  day: Date,
+  change: Change,
+) -> Bool {
+  happened = note.happened else day
+  happened <= day
+    and @damage.get(note.id) is some(damage)
+    and damage.records(note, happened, household.residents_on(happened), change)
 }
 
 // The end divides the tenants' real shares, and charges just what was approved, to the right
@@ -52,7 +77,5 @@ spec fn Tenancy.no_former_tenant_gains(self, was: Tenancy) -> Bool {
 }
 
 spec fn Tenancy.damage_follows(self, was: Tenancy, change: Change) -> Bool {
-  every id, damage in @damage {
-    was.damage.get(id) is some(before) and damage.follows(before, id, change)
-  }
+  @keeps_damage(was, change) and every id, _ in @damage { was.damage.has(id) }
 }

@@ -1,5 +1,5 @@
 // A shared tenancy, from its first contributions to its settlement. Callers start here.
-part rules
+part rules, lemmas
 
 import time { Date }
 import ./damage { Damage }
@@ -19,6 +19,7 @@ pub type Tenancy {
   pub readonly settlement: Settlement? = none,         // none until the tenancy ends
 }
   claim @household.now.began <= @latest
+  claim every id, damage in @damage { damage.id == id }
 
 // Money in a room's part of the deposit that its occupant has yet to buy. If the room is empty,
 // there's no buyer until someone moves in.
@@ -71,15 +72,11 @@ pub fn Tenancy.after(take self, event: Event) -> Tenancy {
   if @settlement is not none { fail Refusal.already_ended }
   if event.date < @latest { fail Refusal.out_of_order(@latest) }
   @latest = event.date
-  for note in event.damage {
-    invariant @blames_fairly(old self, event)
-    invariant every id, _ in (old self).damage { @damage.has(id) }
-
-    @note_damage(note)
-  }
-
+  @note_all(event.damage)
+  spec noted = self
   @apply(event.change)
   @offset_debts()
+  proof blame_carries_through(old self, noted, self, event)
   self
 }
 
@@ -139,8 +136,11 @@ fn Tenancy.hand_over(edit self, handover: Handover) {
 
   // Accepted damage is held back for too, since that money is what the newcomer gets for it.
   @hold_back(handover.leaving)
-  for id in handover.accepts {
-    invariant @damage_follows(old self, :handover(handover))
+  for at, id in handover.accepts {
+    invariant @damage_follows(old self, :handover(Handover {
+      ..handover,
+      accepts: handover.accepts[..at],
+    }))
 
     @accept(Acceptance { tenant: handover.arriving, from: handover.leaving, of: id })
   }
@@ -207,7 +207,26 @@ fn Tenancy.buy_out(edit self, buyout: Buyout) {
   if waives_holdback { @cover_in_order(seller) }
 }
 
+fn Tenancy.note_all(edit self, notes: [DamageNote]) {
+  claim @deposit.has_same_shares(old @deposit)
+  claim if succeeds { @keeps_damage(old self, :inspection) }
+  claim if succeeds { @notes_damage(old self, notes, @latest, :inspection) }
+
+  for at, note in notes {
+    invariant @keeps_damage(old self, :inspection)
+    invariant @notes_damage(old self, notes[..at], @latest, :inspection)
+
+    @note_damage(note)
+  }
+}
+
 fn Tenancy.note_damage(edit self, note: DamageNote) {
+  claim if succeeds {
+    not (old @damage).has(note.id)
+      and every id: DamageId { id == note.id or @damage.get(id) == (old @damage).get(id) }
+  }
+
+  claim if succeeds { @has_noted(note, @household, @latest, :inspection) }
   claim @deposit.has_same_shares(old @deposit)
 
   if @damage.has(note.id) { fail Refusal.damage_listed_twice(note.id) }
