@@ -20,6 +20,10 @@ pub type Damage {
 // One tenant's part of what some damage costs.
 pub data Part { tenant: Tenant, amount: Amount }
 
+pub spec fn total_for(parts: [Part], tenant: Tenant) -> Money {
+  parts.sum(part => only_if(part.tenant == tenant, part.amount))
+}
+
 // Blames those whom the note names, or else the room's occupant, or else the whole house.
 pub fn Damage.new(note: DamageNote, happened: Date, period: Period) -> Damage {
   require not period.residents.is_empty()
@@ -94,20 +98,44 @@ pub fn Damage.repair(edit self) {
   @is_repaired = true
 }
 
+// What the claims mean by a tenant's part of a cost.
+pub spec fn Damage.part_of(self, cost: Money, tenant: Tenant) -> Money {
+  count = @answerable.size
+  range_list(0, count).sum(at => only_if(@answerable[at] == tenant, dealt_to(at, count, cost)))
+}
+
+// What the place `at` gets if the cost is dealt out a penny at a time, round `count` places.
+pub spec fn dealt_to(at: Int, count: Int, cost: Money) -> Money {
+  if count <= 0 { 0 } else { Money.units((cost.units + count - 1 - at) / count) }
+}
+
 // Divides the cost equally. Any odd pennies fall on those who are listed first.
 pub fn Damage.parts(self, cost: Amount) -> List<Part> {
   claim result.sum(part => part.amount) == cost
   claim every part in result { @answerable.has(part.tenant) }
+  claim every tenant: Tenant { total_for(result, tenant) == @part_of(cost, tenant) }
 
-  amounts =
-    Money(cost).split_by_weights(@answerable.map(_ => 1)) else panic("someone is answerable")
+  count = @answerable.size
+  each_pays = cost.units / count
+  odd_pennies = cost.units % count
   var parts = List<Part>()
-  for at, tenant in @answerable { parts.push(Part { tenant, amount: amounts[at] }) }
+  for at, tenant in @answerable {
+    invariant parts.size == at
+    invariant parts.sum(part => part.amount).units == at * each_pays + min(at, odd_pennies)
+    invariant every done in 0..at {
+      parts[done].tenant == @answerable[done] and parts[done].amount == dealt_to(done, count, cost)
+    }
+
+    amount = Money.units(if at < odd_pennies { each_pays + 1 } else { each_pays })
+    parts.push(Part { tenant, amount })
+  }
 
   parts
 }
 
 // Returns the tenant's part of the estimate.
 pub fn Damage.estimate_for(self, tenant: Tenant) -> Amount {
+  claim result == @part_of(@estimate, tenant)
+
   @parts(@estimate).filter(part => part.tenant == tenant).sum(part => part.amount)
 }

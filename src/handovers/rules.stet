@@ -61,6 +61,8 @@ pub spec fn Tenancy.settles_fairly(self, change: Change) -> Bool {
     and settlement.spares_outsiders(@damage)
     and every tenant: Tenant {
       (settlement.shares.get(tenant) else 0) == @deposit.owned_by(tenant)
+        and settlement.leaves(tenant)
+          == @deposit.owned_by(tenant) - own_parts(@damage, end.deductions, tenant)
     }
 }
 

@@ -1,5 +1,5 @@
 // Divides the approved deductions and the rest of the deposit at the end of a tenancy.
-import ./damage { Damage, Part }
+import ./damage { Damage, Part, total_for }
 import ./events { Deduction }
 import ./refusal { Refusal }
 import ./terms { Amount, DamageId, Money, Tenant, only_if }
@@ -57,6 +57,32 @@ pub spec fn Settlement.due_to_landlord(self) -> Money {
   @draws.sum(draw => draw.amount) + @shortfalls.sum(shortfall => shortfall.amount)
 }
 
+pub spec fn Settlement.charged_to(self, tenant: Tenant) -> Money {
+  @draws.sum(draw => only_if(draw.debtor == tenant, draw.amount))
+    + @shortfalls.sum(shortfall => only_if(shortfall.debtor == tenant, shortfall.amount))
+}
+
+// The tenant's refund, plus what housemates owe them, less what they owe anyone.
+pub spec fn Settlement.leaves(self, tenant: Tenant) -> Money {
+  (@refunds.get(tenant) else 0)
+    + @draws.sum(draw => only_if(draw.owner == tenant and draw.debtor != tenant, draw.amount))
+    - @draws.sum(draw => only_if(draw.debtor == tenant and draw.owner != tenant, draw.amount))
+    - @shortfalls.sum(shortfall => only_if(shortfall.debtor == tenant, shortfall.amount))
+}
+
+// The tenant's equal part of each deduction that they're answerable for.
+pub spec fn own_parts(
+  noted: Map<DamageId, Damage>,
+  deductions: [Deduction],
+  tenant: Tenant,
+) -> Money {
+  deductions.sum(deduction => own_part(noted, deduction, tenant))
+}
+
+pub spec fn own_part(noted: Map<DamageId, Damage>, deduction: Deduction, tenant: Tenant) -> Money {
+  if noted.get(deduction.of) is some(damage) { damage.part_of(deduction.amount, tenant) } else { 0 }
+}
+
 // Only those who are answerable for some damage are charged for it, and the only other money that
 // it touches is that of people who lived there at the time.
 pub spec fn Settlement.spares_outsiders(self, noted: Map<DamageId, Damage>) -> Bool {
@@ -84,6 +110,19 @@ pub fn Settlement.new(
     result.due_to_landlord() == deductions.sum(deduction => deduction.amount)
   }
 
+  claim if succeeds {
+    every tenant: Tenant {
+      result.charged_to(tenant) == own_parts(noted, deductions, tenant)
+    }
+  }
+
+  // Whoever covers for whom, nobody ends up paying more or less than their own parts.
+  claim if succeeds {
+    every tenant: Tenant {
+      result.leaves(tenant) == (shares.get(tenant) else 0) - own_parts(noted, deductions, tenant)
+    }
+  }
+
   check_deductions(noted, deductions)
 
   // The newest damage is paid for first. Otherwise old damage could use up a long-standing tenant's
@@ -95,6 +134,9 @@ pub fn Settlement.new(
   var settlement = Settlement { shares, refunds: shares }
   for at, deduction in newest_first {
     invariant settlement.due_to_landlord() == newest_first[..at].sum(done => done.amount)
+    invariant every tenant: Tenant {
+      settlement.charged_to(tenant) == own_parts(noted, newest_first[..at], tenant)
+    }
 
     settlement.deduct(noted, deduction)
   }
@@ -117,6 +159,9 @@ fn Settlement.deduct(edit self, noted: Map<DamageId, Damage>, deduction: Deducti
   proved require @spares_outsiders(noted)
   claim identical(@shares, old @shares) and @spares_outsiders(noted)
   claim @due_to_landlord() == (old self).due_to_landlord() + deduction.amount
+  claim every tenant: Tenant {
+    @charged_to(tenant) == (old self).charged_to(tenant) + own_part(noted, deduction, tenant)
+  }
 
   damage = noted[deduction.of]
   parts = damage.parts(deduction.amount)
@@ -126,6 +171,10 @@ fn Settlement.deduct(edit self, noted: Map<DamageId, Damage>, deduction: Deducti
     invariant every gap in gaps { damage.answerable.has(gap.tenant) }
     invariant @due_to_landlord() + gaps.sum(gap => gap.amount)
       == (old self).due_to_landlord() + parts[..at].sum(done => done.amount)
+    invariant every tenant: Tenant {
+      @charged_to(tenant) + total_for(gaps, tenant)
+        == (old self).charged_to(tenant) + total_for(parts[..at], tenant)
+    }
 
     paid = @draw(Draw {
       damage: deduction.of,
@@ -143,6 +192,10 @@ fn Settlement.deduct(edit self, noted: Map<DamageId, Damage>, deduction: Deducti
     invariant identical(@shares, old @shares) and @spares_outsiders(noted)
     invariant @due_to_landlord() + gaps[at..].sum(rest => rest.amount)
       == (old self).due_to_landlord() + deduction.amount
+    invariant every tenant: Tenant {
+      @charged_to(tenant) + total_for(gaps[at..], tenant)
+        == (old self).charged_to(tenant) + total_for(parts, tenant)
+    }
 
     @cover(noted, deduction.of, gap)
   }
@@ -154,6 +207,9 @@ fn Settlement.cover(edit self, noted: Map<DamageId, Damage>, id: DamageId, gap: 
   proved require noted.get(id) is some(damage) and damage.answerable.has(gap.tenant)
   claim identical(@shares, old @shares) and @spares_outsiders(noted)
   claim @due_to_landlord() == (old self).due_to_landlord() + gap.amount
+  claim every tenant: Tenant {
+    @charged_to(tenant) == (old self).charged_to(tenant) + only_if(tenant == gap.tenant, gap.amount)
+  }
 
   residents = noted[id].residents
   var left: Amount = gap.amount
@@ -161,6 +217,10 @@ fn Settlement.cover(edit self, noted: Map<DamageId, Damage>, id: DamageId, gap: 
       is some(parts) {
     for at, owner in residents {
       invariant @due_to_landlord() + left == (old self).due_to_landlord() + gap.amount
+      invariant every tenant: Tenant {
+        @charged_to(tenant)
+          == (old self).charged_to(tenant) + only_if(tenant == gap.tenant, gap.amount - left)
+      }
 
       left -= @draw(Draw { damage: id, owner, debtor: gap.tenant, amount: parts[at] })
     }

@@ -7,7 +7,7 @@ import ./deposit { Deposit, Stake }
 import ./events { Acceptance, Buyout, Change, DamageNote, Event, Handover, RentChange, Start }
 import ./household { Household }
 import ./refusal { Refusal }
-import ./settlement { Settlement }
+import ./settlement { Settlement, own_parts }
 import ./terms { Amount, DamageId, Money, Room, Tenant, only_if }
 
 pub type Tenancy {
