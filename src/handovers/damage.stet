@@ -85,6 +85,9 @@ pub fn Damage.is_open_against(self, tenant: Tenant) -> Bool {
 // Makes `to` answerable in place of `from`.
 pub fn Damage.pass_on(edit self, from: Tenant, to: Tenant) {
   claim if succeeds { @answerable.has(to) and not @answerable.has(from) }
+  claim every tenant: Tenant {
+    tenant == from or @part_of(@estimate, tenant) >= (old self).part_of(@estimate, tenant)
+  }
 
   if @is_repaired { fail Refusal.already_repaired(@id) }
   if not @answerable.has(from) { fail Refusal.not_answerable(from, @id) }
@@ -100,8 +103,12 @@ pub fn Damage.repair(edit self) {
 
 // What the claims mean by a tenant's part of a cost.
 pub spec fn Damage.part_of(self, cost: Money, tenant: Tenant) -> Money {
-  count = @answerable.size
-  range_list(0, count).sum(at => only_if(@answerable[at] == tenant, dealt_to(at, count, cost)))
+  equal_part(@answerable, cost, tenant)
+}
+
+pub spec fn equal_part(bearers: [Tenant], cost: Money, tenant: Tenant) -> Money {
+  range_list(0, bearers.size)
+    .sum(at => only_if(bearers[at] == tenant, dealt_to(at, bearers.size, cost)))
 }
 
 // What the place `at` gets if the cost is dealt out a penny at a time, round `count` places.

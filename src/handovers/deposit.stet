@@ -26,6 +26,27 @@ pub spec fn Deposit.has_same_shares(self, other: Deposit) -> Bool {
     and every tenant: Tenant { @owned_by(tenant) == other.owned_by(tenant) }
 }
 
+// What the claims mean by a holdback.
+pub spec fn Deposit.held_for(self, owner: Tenant, damage: DamageId) -> Money {
+  @stakes.entry_list().sum(entry => only_if(entry.key.is_holdback(owner, damage), entry.value))
+}
+
+pub spec fn Stake.is_holdback(self, owner: Tenant, damage: DamageId) -> Bool {
+  @owner == owner and @held_for == damage
+}
+
+pub spec fn Deposit.has_same_holdbacks(self, other: Deposit) -> Bool {
+  every owner: Tenant {
+    every id: DamageId { @held_for(owner, id) == other.held_for(owner, id) }
+  }
+}
+
+pub spec fn Deposit.holds_back_no_more(self, other: Deposit) -> Bool {
+  every owner: Tenant {
+    every id: DamageId { @held_for(owner, id) <= other.held_for(owner, id) }
+  }
+}
+
 pub fn Deposit.share(self, tenant: Tenant) -> Amount {
   claim result == @owned_by(tenant)
 
@@ -60,6 +81,7 @@ pub fn Deposit.stakes_of(self, owner: Tenant) -> List<Stake> {
 }
 
 pub fn Deposit.pay_in(edit self, stake: Stake, amount: Amount) {
+  claim if stake.held_for is none { @has_same_holdbacks(old self) }
   claim if succeeds { @protected == old @protected + amount }
   claim if succeeds {
     every tenant: Tenant {
@@ -77,6 +99,13 @@ fn Deposit.add(edit self, stake: Stake, amount: Amount) {
     @owned_by(tenant) == (old self).owned_by(tenant) + only_if(tenant == stake.owner, amount)
   }
 
+  claim every owner: Tenant {
+    every id: DamageId {
+      @held_for(owner, id)
+        == (old self).held_for(owner, id) + only_if(stake.is_holdback(owner, id), amount)
+    }
+  }
+
   if amount == 0 { return }
   @protected += amount
   @stakes.get_or_insert(stake, 0) += amount
@@ -88,6 +117,13 @@ pub fn Deposit.pay_out(edit self, stake: Stake, limit: Amount) -> Amount {
   claim @protected == old @protected - result
   claim every tenant: Tenant {
     @owned_by(tenant) == (old self).owned_by(tenant) - only_if(tenant == stake.owner, result)
+  }
+
+  claim every owner: Tenant {
+    every id: DamageId {
+      @held_for(owner, id)
+        == (old self).held_for(owner, id) - only_if(stake.is_holdback(owner, id), result)
+    }
   }
 
   balance = @balance(stake)
@@ -106,6 +142,18 @@ pub fn Deposit.move(edit self, from: Stake, to: Stake, limit: Amount) -> Amount 
       == (old self).owned_by(tenant) + only_if(tenant == to.owner, result)
   }
 
+  claim every stake: Stake {
+    @balance(stake) + only_if(stake == from, result)
+      == (old self).balance(stake) + only_if(stake == to, result)
+  }
+
+  claim every owner: Tenant {
+    every id: DamageId {
+      @held_for(owner, id) + only_if(from.is_holdback(owner, id), result)
+        == (old self).held_for(owner, id) + only_if(to.is_holdback(owner, id), result)
+    }
+  }
+
   amount = @pay_out(from, limit)
   @add(to, amount)
   amount
@@ -122,6 +170,7 @@ pub fn Deposit.sell(
   require every stake in stakes { stake.owner == seller }
   claim result <= limit
   claim @protected == old @protected
+  claim @holds_back_no_more(old self)
   claim every tenant: Tenant {
     @owned_by(tenant) + only_if(tenant == seller, result)
       == (old self).owned_by(tenant) + only_if(tenant == buyer, result)
@@ -136,6 +185,8 @@ pub fn Deposit.sell(
 }
 
 pub fn Deposit.held_back(self, owner: Tenant, damage: DamageId) -> Amount {
+  claim result == @held_for(owner, damage)
+
   var held: Amount = 0
   for stake, amount in @stakes {
     if stake.owner == owner and stake.held_for == damage { held += amount }
@@ -155,25 +206,73 @@ pub fn Deposit.hold_back(
 ) {
   require every stake in sources { stake.owner == owner }
   claim @has_same_shares(old self)
+  claim every tenant: Tenant {
+    every id: DamageId {
+      @held_for(tenant, id)
+        <= max((old self).held_for(tenant, id), only_if(tenant == owner and id == damage, wanted))
+    }
+  }
 
   var missing: Amount = max(wanted - @held_back(owner, damage), 0)
   for stake in sources {
+    invariant @held_for(owner, damage) + missing <= max((old self).held_for(owner, damage), wanted)
+    invariant every tenant: Tenant {
+      every id: DamageId {
+        (tenant == owner and id == damage)
+          or @held_for(tenant, id) <= (old self).held_for(tenant, id)
+      }
+    }
+
     missing -= @move(stake, Stake { ..stake, held_for: damage }, missing)
   }
 }
 
 // Frees all that's held back for the damage.
 pub fn Deposit.release(edit self, damage: DamageId) {
-  claim @has_same_shares(old self)
+  claim @has_same_shares(old self) and @holds_back_no_more(old self)
+  claim every owner: Tenant { @held_for(owner, damage) == 0 }
 
-  for entry in @stakes.entry_list().filter(entry => entry.key.held_for == damage) {
+  held = @stakes.entry_list().filter(entry => entry.key.held_for == damage)
+  for at, entry in held {
+    invariant every rest in held[at..] { @balance(rest.key) == rest.value }
+    invariant every owner: Tenant {
+      @held_for(owner, damage)
+        == held[at..].sum(rest => only_if(rest.key.owner == owner, rest.value))
+    }
+
     _ = @move(entry.key, Stake { ..entry.key, held_for: none }, entry.value)
+  }
+}
+
+// Gives `to` all that's held back from `from` for the damage, as free money.
+pub fn Deposit.pass_on(edit self, from: Tenant, to: Tenant, damage: DamageId) {
+  spec amount = (old self).held_for(from, damage)
+
+  claim @protected == old @protected and @holds_back_no_more(old self)
+  claim @held_for(from, damage) == 0
+  claim every tenant: Tenant {
+    @owned_by(tenant) + only_if(tenant == from, amount)
+      == (old self).owned_by(tenant) + only_if(tenant == to, amount)
+  }
+
+  held =
+    @stakes.entry_list().filter(entry => entry.key.owner == from and entry.key.held_for == damage)
+  for at, entry in held {
+    invariant every rest in held[at..] { @balance(rest.key) == rest.value }
+    invariant @held_for(from, damage) == held[at..].sum(rest => rest.value)
+    invariant every tenant: Tenant {
+      @owned_by(tenant) + only_if(tenant == from, amount - @held_for(from, damage))
+        == (old self).owned_by(tenant) + only_if(tenant == to, amount - @held_for(from, damage))
+    }
+
+    _ = @move(entry.key, Stake { owner: to, room: entry.key.room }, entry.value)
   }
 }
 
 // Returns up to `limit` of the owner's free money to them, and says how much that was.
 pub fn Deposit.repay(edit self, owner: Tenant, limit: Amount) -> Amount {
   claim result <= limit and @protected == old @protected - result
+  claim @has_same_holdbacks(old self)
   claim every tenant: Tenant {
     @owned_by(tenant) == (old self).owned_by(tenant) - only_if(tenant == owner, result)
   }
@@ -188,7 +287,7 @@ pub fn Deposit.repay(edit self, owner: Tenant, limit: Amount) -> Amount {
 
 // Has two stakes trade rooms as far as the smaller one goes, which cancels two opposite debts.
 pub fn Deposit.offset(edit self, first: Stake, second: Stake) {
-  claim @has_same_shares(old self)
+  claim @has_same_shares(old self) and @has_same_holdbacks(old self)
 
   amount = @move(first, Stake { ..first, room: second.room }, @balance(second))
   _ = @move(second, Stake { ..second, room: first.room }, amount)
@@ -196,7 +295,7 @@ pub fn Deposit.offset(edit self, first: Stake, second: Stake) {
 
 // Brings each room's part toward its target, by moving the `movable` stakes in that order.
 pub fn Deposit.divide(edit self, targets: Map<Room, Money>, movable: [Stake]) {
-  claim @has_same_shares(old self)
+  claim @has_same_shares(old self) and @has_same_holdbacks(old self)
 
   var missing = copy targets  // This is negative for a room that has too much.
   for stake, amount in @stakes { missing[stake.room] -= amount }

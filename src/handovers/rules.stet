@@ -1,6 +1,12 @@
 // What a Tenancy's claims say that each event does. None of this is run.
 part of tenancy
 
+// The tenant's part of the estimate, or 0 if there's no such damage or it has been repaired.
+pub spec fn Tenancy.open_part(self, tenant: Tenant, id: DamageId) -> Money {
+  damage = @damage.get(id) else return 0
+  only_if(not damage.is_repaired, damage.part_of(damage.estimate, tenant))
+}
+
 // A former tenant's share never grows, and a buyout takes just what was paid off the seller's.
 pub spec fn Tenancy.moves_money_fairly(self, was: Tenancy, change: Change) -> Bool {
   (change is :rent_change(_) or @deposit.protected == was.deposit.protected)

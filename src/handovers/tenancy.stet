@@ -20,6 +20,10 @@ pub type Tenancy {
 }
   claim @household.now.began <= @latest
   claim every id, damage in @damage { damage.id == id }
+  // No more is held back from anyone than their part of the estimate.
+  claim every tenant: Tenant {
+    every id: DamageId { @deposit.held_for(tenant, id) <= @open_part(tenant, id) }
+  }
 
 // Money in a room's part of the deposit that its occupant has yet to buy. If the room is empty,
 // there's no buyer until someone moves in.
@@ -251,9 +255,7 @@ fn Tenancy.accept(edit self, acceptance: Acceptance) {
   _ = @household.room_of(tenant)
   edit damage = @damage.get(id) else fail Refusal.unknown_damage(id)
   damage.pass_on(from, tenant)
-
-  held = @deposit.stakes_of(from).filter(stake => stake.held_for == id)
-  _ = @deposit.sell(from, tenant, held, @deposit.held_back(from, id))
+  @deposit.pass_on(from, tenant, id)
 }
 
 fn Tenancy.repair(edit self, id: DamageId) {
