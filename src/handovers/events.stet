@@ -1,11 +1,19 @@
 // What the protection service is told about a tenancy.
 import json { Json }
 import time { Date }
-import ./terms { Amount, DamageId, Room, Tenant }
+import ./terms { Amount, DamageId, Money, Room, Tenant, only_if }
 
 pub data Start is Json { date: Date, rooms: List<Rent>, contributions: List<Contribution> }
 pub data Rent is Json { room: Room, rent: Amount }
 pub data Contribution is Json { tenant: Tenant, room: Room, amount: Amount }
+
+pub spec fn Start.paid_by(self, tenant: Tenant) -> Money {
+  @contributions.sum(paid => only_if(paid.tenant == tenant, paid.amount))
+}
+
+pub spec fn Start.houses(self, tenant: Tenant) -> Bool {
+  @contributions.any(paid => paid.tenant == tenant)
+}
 
 // The damage is noted just before the change takes effect.
 pub data Event { date: Date, change: Change, damage: List<DamageNote> = [] }
@@ -81,6 +89,22 @@ pub spec fn Change.repairs(self, id: DamageId) -> Bool {
   self is :repair(repair) and repair.of == id
 }
 
+// The cash that the tenant pays in the change, less what they receive.
+pub spec fn Change.paid_by(self, tenant: Tenant) -> Money {
+  match self {
+    :buyout(buyout) => only_if(tenant == buyout.buyer, buyout.amount)
+      - only_if(tenant == buyout.seller, buyout.amount)
+    :rent_change(rents) => total_of(rents.top_ups, tenant) - total_of(rents.repayments, tenant)
+    else => 0
+  }
+}
+
+// The cash that goes into protection, less what comes out.
+pub spec fn Change.paid_in(self) -> Money {
+  :rent_change(rents) = self else return 0
+  rents.top_ups.sum(paid => paid.amount) - rents.repayments.sum(paid => paid.amount)
+}
+
 pub data Handover is Json {
   leaving: Tenant,
   arriving: Tenant,
@@ -104,6 +128,10 @@ pub data RentChange is Json {
 }
 
 pub data Payment is Json { tenant: Tenant, amount: Amount }
+
+pub spec fn total_of(payments: [Payment], tenant: Tenant) -> Money {
+  payments.sum(paid => only_if(paid.tenant == tenant, paid.amount))
+}
 
 // A private payment, which buys this much of the seller's share.
 pub data Buyout is Json {

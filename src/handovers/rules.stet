@@ -7,16 +7,47 @@ pub spec fn Tenancy.open_part(self, tenant: Tenant, id: DamageId) -> Money {
   only_if(not damage.is_repaired, damage.part_of(damage.estimate, tenant))
 }
 
-// A former tenant's share never grows, and a buyout takes just what was paid off the seller's.
-pub spec fn Tenancy.moves_money_fairly(self, was: Tenancy, change: Change) -> Bool {
-  (change is :rent_change(_) or @deposit.protected == was.deposit.protected)
-    and every tenant: Tenant {
-      (@household.has(tenant) or @deposit.owned_by(tenant) <= was.deposit.owned_by(tenant))
-        and if change is :buyout(buyout) {
-          @deposit.owned_by(tenant) + only_if(tenant == buyout.seller, buyout.amount)
-            == was.deposit.owned_by(tenant) + only_if(tenant == buyout.buyer, buyout.amount)
-        }
-    }
+// Each share changes by just the cash that its owner pays or receives, unless damage is accepted.
+pub spec fn Tenancy.moves_money_fairly(self, was: Tenancy, event: Event) -> Bool {
+  @deposit.protected == was.deposit.protected + event.change.paid_in() and match event.change {
+    :handover(handover) => @passes_at_most(
+      was,
+      handover.leaving,
+      handover.arriving,
+      handover.accepts.sum(id => was.part_once_noted(event, handover.leaving, id)),
+    )
+    :acceptance(acceptance) => @passes_at_most(
+      was,
+      acceptance.from,
+      acceptance.tenant,
+      was.part_once_noted(event, acceptance.from, acceptance.of),
+    )
+    else => every tenant: Tenant { @gain(was, tenant) == event.change.paid_by(tenant) }
+  }
+}
+
+pub spec fn Tenancy.gain(self, was: Tenancy, tenant: Tenant) -> Money {
+  @deposit.owned_by(tenant) - was.deposit.owned_by(tenant)
+}
+
+// Says that no more than `limit` went from one share to another, and that no other share changed.
+spec fn Tenancy.passes_at_most(self, was: Tenancy, from: Tenant, to: Tenant, limit: Money) -> Bool {
+  passed = @gain(was, to)
+  0 <= passed <= limit and every tenant: Tenant {
+    @gain(was, tenant) == only_if(tenant == to, passed) - only_if(tenant == from, passed)
+  }
+}
+
+// The tenant's part of the estimate, for damage that's been noted or that the event is about to
+// note.
+spec fn Tenancy.part_once_noted(self, event: Event, tenant: Tenant, id: DamageId) -> Money {
+  note = event.damage.first_where(note => note.id == id) else return @open_part(tenant, id)
+  residents = @household.residents_on(note.happened else event.date)
+  equal_part(note.falls_on(residents), note.estimate, tenant)
+}
+
+pub spec fn Tenancy.no_former_tenant_gains(self, was: Tenancy) -> Bool {
+  every tenant: Tenant { @household.has(tenant) or @gain(was, tenant) <= 0 }
 }
 
 // Damage is never lost or made up, and is tied for good to those who lived there when it happened.
@@ -70,18 +101,6 @@ pub spec fn Tenancy.settles_fairly(self, change: Change) -> Bool {
         and settlement.leaves(tenant)
           == @deposit.owned_by(tenant) - own_parts(@damage, end.deductions, tenant)
     }
-}
-
-spec fn Tenancy.only_adds_to(self, was: Tenancy, gainer: Tenant) -> Bool {
-  @deposit.protected == was.deposit.protected and every tenant: Tenant {
-    tenant == gainer or @deposit.owned_by(tenant) <= was.deposit.owned_by(tenant)
-  }
-}
-
-spec fn Tenancy.no_former_tenant_gains(self, was: Tenancy) -> Bool {
-  every tenant: Tenant {
-    @household.has(tenant) or @deposit.owned_by(tenant) <= was.deposit.owned_by(tenant)
-  }
 }
 
 spec fn Tenancy.damage_follows(self, was: Tenancy, change: Change) -> Bool {

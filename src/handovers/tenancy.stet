@@ -2,9 +2,11 @@
 part rules, lemmas
 
 import time { Date }
-import ./damage { Damage }
+import ./damage { Damage, equal_part }
 import ./deposit { Deposit, Stake }
-import ./events { Acceptance, Buyout, Change, DamageNote, Event, Handover, RentChange, Start }
+import ./events {
+  Acceptance, Buyout, Change, DamageNote, Event, Handover, RentChange, Repair, Start, total_of,
+}
 import ./household { Household }
 import ./refusal { Refusal }
 import ./settlement { Settlement, own_parts }
@@ -32,6 +34,17 @@ pub data Debt { room: Room, seller: Tenant, buyer: Tenant?, amount: Amount }
 pub fn Tenancy.new(start: Start) -> Tenancy {
   claim if succeeds {
     result.deposit.protected == start.contributions.sum(paid => paid.amount)
+  }
+
+  claim if succeeds {
+    every tenant: Tenant {
+      result.deposit.owned_by(tenant) == start.paid_by(tenant)
+        and result.household.has(tenant) == start.houses(tenant)
+    }
+  }
+
+  claim if succeeds {
+    result.household.earlier.is_empty() and result.damage.is_empty() and result.settlement is none
   }
 
   household = Household.new(
@@ -69,7 +82,13 @@ pub fn Tenancy.after(take self, event: Event) -> Tenancy {
     result.household.follows((old self).household, event.date, event.change)
   }
 
-  claim if succeeds { result.moves_money_fairly(old self, event.change) }
+  claim if succeeds { result.moves_money_fairly(old self, event) }
+  claim if succeeds { result.no_former_tenant_gains(old self) }
+  claim if succeeds and event.change is :acceptance(acceptance) and event.damage.is_empty() {
+    result.gain(old self, acceptance.tenant)
+      == (old self).deposit.held_for(acceptance.from, acceptance.of)
+  }
+
   claim if succeeds { result.blames_fairly(old self, event) }
   claim if succeeds { result.settles_fairly(event.change) }
 
@@ -81,6 +100,7 @@ pub fn Tenancy.after(take self, event: Event) -> Tenancy {
   @apply(event.change)
   @offset_debts()
   proof blame_carries_through(old self, noted, self, event)
+  proof money_carries_through(old self, noted, self, event)
   self
 }
 
@@ -89,7 +109,12 @@ fn Tenancy.apply(edit self, change: Change) {
   claim if succeeds { @household.follows(old @household, @latest, change) }
   claim if succeeds { @damage_follows(old self, change) }
   claim if succeeds {
-    @moves_money_fairly(old self, change) and @settles_fairly(change)
+    @moves_money_fairly(old self, Event { date: @latest, change }) and @settles_fairly(change)
+  }
+
+  claim if succeeds { @no_former_tenant_gains(old self) }
+  claim if succeeds and change is :acceptance(acceptance) {
+    @gain(old self, acceptance.tenant) == (old @deposit).held_for(acceptance.from, acceptance.of)
   }
 
   day = @latest
@@ -133,7 +158,14 @@ fn Tenancy.hand_over(edit self, handover: Handover) {
 
   claim if succeeds { @damage_follows(old self, :handover(handover)) }
   claim if succeeds {
-    @household.has(handover.arriving) and @only_adds_to(old self, handover.arriving)
+    @household.has(handover.arriving)
+      and @deposit.protected == old @deposit.protected
+      and @passes_at_most(
+        old self,
+        handover.leaving,
+        handover.arriving,
+        handover.accepts.sum(id => (old self).open_part(handover.leaving, id)),
+      )
   }
 
   @household.hand_over(@latest, handover.leaving, handover.arriving)
@@ -146,12 +178,26 @@ fn Tenancy.hand_over(edit self, handover: Handover) {
       accepts: handover.accepts[..at],
     }))
 
+    invariant every other: DamageId {
+      @open_part(handover.leaving, other) <= (old self).open_part(handover.leaving, other)
+    }
+
+    invariant @passes_at_most(
+      old self,
+      handover.leaving,
+      handover.arriving,
+      handover.accepts[..at].sum(done => (old self).open_part(handover.leaving, done)),
+    )
+
     @accept(Acceptance { tenant: handover.arriving, from: handover.leaving, of: id })
   }
 }
 
 fn Tenancy.change_rents(edit self, change: RentChange) {
   claim if succeeds { @no_former_tenant_gains(old self) }
+  claim if succeeds {
+    @moves_money_fairly(old self, Event { date: @latest, change: :rent_change(change) })
+  }
 
   var changed = Set<Room>()
   for listed in change.rents {
@@ -160,14 +206,27 @@ fn Tenancy.change_rents(edit self, change: RentChange) {
     @rents[listed.room] = listed.rent
   }
 
-  for paid in change.top_ups {
+  for at, paid in change.top_ups {
+    invariant @deposit.protected
+      == old @deposit.protected + change.top_ups[..at].sum(done => done.amount)
+    invariant every tenant: Tenant {
+      @gain(old self, tenant) == total_of(change.top_ups[..at], tenant)
+    }
+
     @deposit.pay_in(
       Stake { owner: paid.tenant, room: @household.room_of(paid.tenant) },
       paid.amount,
     )
   }
 
-  for paid in change.repayments {
+  spec topped_up = self
+  for at, paid in change.repayments {
+    invariant @deposit.protected
+      == topped_up.deposit.protected - change.repayments[..at].sum(done => done.amount)
+    invariant every tenant: Tenant {
+      @gain(topped_up, tenant) == -total_of(change.repayments[..at], tenant)
+    }
+
     @household.check_known(paid.tenant)
     repaid = @deposit.repay(paid.tenant, paid.amount)
     if repaid < paid.amount { fail Refusal.more_than_free(paid.tenant, repaid) }
@@ -195,6 +254,11 @@ fn Tenancy.divide_by_rent(edit self) {
 }
 
 fn Tenancy.buy_out(edit self, buyout: Buyout) {
+  claim if succeeds { @household.has(buyout.buyer) }
+  claim if succeeds {
+    @moves_money_fairly(old self, Event { date: @latest, change: :buyout(buyout) })
+  }
+
   Buyout { buyer, seller, amount, waives_holdback } = buyout
   buyers_room = @household.room_of(buyer)
   @household.check_known(seller)
@@ -212,6 +276,7 @@ fn Tenancy.buy_out(edit self, buyout: Buyout) {
 }
 
 fn Tenancy.note_all(edit self, notes: [DamageNote]) {
+  claim if notes.is_empty() { identical(self, old self) }
   claim @deposit.has_same_shares(old @deposit)
   claim if succeeds { @keeps_damage(old self, :inspection) }
   claim if succeeds { @notes_damage(old self, notes, @latest, :inspection) }
@@ -248,7 +313,19 @@ fn Tenancy.note_damage(edit self, note: DamageNote) {
 fn Tenancy.accept(edit self, acceptance: Acceptance) {
   claim if succeeds { @damage_follows(old self, :acceptance(acceptance)) }
   claim if succeeds {
-    @household.has(acceptance.tenant) and @only_adds_to(old self, acceptance.tenant)
+    @household.has(acceptance.tenant) and @deposit.protected == old @deposit.protected
+  }
+
+  claim if succeeds {
+    held = (old @deposit).held_for(acceptance.from, acceptance.of)
+    @gain(old self, acceptance.tenant) == held
+      and @passes_at_most(old self, acceptance.from, acceptance.tenant, held)
+  }
+
+  claim if succeeds {
+    every id: DamageId {
+      @open_part(acceptance.from, id) <= (old self).open_part(acceptance.from, id)
+    }
   }
 
   Acceptance { tenant, from, of: id } = acceptance
@@ -259,6 +336,9 @@ fn Tenancy.accept(edit self, acceptance: Acceptance) {
 }
 
 fn Tenancy.repair(edit self, id: DamageId) {
+  claim @deposit.has_same_shares(old @deposit)
+  claim if succeeds { @damage_follows(old self, :repair(Repair { of: id })) }
+
   edit damage = @damage.get(id) else fail Refusal.unknown_damage(id)
   damage.repair()
   answerable = copy damage.answerable
