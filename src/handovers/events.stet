@@ -52,6 +52,22 @@ pub type Change =
 
 pub Change is Json { tag = :member("type") }
 
+pub spec fn Change.brings_in(self, tenant: Tenant) -> Bool {
+  match self {
+    :handover(handover) => handover.arriving == tenant
+    :move_in(move) => move.tenant == tenant
+    else => false
+  }
+}
+
+pub spec fn Change.sees_out(self, tenant: Tenant) -> Bool {
+  match self {
+    :handover(handover) => handover.leaving == tenant
+    :move_out(move) => move.tenant == tenant
+    else => false
+  }
+}
+
 // The room that the tenant has after the change, or none if they don't live in the house then.
 pub spec fn Change.room_after(self, tenant: Tenant, before: Map<Tenant, Room>) -> Room? {
   match self {
@@ -70,6 +86,22 @@ pub spec fn Change.accepts(self, tenant: Tenant, id: DamageId) -> Bool {
   match self {
     :handover(handover) => handover.arriving == tenant and handover.accepts.has(id)
     :acceptance(acceptance) => acceptance.tenant == tenant and acceptance.of == id
+    else => false
+  }
+}
+
+pub spec fn Change.gives_blame_to(self, tenant: Tenant) -> Bool {
+  match self {
+    :handover(handover) => handover.arriving == tenant and not handover.accepts.is_empty()
+    :acceptance(acceptance) => acceptance.tenant == tenant
+    else => false
+  }
+}
+
+pub spec fn Change.takes_blame_from(self, tenant: Tenant) -> Bool {
+  match self {
+    :handover(handover) => handover.leaving == tenant and not handover.accepts.is_empty()
+    :acceptance(acceptance) => acceptance.from == tenant
     else => false
   }
 }

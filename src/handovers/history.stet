@@ -1,10 +1,14 @@
 // Reads a tenancy's history from JSON, and replays it.
+part history_rules, history_lemmas
+
 import format { Flat }
 import json { Json }
 import time { Date }
+import ./damage { Damage }
 import ./events { Change, DamageNote, Event, Start }
 import ./refusal { Refusal }
 import ./tenancy { Tenancy }
+import ./terms { DamageId, Money, Tenant }
 
 pub data History { start: Start, events: List<Event> }
 
@@ -34,14 +38,35 @@ pub fn History.read(source: [u8]) -> History {
 
 // Leaves out any events after `until`.
 pub fn History.replay(self, until: Date? = none) -> Tenancy {
+  spec events = up_to(@events, until)
+
+  claim if succeeds { shares_match(result, @start, events) }
+  claim if succeeds { stays_match(result, @start, events) }
+  claim if succeeds { damage_matches(result, @start, events) }
+  claim if succeeds { end_matches(result, events) }
+  claim if succeeds { spares_outsiders(result, @start, events) }
+
   if until is some(last_day) and last_day < @start.date { fail Refusal.not_started(@start.date) }
   var tenancy = Tenancy.new(@start)
   for at, event in @events {
+    invariant shares_match(tenancy, @start, up_to(@events[..at], until))
+    invariant stays_match(tenancy, @start, up_to(@events[..at], until))
+    invariant damage_matches(tenancy, @start, up_to(@events[..at], until))
+    invariant end_matches(tenancy, up_to(@events[..at], until))
+
     if until is some(last_day) and event.date > last_day { continue }
+    spec was = tenancy
+    spec done = up_to(@events[..at], until)
     tenancy = tenancy.after(event) catch reason {
       fail RefusedEvent { number: at + 1, date: event.date, reason }
     }
+
+    prove up_to(@events[..at + 1], until) == done + [event]
+    proof shares_still_match(was, tenancy, @start, done, event)
+    proof stays_still_match(was, tenancy, @start, done, event)
+    proof damage_still_matches(was, tenancy, @start, done, event)
   }
 
+  proof outsiders_are_spared(tenancy, @start, events)
   tenancy
 }

@@ -52,6 +52,9 @@ pub spec fn Household.continues(self, was: Household, last_day: Date) -> Bool {
 pub spec fn Household.follows(self, was: Household, day: Date, change: Change) -> Bool {
   @continues(was, day) and every tenant: Tenant {
     @now.residents.get(tenant) == change.room_after(tenant, was.now.residents)
+      and @now.residents.has(tenant)
+        == (change.brings_in(tenant)
+          or (was.now.residents.has(tenant) and not change.sees_out(tenant)))
   }
 }
 

@@ -1,5 +1,5 @@
 // A shared tenancy, from its first contributions to its settlement. Callers start here.
-part rules, lemmas
+part tenancy_rules, tenancy_lemmas
 
 import time { Date }
 import ./damage { Damage, equal_part }
