@@ -1,7 +1,7 @@
 // Works out the terms of a handover, without recording it.
 import time { Date }
 import ./events { DamageNote, Event, Handover }
-import ./tenancy { Debt, Tenancy }
+import ./tenancy { Debt, Tenancy, part_is_as_noted }
 import ./terms { Amount, DamageId }
 
 pub data Quote {
@@ -25,12 +25,53 @@ pub fn Quote.new(
   handover: Handover,
   noted: List<DamageNote> = [],
 ) -> Quote {
+  spec event = Event { date, change: :handover(handover), damage: noted }
+
+  claim if succeeds { result.share == tenancy.deposit.owned_by(handover.leaving) }
+
+  // The prices are the newcomer's debts once the handover is recorded.
+  claim if succeeds {
+    tenancy.after(event) returns recorded and every debt: Debt {
+      result.owed.has(debt) == (debt.buyer == handover.arriving and recorded.debts().has(debt))
+    }
+  }
+
+  // No more comes off the price than the leaver's real part of an estimate.
+  claim if succeeds {
+    every liability in result.liabilities {
+      liability.estimate == tenancy.part_once_noted(event, handover.leaving, liability.damage)
+        and liability.covered <= liability.estimate
+        and liability.is_accepted == handover.accepts.has(liability.damage)
+    }
+  }
+
+  // No damage that the leaver has a part of is left out.
+  claim if succeeds {
+    every id: DamageId {
+      tenancy.part_once_noted(event, handover.leaving, id) == 0
+        or result.liabilities.any(liability => liability.damage == id)
+    }
+  }
+
   agreed = tenancy.after(Event { date, change: :handover(handover), damage: noted })
   nothing_accepted = Handover { ..handover, accepts: [] }
   held = tenancy.after(Event { date, change: :handover(nothing_accepted), damage: noted })
 
+  prove held.blames_fairly(tenancy, Event { ..event, change: :inspection })
+  prove every id: DamageId {
+    held.open_part(handover.leaving, id) == tenancy.part_once_noted(event, handover.leaving, id)
+  } by {
+    part_is_as_noted(tenancy, held, event, handover.leaving, id)
+  }
+
   var liabilities = List<Liability>()
   for id, damage in held.damage {
+    invariant every done: DamageId {
+      _rest.has(done)
+        or held.open_part(handover.leaving, done) == 0
+        or liabilities.any(liability => liability.damage == done)
+    }
+
     if not damage.is_open_against(handover.leaving) { continue }
     liabilities.push(Liability {
       damage: id,

@@ -65,6 +65,11 @@ pub fn Tenancy.new(start: Start) -> Tenancy {
 // Records the next event, or fails with a Refusal.
 pub fn Tenancy.record(edit self, event: Event) {
   claim if fails { identical(self, old self) }
+  claim if (old self).after(event) returns next {
+    succeeds and identical(self, next)
+  } else {
+    fails
+  }
 
   // An event may be refused halfway through, so it's tried on a copy.
   self = (copy self).after(event)
@@ -138,6 +143,9 @@ fn Tenancy.apply(edit self, change: Change) {
 // Lists who should pay whom, by room and then by seller. At the end these lapse, since each
 // seller is then refunded from the deposit.
 pub fn Tenancy.debts(self) -> List<Debt> {
+  claim if @settlement is not none { result.is_empty() }
+  claim every debt in result { @is_owed(debt) }
+
   if @settlement is not none { return [] }
   var debts = List<Debt>()
   for stake, amount in @deposit.stakes {

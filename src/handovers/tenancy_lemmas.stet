@@ -25,15 +25,14 @@ proof fn money_carries_through(was: Tenancy, noted: Tenancy, changed: Tenancy, e
   }
 }
 
-proof fn part_is_as_noted(
+pub proof fn part_is_as_noted(
   was: Tenancy,
   noted: Tenancy,
   event: Event,
   tenant: Tenant,
   id: DamageId,
 ) {
-  require noted.keeps_damage(was, :inspection)
-  require noted.notes_damage(was, event.damage, event.date, :inspection)
+  require noted.blames_fairly(was, Event { ..event, change: :inspection })
   claim noted.open_part(tenant, id) == was.part_once_noted(event, tenant, id)
 
   if event.damage.first_where(note => note.id == id) is some(note) {

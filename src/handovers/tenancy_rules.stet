@@ -40,7 +40,7 @@ spec fn Tenancy.passes_at_most(self, was: Tenancy, from: Tenant, to: Tenant, lim
 
 // The tenant's part of the estimate, for damage that's been noted or that the event is about to
 // note.
-spec fn Tenancy.part_once_noted(self, event: Event, tenant: Tenant, id: DamageId) -> Money {
+pub spec fn Tenancy.part_once_noted(self, event: Event, tenant: Tenant, id: DamageId) -> Money {
   note = event.damage.first_where(note => note.id == id) else return @open_part(tenant, id)
   residents = @household.residents_on(note.happened else event.date)
   equal_part(note.falls_on(residents), note.estimate, tenant)
@@ -48,6 +48,16 @@ spec fn Tenancy.part_once_noted(self, event: Event, tenant: Tenant, id: DamageId
 
 pub spec fn Tenancy.no_former_tenant_gains(self, was: Tenancy) -> Bool {
   every tenant: Tenant { @household.has(tenant) or @gain(was, tenant) <= 0 }
+}
+
+// The seller has that much in the room's part, none of it held back, and the buyer lives in the
+// room.
+pub spec fn Tenancy.is_owed(self, debt: Debt) -> Bool {
+  debt.amount == @deposit.balance(Stake { owner: debt.seller, room: debt.room })
+    and debt.buyer != debt.seller
+    and every tenant: Tenant {
+      (debt.buyer == tenant) == (@household.now.residents.get(tenant) == debt.room)
+    }
 }
 
 // Damage is never lost or made up, and is tied for good to those who lived there when it happened.
