@@ -91,6 +91,41 @@ test "a quote" with scenarios {
   })
 }
 
+// Replaces the example's last event, which is the end.
+fn example_ending_in(events: Str) -> Text {
+  "{example_text().cut_text(`{"date": "2026-12-31"`).0}{events}]\}"
+}
+
+test "a report leaves out repaired damage, adds up accepted parts and shows an empty room"
+    with scenarios {
+  with_tool(() => {
+    history = example_ending_in(
+      `{"date": "2026-11-01", "type": "repair", "of": "blind"},`
+        + `{"date": "2026-11-01", "type": "acceptance", "tenant": "Dev", "from": "Cat", "of": "oven"},`
+        + `{"date": "2026-11-02", "type": "move_out", "tenant": "Eve"}`
+    )
+
+    expect run_command("report -", input: history).stdout.lines().last_items(7) == [
+      "Damage  Dated       Estimate  Answerable",
+      "carpet  2026-02-01     80.00  Ann 80.00",
+      "oven    2026-02-01     90.00  Dev 60.00, Bob 30.00",
+      "",
+      "The next tenant of box will owe Cat 70.00",
+      "The next tenant of box will owe Dev 30.00",
+      "The next tenant of box will owe Eve 300.00",
+    ]
+  })
+}
+
+test "a quote for a leaver whose share doesn't cover their damage" with scenarios {
+  with_tool(() => {
+    history = example_text().replace(`"estimate": 25`, `"estimate": 900`)
+    result = run_command("quote - --on 2026-09-30 --leaving Cat --arriving Eve", input: history)
+    expect result.stdout.lines().last_items(3)
+      == ["blind       900.00         370.00  held back from Cat", "", "Eve owes nothing"]
+  })
+}
+
 test "a name can't send escapes to the terminal" with scenarios {
   with_tool(() => {
     hostile = example_text().replace("Ann", `A\u001bnn`)

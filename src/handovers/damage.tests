@@ -161,6 +161,13 @@ test "a housemate can accept a former tenant's part later" {
   expect debts_of(house) == ["Dev owes Ann 566.66", "Dev owes Bob 33.34"]
 }
 
+test "only someone who lives in the house can accept damage" {
+  var house = house_after([on(10, replaces("Dev", "Ann"), [oven])])
+  tenant = Tenant(each("Ann", "Eve"))
+  acceptance = Acceptance { tenant, from: "Bob", of: "oven" }
+  expect house.record(on(20, :acceptance(acceptance))) fails :not_living_here(_)
+}
+
 test "a repair puts the holdback up for sale" {
   house = house_after([
     on(10, replaces("Dev", "Ann"), [carpet]),

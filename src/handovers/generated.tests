@@ -1,4 +1,5 @@
 // Turns generated values into a history, and plays it beside a diary.
+import ./deposit { Deposit }
 import ./diary { Diary }
 import ./events {
   Acceptance, Buyout, Change, DamageNote, Event, Handover, MoveIn, MoveOut, Payment, Rent,
@@ -144,6 +145,7 @@ pub fn play(turns: Turns) -> (Tenancy, Diary) {
     if not turn.is_same_day { today += 1 }
     event = event_for(turn, house, today) else continue
     is_allowed = diary.allows(event)
+    was = copy house.deposit
     house.record(event) catch _ {
       expect is_allowed != true
       continue
@@ -157,6 +159,8 @@ pub fn play(turns: Turns) -> (Tenancy, Diary) {
 
     check_shares(house, diary)
     check_damage(house, diary)
+    check_rooms(house, diary, was, event)
+    check_debts(house, diary)
   }
 
   (house, diary)
@@ -193,5 +197,50 @@ fn check_damage(house: Tenancy, diary: Diary) {
     damage = house.damage[id]
     expect damage.residents == diary.residents_on(mark.happened)
     expect damage.answerable == mark.bearers and damage.is_repaired == mark.is_repaired
+  }
+}
+
+fn part_of(deposit: Deposit, room: Room) -> Money {
+  deposit.stakes.entry_list().filter(entry => entry.key.room == room).sum(entry => entry.value)
+}
+
+fn held_in(deposit: Deposit, room: Room) -> Money {
+  deposit.stakes.entry_list()
+    .filter(entry => entry.key.room == room and entry.key.held_for is not none)
+    .sum(entry => entry.value)
+}
+
+// Only a rent change alters a room's part. It leaves a room above its rent's share only if all the
+// money there is held back.
+fn check_rooms(house: Tenancy, diary: Diary, was: Deposit, event: Event) {
+  all_rent = diary.rents.values().sum()
+  for room, rent in diary.rents {
+    part = part_of(house.deposit, room)
+    if event.change is not :rent_change(_) {
+      expect part == part_of(was, room)
+      continue
+    }
+
+    rounded_up = (house.deposit.protected.units * rent.units).ceil_div(all_rent.units)
+    expect part.units <= rounded_up or part == held_in(house.deposit, room)
+    if event.damage.is_empty() { expect held_in(house.deposit, room) == held_in(was, room) }
+  }
+}
+
+fn check_debts(house: Tenancy, diary: Diary) {
+  debts = house.debts()
+  expect debts.map(debt => (debt.room, debt.seller)).is_sorted()
+
+  // Each penny of a room's part is its occupant's, or is held back, or is listed as a debt.
+  for stake, amount in house.deposit.stakes {
+    expect stake.held_for is not none
+      or diary.room_of(stake.owner) == stake.room
+      or debts.any(
+        debt => (debt.room, debt.seller, debt.amount) == (stake.room, stake.owner, amount)
+      )
+  }
+
+  for debt in debts {
+    expect not debts.any(other => other.buyer == debt.seller and debt.buyer == other.seller)
   }
 }

@@ -1,6 +1,6 @@
 import ./events { Change, Payment, Rent, RentChange, RoomSwap }
 import ./helpers { carpet, debts_of, house_after, on, pays, replaces }
-import ./terms { Amount, Room }
+import ./terms { Amount, Money, Room }
 
 fn attic_rent(rent: Amount, top_ups: List<Payment> = [], repayments: List<Payment> = []) -> Change {
   :rent_change(RentChange { rents: [Rent { room: "attic", rent }], top_ups, repayments })
@@ -37,6 +37,23 @@ test "a rent change divides the deposit by the new rents" {
   house = house_after([on(10, attic_rent(900))])
   expect debts_of(house) == ["Ann owes Bob 83.33", "Ann owes Cat 66.67"]
   expect house.deposit.share("Ann") == 600
+}
+
+test "a rent change moves an occupant's own money first, so that a quoted buyout stands" {
+  house = house_after([
+    on(10, replaces("Dev", "Ann")),
+    on(10, pays("Dev", "Ann", 400)),
+    on(11, attic_rent(300)),
+  ])
+
+  expect debts_of(house) == ["Dev owes Ann 200.00", "Bob owes Dev 125.00", "Cat owes Dev 100.00"]
+}
+
+test "the largest rents can be divided by" {
+  most = Money.units(Int.max_value())
+  rents = ["attic", "box", "cellar"].map(room => Rent { room: Room(room), rent: most })
+  expect debts_of(house_after([on(10, :rent_change(RentChange { rents }))]))
+    == ["Cat owes Ann 100.00"]
 }
 
 test "a top-up counts for whoever paid it" {
@@ -76,4 +93,8 @@ test "a rent change that makes no sense is refused" {
   expect house.record(on(1, attic_rent(1, [
     Payment { tenant: "Dev", amount: 1 },
   ]))) fails :not_living_here("Dev")
+
+  expect house.record(on(1, attic_rent(1, repayments: [
+    Payment { tenant: "Dev", amount: 0 },
+  ]))) fails :unknown_tenant("Dev")
 }
