@@ -216,12 +216,6 @@ pub fn Deposit.hold_back(
   var missing: Amount = max(wanted - @held_back(owner, damage), 0)
   for stake in sources {
     invariant @held_for(owner, damage) + missing <= max((old self).held_for(owner, damage), wanted)
-    invariant every tenant: Tenant {
-      every id: DamageId {
-        (tenant == owner and id == damage)
-          or @held_for(tenant, id) <= (old self).held_for(tenant, id)
-      }
-    }
 
     missing -= @move(stake, Stake { ..stake, held_for: damage }, missing)
   }

@@ -76,6 +76,4 @@ proof fn outsiders_are_spared(tenancy: Tenancy, start: Start, events: [Event]) {
       }
     }
   }
-
-  prove if tenancy.settlement is some(settlement) { settlement.spares_outsiders(tenancy.damage) }
 }

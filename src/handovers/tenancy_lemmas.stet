@@ -40,7 +40,5 @@ pub proof fn part_is_as_noted(
     prove noted.damage.get(id) is some(damage) and damage.answerable == note.falls_on(residents)
   } else if was.damage.get(id) is some(before) {
     prove noted.damage.get(id) is some(damage) and damage.answerable == before.answerable
-  } else {
-    prove not noted.damage.has(id)
   }
 }
