@@ -44,6 +44,12 @@ pub fn Tenancy.new(start: Start) -> Tenancy {
   }
 
   claim if succeeds {
+    every paid in start.contributions {
+      result.household.now.residents.get(paid.tenant) == paid.room
+    }
+  }
+
+  claim if succeeds {
     result.household.earlier.is_empty() and result.damage.is_empty() and result.settlement is none
   }
 
