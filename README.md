@@ -90,19 +90,49 @@ is set by the `end` event, and `History.read` reads the JSON above.
 
 ## What's proved, and what's tested
 
-Proved, for every history:
+Proved, for every history that's accepted, whether it's recorded or replayed:
 
-- The shares add up to the protected deposit, to the penny. Only a rent change alters that total.
-- A deduction is charged to, or taken from the share of, only people who lived there when the damage
-  happened or whom an event names as accepting it. Finding who lived there on a date is only tested.
-- A buyout takes exactly its amount off the seller's share, and no share is ever negative. A former
-  tenant's share never grows unless they move back in, a refund is never more than the share, and
-  nothing can be recorded after the end. So a share that was bought out isn't paid again.
+- The shares add up to the protected deposit, to the penny, and none is negative. The total is the
+  contributions, plus top-ups, less repayments.
+- A share changes by exactly the cash that its owner pays or receives, whether they live there, have
+  left or have come back. The one exception is accepted damage, which moves money only from the giver
+  to the taker, and no more than the giver's part of the estimate. A former tenant's share never
+  grows, a refund is never more than the share, and nothing can be recorded after the end. So a share
+  that was bought out isn't paid again.
+- Each event leaves everyone in the room that it says, with one tenant to a room, and never changes
+  who lived where on that day or an earlier one.
+- Noted damage is never lost, and keeps its date and estimate. It falls on those whom its note names,
+  or else on the room's occupant that day, or else on the whole house. Blame moves only by an
+  acceptance that names the damage, the giver and the taker, and only a repair closes it.
+- Nobody is charged for damage, or has any of their share kept for it, unless the events show that
+  they lived there when it happened or that they accepted it.
+- Each person's refund, plus what housemates owe them, less what they owe, is their share less their
+  own equal part of each deduction. So damage from outside their stay can't change that sum.
 - The refunds and what the landlord keeps add up to the deposit. What the landlord keeps and what's
   owed to them directly add up to the approved deductions.
+- No more is held back than a person's part of the estimate, and nothing for repaired damage. An
+  `acceptance` that notes no new damage moves exactly what was held back.
+- A listed debt is the seller's own money in that room, isn't held back, and is owed by the occupant.
+- A quote gives the leaver's real share, and their real part of each open estimate. It takes no more
+  than that part off the price, and its prices are the newcomer's debts once the handover is recorded.
 - A refused event changes nothing.
 
-Only tested, by examples or on generated histories: that fair events aren't refused; the amounts of
-quotes, holdbacks and debts; swaps and the division by rent; which of the residents are charged, and
-how much each; that older damage never lowers a newcomer's refund even indirectly; and the JSON and
-the printed reports. Arithmetic and lookups that the compiler can't prove safe are checked at run time.
+The claims are in src/handovers, mostly in tenancy_rules.stet and history_rules.stet. They would hold
+if every event were refused, if too little were held back, or if a debt were left off the list. So
+these are only tested, on generated histories that are compared after each event with a plain diary
+(diary.tests):
+
+- Fair events are accepted, and unfair ones refused.
+- Enough is held back, and the damage noted first is covered first. A newcomer who accepts damage
+  gets all that would have been held back, and a quote shows those same amounts.
+- No debt is left out, housemates' debts are offset, and the rooms' parts follow the rents.
+- Odd pennies fall on those who arrived first.
+- Older damage never lowers a newcomer's refund, even indirectly. Later damage doesn't change a
+  leaver's refund unless they cover for a housemate.
+- The landlord is left short only when everyone who lived there has run out.
+- The lists of charges and of who owes whom at the end, which the report prints, match the settlement.
+
+Only examples test how much a resident may sell and from which room, whose money a rent change moves,
+how housemates divide a gap, which deductions are refused, and the JSON and the printed reports.
+Arithmetic and lookups that the compiler can't prove safe are checked at run time, and the proofs say
+nothing about a call that fails such a check.
