@@ -60,7 +60,13 @@ pub fn Tenancy.new(start: Start) -> Tenancy {
   )
 
   var deposit = Deposit.empty()
-  for paid in start.contributions {
+  for at, paid in start.contributions {
+    // The prover takes a long search to find this by itself.
+    invariant every tenant: Tenant {
+      deposit.owned_by(tenant)
+        == start.contributions[..at].sum(done => only_if(done.tenant == tenant, done.amount))
+    }
+
     deposit.pay_in(Stake { owner: paid.tenant, room: paid.room }, paid.amount)
   }
 
