@@ -126,6 +126,18 @@ test "a quote for a leaver whose share doesn't cover their damage" with scenario
   })
 }
 
+test "a mistyped year can't get a share that was bought out quoted again" with scenarios {
+  with_tool(() => {
+    history = example_text().replace("2026-02-03", "2062-02-03")
+    expect run_command("quote - --on 2026-09-30 --leaving Dev --arriving Eve", input: history)
+      == CommandResult {
+        exit_code: 1,
+        stderr: "handovers: event 3, on 2026-05-01: events have to be in date order, "
+          + "and there's one on 2062-02-03\n",
+      }
+  })
+}
+
 test "a name can't send escapes to the terminal" with scenarios {
   with_tool(() => {
     hostile = example_text().replace("Ann", `A\u001bnn`)
