@@ -40,6 +40,9 @@ pub fn History.read(source: [u8]) -> History {
 pub fn History.replay(self, until: Date? = none) -> Tenancy {
   spec events = up_to(@events, until)
 
+  // What's left out is only the end of the history, and never an event from its middle.
+  claim if succeeds { is_in_date_order(@events) }
+
   claim if succeeds { shares_match(result, @start, events) }
   claim if succeeds { stays_match(result, @start, events) }
   claim if succeeds { damage_matches(result, @start, events) }

@@ -53,6 +53,19 @@ test "a replay gives the same tenancy as recording each event up to that day" (
   expect history.replay(until) == house_after(diary.events.filter(event => event.date <= until))
 }
 
+test "a history with a date out of order is refused, whatever day it's replayed to" (
+  turns: Turns,
+  which: u8,
+  mistyped: u8,
+  last_day: u8,
+) {
+  var events = play(turns).1.events
+  if events.is_empty() { return }
+  events[Int(which) % events.size].date = day(mistyped % 32)
+  if events.map(event => event.date).is_sorted() { return }
+  expect History { start: start(), events }.replay(day(last_day % 32)) fails RefusedEvent { .. }
+}
+
 test "events out of order are refused, unless the later one is left out" {
   events = [on(20, replaces("Dev", "Ann")), on(10, replaces("Eve", "Bob"))]
   history = History { start: start(), events }

@@ -5,6 +5,12 @@ pub spec fn up_to(events: [Event], until: Date?) -> [Event] {
   events.filter(event => event.date <= (until else event.date))
 }
 
+pub spec fn is_in_date_order(events: [Event]) -> Bool {
+  every later in 0..events.size {
+    every earlier in 0..later { events[earlier].date <= events[later].date }
+  }
+}
+
 // Says that the tenant had arrived before the day, and hadn't left again before it.
 pub spec fn lived_on(start: Start, events: [Event], tenant: Tenant, day: Date) -> Bool {
   last = events.last() else return start.houses(tenant)
