@@ -56,5 +56,6 @@
 - The last tenant can't move out, except by a handover or the end. A former tenant can move back in.
   Their holdbacks stay, but no more is held back until they leave again.
 - A room has one tenant, so a couple lists theirs as two. Rooms are all listed at the start.
-- With `--on`, later events are read but not replayed, so they can't get the history refused.
+- With `--on`, later events aren't replayed, so they get the history refused only if they can't be
+  read or are out of date order.
 - Names and ids are compared exactly, so "ann" isn't "Ann".

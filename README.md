@@ -115,6 +115,7 @@ Proved, for every history that's accepted, whether it's recorded or replayed:
 - A listed debt is the seller's own money in that room, isn't held back, and is owed by the occupant.
 - A quote gives the leaver's real share, and their real part of each open estimate. It takes no more
   than that part off the price, and its prices are the newcomer's debts once the handover is recorded.
+- A history is in date order, so looking at an earlier day never skips an event from its middle.
 - A refused event changes nothing.
 
 The claims are in src/handovers, mostly in tenancy_rules.stet and history_rules.stet. They would hold

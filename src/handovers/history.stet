@@ -36,7 +36,7 @@ pub fn History.read(source: [u8]) -> History {
   }
 }
 
-// Leaves out any events after `until`.
+// Leaves out any events after `until`, though they still have to be in date order.
 pub fn History.replay(self, until: Date? = none) -> Tenancy {
   spec events = up_to(@events, until)
 
@@ -50,6 +50,7 @@ pub fn History.replay(self, until: Date? = none) -> Tenancy {
   claim if succeeds { spares_outsiders(result, @start, events) }
 
   if until is some(last_day) and last_day < @start.date { fail Refusal.not_started(@start.date) }
+  check_date_order(@events)
   var tenancy = Tenancy.new(@start)
   for at, event in @events {
     invariant shares_match(tenancy, @start, up_to(@events[..at], until))
@@ -72,4 +73,18 @@ pub fn History.replay(self, until: Date? = none) -> Tenancy {
 
   proof outsiders_are_spared(tenancy, @start, events)
   tenancy
+}
+
+// A mistyped date could otherwise hide an event, such as a buyout, from a replay up to some day.
+fn check_date_order(events: [Event]) {
+  claim succeeds == is_in_date_order(events)
+
+  for at, event in events {
+    invariant is_in_date_order(events[..at])
+
+    previous = events[..at].last() else continue
+    if event.date < previous.date {
+      fail RefusedEvent { number: at + 1, date: event.date, reason: :out_of_order(previous.date) }
+    }
+  }
 }

@@ -66,9 +66,16 @@ test "a history with a date out of order is refused, whatever day it's replayed 
   expect History { start: start(), events }.replay(day(last_day % 32)) fails RefusedEvent { .. }
 }
 
-test "events out of order are refused, unless the later one is left out" {
+test "events out of order are refused, even if the later one is left out" {
   events = [on(20, replaces("Dev", "Ann")), on(10, replaces("Eve", "Bob"))]
   history = History { start: start(), events }
   expect history.replay() fails RefusedEvent { number: 2, reason: :out_of_order(_), .. }
-  expect history.replay(day(10)) == house_after([events[1]])
+  expect history.replay(day(10)) fails RefusedEvent { number: 2, reason: :out_of_order(_), .. }
+}
+
+test "a history can be replayed to the day before an event that's refused" {
+  events = [on(10, replaces("Dev", "Ann")), on(20, replaces("Eve", "Ann"))]
+  history = History { start: start(), events }
+  expect history.replay() fails RefusedEvent { number: 2, reason: :not_living_here("Ann"), .. }
+  expect history.replay(day(19)) == house_after([events[0]])
 }
