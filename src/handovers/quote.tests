@@ -1,4 +1,4 @@
-import ./events { Buyout }
+import ./events { Buyout, RoomSwap }
 import ./generated { Note, Person, Turn, Turns, event_for, play }
 import ./helpers { carpet, day, house_after, on, oven, pays, replaces }
 
@@ -22,6 +22,18 @@ test "a quote shows an unpaid buyout, and damage that the leaver's share can't c
       owed: [Debt { room: "attic", seller: "Ann", buyer: "Eve", amount: 550 }],
       liabilities: [Liability { damage: "carpet", estimate: 80, covered: 50, is_accepted: false }],
     }
+}
+
+test "damage comes off the newcomer's price, even if a housemate owes the leaver too" {
+  // Ann has 400.00 in the cellar's part, and Cat owes her 200.00 for the attic.
+  house = house_after([on(5, :room_swap(RoomSwap { tenant: "Cat", room: "attic" }))])
+  stain = DamageNote { id: "stain", estimate: 80, room: "cellar" }
+  handover = Handover { leaving: "Ann", arriving: "Dev", accepts: ["stain"] }
+  expect Quote.new(house, day(10), handover, [stain]) == Quote {
+    share: 600,
+    owed: [Debt { room: "cellar", seller: "Ann", buyer: "Dev", amount: 320 }],
+    liabilities: [Liability { damage: "stain", estimate: 80, covered: 80, is_accepted: true }],
+  }
 }
 
 test "a handover that would be refused can't be quoted" {
