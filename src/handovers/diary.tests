@@ -53,6 +53,10 @@ pub fn Diary.room_on(self, tenant: Tenant, date: Date) -> Room? {
 // Returns none for someone who doesn't live here now.
 pub fn Diary.room_of(self, tenant: Tenant) -> Room? {
   if not @stays.any(stay => stay.tenant == tenant and stay.until is none) { return none }
+  @last_room(tenant)
+}
+
+pub fn Diary.last_room(self, tenant: Tenant) -> Room? {
   @moves.last_where(move => move.tenant == tenant)?.room
 }
 

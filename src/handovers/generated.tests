@@ -161,6 +161,7 @@ pub fn play(turns: Turns) -> (Tenancy, Diary) {
     check_damage(house, diary)
     check_rooms(house, diary, was, event)
     check_debts(house, diary)
+    check_prices(house, diary, was, event)
   }
 
   (house, diary)
@@ -242,5 +243,26 @@ fn check_debts(house: Tenancy, diary: Diary) {
 
   for debt in debts {
     expect not debts.any(other => other.buyer == debt.seller and debt.buyer == other.seller)
+  }
+}
+
+// What the tenant could sell in the room, or in all rooms.
+fn free_money(deposit: Deposit, tenant: Tenant, room: Room? = none) -> Money {
+  deposit.stakes.entry_list()
+    .filter(entry => entry.key.owner == tenant and entry.key.held_for is none)
+    .filter(entry => room is none or room == entry.key.room)
+    .sum(entry => entry.value)
+}
+
+// When someone leaves, or their damage is found later, whatever is set against it comes off the
+// price of the room that they left, as far as that price goes.
+fn check_prices(house: Tenancy, diary: Diary, was: Deposit, event: Event) {
+  if event.change is not :handover(_) | :move_out(_) | :inspection { return }
+  for tenant, _ in diary.shares {
+    if diary.room_of(tenant) is not none { continue }
+    room = diary.last_room(tenant)
+    set_against = free_money(was, tenant) - free_money(house.deposit, tenant)
+    expect free_money(house.deposit, tenant, room)
+      == max(free_money(was, tenant, room) - set_against, 0)
   }
 }
