@@ -39,6 +39,10 @@
 - A holdback isn't a cap: the approved deduction is divided, whatever the estimate was.
 - No more is held back than the leaver has left to sell, and the damage noted first is covered first.
   A newcomer who accepts damage gets only what would have been held back for it.
+- A holdback comes off the price of the room that the leaver left, and only then off what other rooms
+  owe them. Those rooms go in order of name, as they do in a buyout or a repayment.
+- A quote lists only what the newcomer owes, and not what housemates owe the leaver. If accepted
+  damage was held back in another room's part, that room's occupant owes it to the newcomer.
 - Accepted damage doesn't pass to the next newcomer, but an unpaid buyout does, along with the room.
 - Only someone who lives in the house can buy, top up or accept, so a payment made before moving in is
   recorded after the handover. Nobody can sell the money in their own room's part.

@@ -113,8 +113,8 @@ Proved, for every history that's accepted, whether it's recorded or replayed:
 - No more is held back than a person's part of the estimate, and nothing for repaired damage. An
   `acceptance` that notes no new damage moves exactly what was held back.
 - A listed debt is the seller's own money in that room, isn't held back, and is owed by the occupant.
-- A quote gives the leaver's real share, and their real part of each open estimate. It takes no more
-  than that part off the price, and its prices are the newcomer's debts once the handover is recorded.
+- A quote gives the leaver's real share, and their real part of each open estimate. It shows no more
+  than that part as off the price, and its prices are the newcomer's debts once the handover is recorded.
 - A history is in date order, so looking at an earlier day never skips an event from its middle.
 - A refused event changes nothing.
 
@@ -126,6 +126,7 @@ these are only tested, on generated histories that are compared after each event
 - Fair events are accepted, and unfair ones refused.
 - Enough is held back, and the damage noted first is covered first. A newcomer who accepts damage
   gets all that would have been held back, and a quote shows those same amounts.
+- What's held back really comes off the newcomer's price, before any other debt to the leaver.
 - No debt is left out, housemates' debts are offset, and the rooms' parts follow the rents.
 - Odd pennies fall on those who arrived first.
 - Older damage never lowers a newcomer's refund, even indirectly. Later damage doesn't change a

@@ -32,11 +32,11 @@ test "a holdback that's sold is made up from the seller's money in another room"
   house = house_after([
     on(5, :room_swap(RoomSwap { tenant: "Cat", room: "attic" }), [carpet]),
     on(10, replaces("Dev", "Ann")),
-    on(11, :buyout(Buyout { buyer: "Cat", seller: "Ann", amount: 200, waives_holdback: true })),
+    on(11, :buyout(Buyout { buyer: "Dev", seller: "Ann", amount: 400, waives_holdback: true })),
   ])
 
   expect house.deposit.held_back("Ann", "carpet") == 80
-  expect debts_of(house) == ["Dev owes Ann 320.00"]
+  expect debts_of(house) == ["Cat owes Ann 120.00"]
 }
 
 const door = DamageNote { id: "door", estimate: 50, room: "attic" }

@@ -87,6 +87,12 @@ pub fn Household.room_of(self, tenant: Tenant) -> Room {
   @now.residents.get(tenant) else fail Refusal.not_living_here(tenant)
 }
 
+// Returns the room that the tenant lives in or last left, or none if they've never lived here.
+pub fn Household.last_room(self, tenant: Tenant) -> Room? {
+  period = @earlier.last_where(period => period.residents.has(tenant))
+  @now.residents.get(tenant) else period?.residents.get(tenant)
+}
+
 pub fn Household.check_known(self, tenant: Tenant) {
   if not @everyone.has(tenant) { fail Refusal.unknown_tenant(tenant) }
 }

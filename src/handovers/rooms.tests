@@ -1,4 +1,4 @@
-import ./events { Change, Payment, Rent, RentChange, RoomSwap }
+import ./events { Change, DamageNote, Payment, Rent, RentChange, RoomSwap }
 import ./helpers { carpet, debts_of, house_after, on, pays, replaces }
 import ./terms { Amount, Money, Room }
 
@@ -30,7 +30,16 @@ test "damage follows the tenant who swaps out of the room" {
   ])
 
   expect house.deposit.held_back("Ann", "carpet") == 80
-  expect debts_of(house) == ["Cat owes Ann 120.00", "Dev owes Ann 400.00"]
+  expect debts_of(house) == ["Cat owes Ann 200.00", "Dev owes Ann 320.00"]
+}
+
+test "what the newcomer's price can't cover comes off what a housemate owes the leaver" {
+  house = house_after([
+    on(10, :room_swap(RoomSwap { tenant: "Cat", room: "attic" })),
+    on(20, replaces("Dev", "Ann"), [DamageNote { id: "damp", estimate: 450, room: "cellar" }]),
+  ])
+
+  expect debts_of(house) == ["Cat owes Ann 150.00"]
 }
 
 test "a rent change divides the deposit by the new rents" {

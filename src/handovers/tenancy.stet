@@ -376,11 +376,13 @@ fn Tenancy.hold_back(edit self, tenant: Tenant) {
 }
 
 // Covers the damage that was noted first before any other, from the tenant's free money if they've
-// left, and then from what's held for later damage.
+// left, and then from what's held for later damage. Money in the room that they left goes first,
+// since that's what lowers the newcomer's price.
 fn Tenancy.cover_in_order(edit self, tenant: Tenant) {
   claim @deposit.has_same_shares(old @deposit)
 
   has_left = not @household.has(tenant)
+  last_room = @household.last_room(tenant)
   var covered = Set<DamageId>()
   for id, damage in @damage {
     if not damage.is_open_against(tenant) { continue }
@@ -391,7 +393,7 @@ fn Tenancy.cover_in_order(edit self, tenant: Tenant) {
       } else {
         has_left
       })
-      .sorted_by(stake => stake.held_for is not none)
+      .sorted_by(stake => (stake.held_for is not none, stake.room != last_room))
 
     @deposit.hold_back(tenant, id, damage.estimate_for(tenant), sources)
   }
