@@ -376,27 +376,42 @@ fn Tenancy.hold_back(edit self, tenant: Tenant) {
 }
 
 // Covers the damage that was noted first before any other, from the tenant's free money if they've
-// left, and then from what's held for later damage. Money in the room that they left goes first,
-// since that's what lowers the newcomer's price.
+// left, and then from what's held for the damage noted last. Money in the room that they left goes
+// first, since that's what lowers the newcomer's price.
 fn Tenancy.cover_in_order(edit self, tenant: Tenant) {
   claim @deposit.has_same_shares(old @deposit)
 
   has_left = not @household.has(tenant)
   last_room = @household.last_room(tenant)
-  var covered = Set<DamageId>()
   for id, damage in @damage {
-    if not damage.is_open_against(tenant) { continue }
-    _ = covered.add(id)
-    sources = @deposit.stakes_of(tenant)
-      .filter(stake => if stake.held_for is some(other) {
-        not covered.has(other)
-      } else {
-        has_left
-      })
-      .sorted_by(stake => (stake.held_for is not none, stake.room != last_room))
+    // The prover takes a long search to find this by itself.
+    invariant every owner: Tenant {
+      every item: DamageId { @deposit.held_for(owner, item) <= @open_part(owner, item) }
+    }
 
-    @deposit.hold_back(tenant, id, damage.estimate_for(tenant), sources)
+    if not damage.is_open_against(tenant) { continue }
+    wanted = damage.estimate_for(tenant)
+
+    // Most items are covered already, and asking room by room doesn't go through every stake.
+    held = @household.rooms.keys()
+      .sum(room => @deposit.balance(Stake { owner: tenant, room, held_for: id }))
+    if held == wanted { continue }
+
+    sources = @deposit.stakes_of(tenant)
+      .filter(
+        stake => @rank(stake.held_for) > @rank(id) and (has_left or stake.held_for is not none)
+      )
+      .sorted_by(stake => (-@rank(stake.held_for), stake.room != last_room))
+
+    if sources.is_empty() { return }  // Nor is there anything for later damage.
+    @deposit.hold_back(tenant, id, wanted, sources)
   }
+}
+
+// Ranks money by when the damage that it's held for was noted. Free money comes after all of that.
+fn Tenancy.rank(self, held_for: DamageId?) -> Size {
+  id = held_for else return @damage.size
+  @damage.position(id) else panic("money is held back only for damage that was noted")
 }
 
 // Where two housemates owe each other, leaves only the difference.
