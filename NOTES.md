@@ -5,18 +5,38 @@
    from the deposit could then take a newcomer's money for older damage, which the spec forbids. So
    the gap comes only from the shares of those who lived in the house when the damage happened, and
    the person who fell short owes it back to them. What they can't cover isn't taken from the
-   deposit, and is owed straight to the landlord.
+   deposit, and is owed straight to the landlord. A leaver helps to cover even damage that they
+   passed on, if the person who accepted it falls short. They could be spared that instead.
 2. **Does a share change hands at the handover, or when it's paid for?** When it's paid for. A
    buyout that's still unpaid at the end lapses, and the seller is refunded from the deposit.
 3. **What do room swaps and rent changes do to the deposit?** Each room carries a part of it, which
    its occupant is expected to own. That part starts as the first occupant's contribution, stays
    with the room in a swap, and is divided afresh in proportion to rent at each rent change.
+   That includes one that only tops up, so a house that paid in equally then has debts. A room that
+   starts empty has no part until then, so its first tenant owes nothing. The parts could instead be
+   divided just when a rent differs or an empty room is taken.
 4. **May later damage lower a leaver's refund, if they're owed the difference?** It may. The newest
    damage is paid for first, which spares newcomers but can use up a housemate's share. A leaver then
    helps to cover that housemate's part of damage from the leaver's own stay. Say that Ann has 30.00
    held back, and an oven that she shared with Bob and Cat is approved at 30.00. She gets 20.00. If
    later damage takes all of Bob's share and Cat's is 500.00, she gets 19.61 and Bob owes her 0.39.
    Sparing Ann's refund too would put that on Cat, or leave the landlord to collect it from Bob.
+5. **Should everyone pay for all their own damage of one date before covering for a housemate?** They
+   don't. Deductions of one date are paid in order of id, so a label can change a refund. Ann, Bob and
+   Cat have 600.00, 500.00 and 400.00, and the end approves 300.00 for Ann's "carpet" and 600.00 for
+   Bob's "wall". Ann gets 257.14, and Bob owes her 42.86. If it's called "bedroom wall", she gets
+   240.00 and he owes her 60.00. With larger sums she can end up owing the landlord, though her share
+   covered her own damage. Paying each date's own parts first would stop both.
+6. **Who pays for damage that's noted in an empty room?** The rest of the house. So if Ann moves out
+   and her room is inspected the next day, her housemates bear it and nothing is held back from her,
+   unless the note says that it `happened` by the day she left. It could fall on the last occupant.
+7. **Should a quote, or a report with `--on`, say that later events were left out?** It doesn't. If
+   the last event is a buyout whose year is mistyped as 2062, the dates are still in order, so a quote
+   asks for that share again. It could count the events that it leaves out.
+8. **What if a holdback is more than the leaver has in their own room's part?** The rest comes off
+   what other rooms owe them, in order of the rooms' names, and a quote still calls it off the price.
+   If the newcomer accepts that damage, those rooms' occupants owe it to the newcomer. A quote doesn't
+   show that, since it lists only what the newcomer owes. It could list every debt that changes.
 
 ## Rules that must always hold
 1. Our shares always add up to the protected deposit, to the penny.
@@ -39,20 +59,18 @@
 - A holdback isn't a cap: the approved deduction is divided, whatever the estimate was.
 - No more is held back than the leaver has left to sell, and the damage noted first is covered first.
   A newcomer who accepts damage gets only what would have been held back for it.
-- A holdback comes off the price of the room that the leaver left, and only then off what other rooms
-  owe them. Those rooms go in order of name, as they do in a buyout or a repayment.
-- A quote lists only what the newcomer owes, and not what housemates owe the leaver. If accepted
-  damage was held back in another room's part, that room's occupant owes it to the newcomer.
+- A holdback comes off the price of the room that the leaver left, before anything else they're owed.
 - Accepted damage doesn't pass to the next newcomer, but an unpaid buyout does, along with the room.
 - Only someone who lives in the house can buy, top up or accept, so a payment made before moving in is
   recorded after the handover. Nobody can sell the money in their own room's part.
 - A buyout's amount is the share that's bought. If the two agree on another price, that's their affair.
 - A buyout clears the buyer's own debt first. Any more pays on behalf of another room, whose occupant
-  then owes the buyer. One for more than the seller has for sale is refused.
+  then owes the buyer. Rooms go in order of name. One for more than the seller has for sale is refused.
 - With `waives_holdback`, a buyout can buy held-back money too. The seller stays answerable, and
   what's still held back covers the damage noted first.
 - Two housemates' debts to each other are offset.
 - A rent change never moves or repays held-back money, so a room's part may stay above its rent's share.
+  The rooms that are listed last are then left below theirs.
 - Deductions are paid newest damage first, and then by id, so that old damage can't reach a newcomer
   by using up a housemate's share. By then a holdback is just part of its owner's share.
 - Housemates cover a gap in proportion to what they have left. Deductions may exceed the deposit.
@@ -62,4 +80,5 @@
 - A room has one tenant, so a couple lists theirs as two. Rooms are all listed at the start.
 - With `--on`, later events aren't replayed, so they get the history refused only if they can't be
   read or are out of date order.
-- Names and ids are compared exactly, so "ann" isn't "Ann".
+- Names and ids are compared exactly, so "ann" isn't "Ann". A newcomer with a former tenant's name is
+  taken for that person, with their share and their damage, so give namesakes different names.

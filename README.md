@@ -136,5 +136,6 @@ these are only tested, on generated histories that are compared after each event
 
 Only examples test how much a resident may sell and from which room, whose money a rent change moves,
 how housemates divide a gap, which deductions are refused, and the JSON and the printed reports.
+The scripts in test/ run the command on a very long history, and on a very long list of damage.
 Arithmetic and lookups that the compiler can't prove safe are checked at run time, and the proofs say
 nothing about a call that fails such a check.
