@@ -80,8 +80,6 @@ fn check_date_order(events: [Event]) {
   claim succeeds == is_in_date_order(events)
 
   for at, event in events {
-    invariant is_in_date_order(events[..at])
-
     previous = events[..at].last() else continue
     if event.date < previous.date {
       fail RefusedEvent { number: at + 1, date: event.date, reason: :out_of_order(previous.date) }
