@@ -165,3 +165,105 @@ test "each kind of failure has its message and exit code" with scenarios {
     expect run_command("quote house.json").exit_code == 2
   })
 }
+
+// Ann, Bob and Cat start with 600.00, 500.00 and 400.00, in the attic, the box and the garden room.
+fn history_of(events: [Str]) -> Text {
+  start = `{"date": "2025-09-01", "rooms": [{"room": "attic", "rent": 600},`
+    + `{"room": "box", "rent": 500}, {"room": "garden", "rent": 400}], "contributions": [`
+    + `{"tenant": "Ann", "room": "attic", "amount": 600},`
+    + `{"tenant": "Bob", "room": "box", "amount": 500},`
+    + `{"tenant": "Cat", "room": "garden", "amount": 400}]}`
+  `{"start": ` + start + `, "events": [` + events.join(", ") + "]}"
+}
+
+// The end notes and approves some damage to Bob's room, and then 300.00 for Ann's carpet.
+fn carpet_and(id: Str, amount: Int) -> Text {
+  end = `{"date": "2026-08-31", "type": "end", "damage": [`
+    + `{"id": "ID", "room": "box", "estimate": AMOUNT},`
+    + `{"id": "carpet", "room": "attic", "estimate": 300}],`
+    + `"deductions": [{"of": "ID", "amount": AMOUNT}, {"of": "carpet", "amount": 300}]}`
+  history_of([end.replace("ID", id).replace("AMOUNT", "{amount}")])
+}
+
+test "renaming damage doesn't change a refund" with scenarios {
+  with_tool(() => {
+    id = each("bedroom wall", "wall by door")
+    expect run_command("report -", input: carpet_and(id, 600)) == CommandResult {
+      stdout: """
+        Protected deposit: 1500.00
+        Kept by the landlord: 900.00
+
+        Tenant   Share    Kept  Refund
+        Ann     600.00  342.86  257.14
+        Bob     500.00  500.00    0.00
+        Cat     400.00   57.14  342.86
+
+        Deduction     Charged to  Amount
+        {id}  Bob         600.00
+        carpet        Ann         300.00
+
+        Bob owes Ann 42.86
+        Bob owes Cat 57.14
+
+        """,
+    }
+  })
+}
+
+test "someone whose share covers their own damage doesn't owe the landlord" with scenarios {
+  with_tool(() => {
+    expect run_command("report -", input: carpet_and("bedroom wall", 1400)) == CommandResult {
+      stdout: """
+        Protected deposit: 1500.00
+        Kept by the landlord: 1500.00
+
+        Tenant   Share    Kept  Refund
+        Ann     600.00  600.00    0.00
+        Bob     500.00  500.00    0.00
+        Cat     400.00  400.00    0.00
+
+        Deduction     Charged to   Amount
+        bedroom wall  Bob         1400.00
+        carpet        Ann          300.00
+
+        Bob owes Ann 300.00
+        Bob owes Cat 400.00
+        Bob owes the landlord 200.00 for bedroom wall
+
+        """,
+    }
+  })
+}
+
+test "gaps are covered in the tenants' order, and what's unpaid is the damage noted last"
+    with scenarios {
+  with_tool(() => {
+    end = `{"date": "2026-08-31", "type": "end", "damage": [`
+      + `{"id": "window", "room": "box", "estimate": 450},`
+      + `{"id": "carpet", "room": "attic", "estimate": 900},`
+      + `{"id": "door", "room": "box", "estimate": 350}], "deductions": [`
+      + `{"of": "carpet", "amount": 900}, {"of": "door", "amount": 350},`
+      + `{"of": "window", "amount": 450}]}`
+    expect run_command("report -", input: history_of([end])) == CommandResult {
+      stdout: """
+        Protected deposit: 1500.00
+        Kept by the landlord: 1500.00
+
+        Tenant   Share    Kept  Refund
+        Ann     600.00  600.00    0.00
+        Bob     500.00  500.00    0.00
+        Cat     400.00  400.00    0.00
+
+        Deduction  Charged to  Amount
+        window     Bob         450.00
+        carpet     Ann         900.00
+        door       Bob         350.00
+
+        Ann owes Cat 300.00
+        Bob owes Cat 100.00
+        Bob owes the landlord 200.00 for door
+
+        """,
+    }
+  })
+}
