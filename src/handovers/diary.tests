@@ -1,7 +1,7 @@
 // A slow, plain model of a tenancy, which is kept from the events alone. It calls none of the
 // library's functions, and knows each person's share but not which room's part it's in.
 import time { Date }
-import ./events { Buyout, Change, DamageNote, Event, RentChange, Start }
+import ./events { Buyout, Change, DamageNote, Deduction, Event, RentChange, Start }
 import ./terms { DamageId, Money, Room, Tenant }
 
 // Damage on the day of arrival is before the stay, and on the day of departure is within it.
@@ -241,4 +241,54 @@ fn Diary.allows_buyout(self, buyout: Buyout) -> Bool? {
   }
 
   if @has(buyout.seller) { none } else { true }
+}
+
+// How a tenancy ends. Each list is in the order that the report gives it.
+pub data Ending {
+  refunds: Map<Tenant, Money>,
+  deducted: List<DamageId> = [],
+  covered: Map<(Tenant, Tenant), Money> = Map(),  // by debtor, and then by who covered for them
+  unpaid: List<(Tenant, DamageId, Money)> = [],
+}
+
+pub fn Diary.settle(self, deductions: [Deduction]) -> Ending {
+  approved = Map.of(deductions, deduction => (deduction.of, Money(deduction.amount)))
+  var ending = Ending { refunds: @shares }
+  for date in Set.of(@marks.values().map(mark => mark.happened)).keys().sorted().reversed() {
+    items = @marks.keys().filter(id => @marks[id].happened == date and (approved.get(id) else 0) > 0)
+    ending.deducted.extend(items)
+    var gaps = Map<Tenant, Money>()
+    for tenant, _ in @shares {
+      due = items.sum(id => @marks[id].part_of(approved[id], tenant))
+      gaps[tenant] = max(due - ending.refunds[tenant], 0)
+      ending.refunds[tenant] = max(ending.refunds[tenant] - due, 0)
+    }
+
+    for tenant, gap in gaps {
+      var left = gap - ending.cover(tenant, gap, @residents_on(date))
+      var unpaid = List<(Tenant, DamageId, Money)>()
+      for _, id in reverse items {
+        amount = min(left, @marks[id].part_of(approved[id], tenant))
+        if amount > 0 { unpaid.insert(0, (tenant, id, amount)) }
+        left -= amount
+      }
+
+      ending.unpaid.append(unpaid)
+    }
+  }
+
+  ending
+}
+
+// Returns how much of the gap the residents could cover.
+fn Ending.cover(edit self, debtor: Tenant, gap: Money, residents: [Tenant]) -> Money {
+  left = residents.map(tenant => @refunds[tenant])
+  covered = min(gap, left.sum())
+  parts = covered.split_by_weights(left.map(amount => amount.units)) else return 0
+  for at, tenant in residents {
+    @refunds[tenant] -= parts[at]
+    if parts[at] > 0 { @covered.get_or_insert((debtor, tenant), 0) += parts[at] }
+  }
+
+  covered
 }

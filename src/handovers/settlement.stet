@@ -1,4 +1,5 @@
 // Divides the approved deductions and the rest of the deposit at the end of a tenancy.
+import time { Date }
 import ./damage { Damage, Part, total_for }
 import ./events { Deduction }
 import ./refusal { Refusal }
@@ -97,6 +98,28 @@ pub spec fn may_draw(noted: Map<DamageId, Damage>, draw: Draw) -> Bool {
     and (draw.owner == draw.debtor or damage.residents.has(draw.owner))
 }
 
+// Nobody's share covers for a housemate unless it has paid all of their own parts of that date's
+// damage.
+pub spec fn Settlement.pays_own_parts_first(self, noted: Map<DamageId, Damage>) -> Bool {
+  every draw in @draws {
+    draw.owner == draw.debtor or not @falls_short(noted, draw.owner, date_of(noted, draw.damage))
+  }
+}
+
+// Says that a housemate covers some of the tenant's damage of that date, or that some is unpaid.
+pub spec fn Settlement.falls_short(
+  self,
+  noted: Map<DamageId, Damage>,
+  tenant: Tenant,
+  date: Date?,
+) -> Bool {
+  @draws.any(
+    draw => draw.debtor == tenant and draw.owner != tenant and date_of(noted, draw.damage) == date
+  ) or @shortfalls.any(rest => rest.debtor == tenant and date_of(noted, rest.damage) == date)
+}
+
+pub spec fn date_of(noted: Map<DamageId, Damage>, id: DamageId) -> Date? { noted.get(id)?.happened }
+
 pub fn Settlement.new(
   shares: Map<Tenant, Amount>,
   noted: Map<DamageId, Damage>,
@@ -106,6 +129,7 @@ pub fn Settlement.new(
     identical(result.shares, shares) and result.spares_outsiders(noted)
   }
 
+  claim if succeeds { result.pays_own_parts_first(noted) }
   claim if succeeds {
     result.due_to_landlord() == deductions.sum(deduction => deduction.amount)
   }

@@ -1,6 +1,8 @@
 // Checks the rules on generated histories, against a diary that's kept from the events alone.
+import random
 import ./events { Deduction, End }
 import ./generated { Pence, Turns, play }
+import ./helpers { house_after }
 
 fn deductions_for(house: Tenancy, approved: [Pence]) -> List<Deduction> {
   open = house.damage.values().filter(damage => not damage.is_repaired)
@@ -57,6 +59,57 @@ test "nobody pays for damage outside their stay, and every penny is accounted fo
 
     expect left_with(settlement, tenant) == share - charged
   }
+}
+
+test "the end is settled as the diary settles it" (turns: Turns, approved: List<Pence>) {
+  (house, diary) = play(turns)
+  deductions = deductions_for(house, approved)
+  settlement = settle(house, deductions)
+  ending = diary.settle(deductions)
+  for tenant, refund in ending.refunds { expect settlement.refund(tenant) == refund }
+  expect settlement.reimbursements().map((people, amount) => (people, Money(amount)))
+    == ending.covered.map((people, amount) => (people, amount))
+  expect settlement.shortfalls.map(rest => (rest.debtor, rest.damage, Money(rest.amount)))
+    == ending.unpaid
+
+  var listed = settlement.charges().map((charge, _) => charge.0)
+  listed.dedup()
+  expect listed == ending.deducted
+}
+
+fn renamed(take event: Event, names: Map<DamageId, DamageId>) -> Event {
+  for edit note in event.damage { note.id = names[note.id] }
+  event.change = match event.change {
+    :handover(handover) =>
+      :handover(Handover { ..handover, accepts: handover.accepts.map(id => names[id]) })
+    :acceptance(acceptance) => :acceptance(Acceptance { ..acceptance, of: names[acceptance.of] })
+    :repair(repair) => :repair(Repair { of: names[repair.of] })
+    else => event.change
+  }
+
+  event
+}
+
+test "neither the ids nor the order of the deductions changes a refund or an amount owed" (
+  turns: Turns,
+  approved: List<Pence>,
+  seed: Int,
+) {
+  (house, diary) = play(turns)
+  deductions = deductions_for(house, approved)
+  var rng = random.new(seed), ids = house.damage.keys()
+  rng.shuffle(edit ids)
+  var names = Map<DamageId, DamageId>()
+  for at, id in house.damage.keys() { names[id] = ids[at] }
+  var shuffled = deductions.map(deduction => Deduction { ..deduction, of: names[deduction.of] })
+  rng.shuffle(edit shuffled)
+
+  settlement = settle(house, deductions)
+  other = settle(house_after(diary.events.map(event => renamed(event, names))), shuffled)
+  expect other.refunds == settlement.refunds
+  expect other.reimbursements() == settlement.reimbursements()
+  expect other.shortfalls.map(rest => (rest.debtor, rest.damage, rest.amount))
+    == settlement.shortfalls.map(rest => (rest.debtor, names[rest.damage], rest.amount))
 }
 
 test "a newcomer's refund is the same whatever is approved for older damage" (

@@ -106,6 +106,7 @@ pub spec fn Tenancy.settles_fairly(self, change: Change) -> Bool {
     and settlement.shares.values().sum() == @deposit.protected
     and settlement.due_to_landlord() == end.deductions.sum(deduction => deduction.amount)
     and settlement.spares_outsiders(@damage)
+    and settlement.pays_own_parts_first(@damage)
     and every tenant: Tenant {
       (settlement.shares.get(tenant) else 0) == @deposit.owned_by(tenant)
         and settlement.leaves(tenant)
