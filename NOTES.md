@@ -21,12 +21,6 @@
    held back, and an oven that she shared with Bob and Cat is approved at 30.00. She gets 20.00. If
    later damage takes all of Bob's share and Cat's is 500.00, she gets 19.61 and Bob owes her 0.39.
    Sparing Ann's refund too would put that on Cat, or leave the landlord to collect it from Bob.
-5. **Should everyone pay for all their own damage of one date before covering for a housemate?** They
-   don't. Deductions of one date are paid in order of id, so a label can change a refund. Ann, Bob and
-   Cat have 600.00, 500.00 and 400.00, and the end approves 300.00 for Ann's "carpet" and 600.00 for
-   Bob's "wall". Ann gets 257.14, and Bob owes her 42.86. If it's called "bedroom wall", she gets
-   240.00 and he owes her 60.00. With larger sums she can end up owing the landlord, though her share
-   covered her own damage. Paying each date's own parts first would stop both.
 6. **Who pays for damage that's noted in an empty room?** The rest of the house. So if Ann moves out
    and her room is inspected the next day, her housemates bear it and nothing is held back from her,
    unless the note says that it `happened` by the day she left. It could fall on the last occupant.
@@ -49,6 +43,9 @@
    same: my refund, plus what housemates owe me, less what I owe. The refund itself is the same too,
    unless I cover for a housemate (question 4).
 6. An event that's refused changes nothing.
+7. In the final settlement, the ids of the damage and the order in which deductions are listed never
+   change a refund or an amount owed.
+8. None of my share covers for a housemate until my own parts of all that date's damage are paid.
 
 ## Other rules
 - Damage falls on those whom its note names, or else on the room's occupant, or else on everyone in
@@ -71,9 +68,15 @@
 - Two housemates' debts to each other are offset.
 - A rent change never moves or repays held-back money, so a room's part may stay above its rent's share.
   The rooms that are listed last are then left below theirs.
-- Deductions are paid newest damage first, and then by id, so that old damage can't reach a newcomer
-  by using up a housemate's share. By then a holdback is just part of its owner's share.
-- Housemates cover a gap in proportion to what they have left. Deductions may exceed the deposit.
+- Deductions are paid newest date first, so that old damage can't reach a newcomer by using up a
+  housemate's share. By then a holdback is just part of its owner's share. They may exceed the deposit.
+- One date's deductions are paid together. First everyone pays their own parts, as far as their share
+  goes. Then each person's whole gap is covered as one sum by those who lived there, in proportion to
+  what they have left. Gaps are taken in order of first arrival, as the report lists the tenants.
+- Money, their own or a housemate's, goes to a person's damage of one date in the order it was noted,
+  so what they owe the landlord is for the damage noted last. That's one line for each person and item.
+- The report lists deductions newest date first, and then in the order noted, paid or not. It lists
+  what's owed by date, newest first, and then in the order that the gaps were taken.
 - Repaired damage can't be deducted for or accepted.
 - The last tenant can't move out, except by a handover or the end. A former tenant can move back in.
   Their holdbacks stay, but no more is held back until they leave again.

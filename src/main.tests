@@ -42,8 +42,8 @@ test "a report on a tenancy that has ended" with scenarios {
 
         Tenant   Share   Kept  Refund
         Ann      80.00  80.00    0.00
-        Bob     500.00  86.28  413.72
-        Cat     100.00  27.06   72.94
+        Bob     500.00  87.26  412.74
+        Cat     100.00  26.08   73.92
         Dev     570.00  53.33  516.67
         Eve     300.00  33.33  266.67
 
@@ -56,19 +56,18 @@ test "a report on a tenancy that has ended" with scenarios {
         oven       Bob          20.00
         oven       Cat          20.00
 
-        Ann owes Bob 32.94
-        Ann owes Cat 7.06
+        Ann owes Bob 33.92
+        Ann owes Cat 6.08
 
         """,
     }
 
     dearer = example_text().replace(`"amount": 120`, `"amount": 1000`)
-    expect run_command("report -", input: dearer).stdout.lines().last_items(5) == [
-      "Ann owes Bob 466.66",
-      "Ann owes Cat 100.00",
-      "Ann owes the landlord 353.34 for carpet",
-      "Bob owes the landlord 20.00 for oven",
-      "Cat owes the landlord 20.00 for oven",
+    expect run_command("report -", input: dearer).stdout.lines().last_items(4) == [
+      "",
+      "Ann owes Bob 446.66",
+      "Ann owes Cat 80.00",
+      "Ann owes the landlord 393.34 for carpet",
     ]
   })
 }

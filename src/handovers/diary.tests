@@ -255,7 +255,8 @@ pub fn Diary.settle(self, deductions: [Deduction]) -> Ending {
   approved = Map.of(deductions, deduction => (deduction.of, Money(deduction.amount)))
   var ending = Ending { refunds: @shares }
   for date in Set.of(@marks.values().map(mark => mark.happened)).keys().sorted().reversed() {
-    items = @marks.keys().filter(id => @marks[id].happened == date and (approved.get(id) else 0) > 0)
+    items =
+      @marks.keys().filter(id => @marks[id].happened == date and (approved.get(id) else 0) > 0)
     ending.deducted.extend(items)
     var gaps = Map<Tenant, Money>()
     for tenant, _ in @shares {

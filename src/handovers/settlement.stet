@@ -1,6 +1,6 @@
 // Divides the approved deductions and the rest of the deposit at the end of a tenancy.
 import time { Date }
-import ./damage { Damage, Part, total_for }
+import ./damage { Damage, total_for }
 import ./events { Deduction }
 import ./refusal { Refusal }
 import ./terms { Amount, DamageId, Money, Tenant, only_if }
@@ -17,6 +17,7 @@ pub type Settlement {
   pub readonly refunds: Map<Tenant, Amount>,
   pub readonly draws: List<Draw> = [],
   pub readonly shortfalls: List<Shortfall> = [],
+  deducted: Set<DamageId>,  // newest first, and then in the order noted
 }
   // Every penny goes to a tenant or to the landlord.
   claim @refunds.values().sum() + @draws.sum(draw => draw.amount) == @shares.values().sum()
@@ -28,7 +29,8 @@ pub type Settlement {
 
 pub fn Settlement.refund(self, tenant: Tenant) -> Amount { @refunds.get(tenant) else 0 }
 
-// Returns each tenant's part of each deduction, however it's paid.
+// Returns each tenant's part of each deduction, however it's paid. The newest damage is first, and
+// that of one date is in the order noted.
 pub fn Settlement.charges(self) -> Map<(DamageId, Tenant), Amount> {
   var charges = Map<(DamageId, Tenant), Amount>()
   for draw in @draws {
@@ -39,7 +41,11 @@ pub fn Settlement.charges(self) -> Map<(DamageId, Tenant), Amount> {
     charges.get_or_insert((rest.damage, rest.debtor), 0) += rest.amount
   }
 
-  charges
+  in_order = charges.keys().sorted_by(((damage, _)) => {
+    @deducted.position(damage) else panic("only a deduction is charged for")
+  })
+
+  Map.of(in_order, key => (key, charges[key]))
 }
 
 // Returns what each debtor owes each housemate who covered for them.
@@ -120,7 +126,9 @@ pub spec fn Settlement.falls_short(
 
 pub spec fn date_of(noted: Map<DamageId, Damage>, id: DamageId) -> Date? { noted.get(id)?.happened }
 
+// `tenants` has everyone who has lived in the house, in the order that their gaps are covered.
 pub fn Settlement.new(
+  tenants: Set<Tenant>,
   shares: Map<Tenant, Amount>,
   noted: Map<DamageId, Damage>,
   deductions: [Deduction],
@@ -152,17 +160,14 @@ pub fn Settlement.new(
   // The newest damage is paid for first. Otherwise old damage could use up a long-standing tenant's
   // share, and leave a newcomer covering that tenant's part of something recent.
   newest_first = deductions.sorted_by(deduction => {
-    (-noted[deduction.of].happened.day_number(), deduction.of)
+    noted_at = noted.position(deduction.of) else panic("that's been checked")
+    (-noted[deduction.of].happened.day_number(), noted_at)
   })
 
-  var settlement = Settlement { shares, refunds: shares }
-  for at, deduction in newest_first {
-    invariant settlement.due_to_landlord() == newest_first[..at].sum(done => done.amount)
-    invariant every tenant: Tenant {
-      settlement.charged_to(tenant) == own_parts(noted, newest_first[..at], tenant)
-    }
-
-    settlement.deduct(noted, deduction)
+  deducted = Set.of(newest_first.map(deduction => deduction.of))
+  var settlement = Settlement { shares, refunds: shares, deducted }
+  for _, of_one_date in newest_first.group_by(deduction => noted[deduction.of].happened) {
+    settlement.deduct(tenants, noted, of_one_date)
   }
 
   settlement
@@ -178,80 +183,73 @@ fn check_deductions(noted: Map<DamageId, Damage>, deductions: [Deduction]) {
   }
 }
 
-// Everyone pays their own part before anyone covers for a housemate.
-fn Settlement.deduct(edit self, noted: Map<DamageId, Damage>, deduction: Deduction) {
+// What a tenant's own share can't pay of one date's damage, in the order that it was noted.
+type Gap = Map<DamageId, Amount>
+
+// Pays for all the damage of one date. Everyone pays all their own parts before anyone covers for a
+// housemate.
+fn Settlement.deduct(
+  edit self,
+  tenants: Set<Tenant>,
+  noted: Map<DamageId, Damage>,
+  deductions: [Deduction],
+) {
   proved require @spares_outsiders(noted)
   claim identical(@shares, old @shares) and @spares_outsiders(noted)
-  claim @due_to_landlord() == (old self).due_to_landlord() + deduction.amount
+  claim @due_to_landlord()
+    == (old self).due_to_landlord() + deductions.sum(deduction => deduction.amount)
   claim every tenant: Tenant {
-    @charged_to(tenant) == (old self).charged_to(tenant) + own_part(noted, deduction, tenant)
+    @charged_to(tenant) == (old self).charged_to(tenant) + own_parts(noted, deductions, tenant)
   }
 
-  damage = noted[deduction.of]
-  parts = damage.parts(deduction.amount)
-  var gaps = List<Part>()
-  for at, part in parts {
-    invariant identical(@shares, old @shares) and @spares_outsiders(noted)
-    invariant every gap in gaps { damage.answerable.has(gap.tenant) }
-    invariant @due_to_landlord() + gaps.sum(gap => gap.amount)
-      == (old self).due_to_landlord() + parts[..at].sum(done => done.amount)
-    invariant every tenant: Tenant {
-      @charged_to(tenant) + total_for(gaps, tenant)
-        == (old self).charged_to(tenant) + total_for(parts[..at], tenant)
-    }
+  var gaps = Map<Tenant, Gap>()
+  for deduction in deductions {
+    for part in noted[deduction.of].parts(deduction.amount) {
+      paid = @draw(Draw {
+        damage: deduction.of,
+        owner: part.tenant,
+        debtor: part.tenant,
+        amount: part.amount,
+      })
 
-    paid = @draw(Draw {
-      damage: deduction.of,
-      owner: part.tenant,
-      debtor: part.tenant,
-      amount: part.amount,
-    })
-
-    if paid < part.amount {
-      gaps.push(Part { tenant: part.tenant, amount: part.amount - paid })
+      if paid < part.amount {
+        gaps.get_or_insert(part.tenant, Map()).get_or_insert(deduction.of, 0) += part.amount - paid
+      }
     }
   }
 
-  for at, gap in gaps {
-    invariant identical(@shares, old @shares) and @spares_outsiders(noted)
-    invariant @due_to_landlord() + gaps[at..].sum(rest => rest.amount)
-      == (old self).due_to_landlord() + deduction.amount
-    invariant every tenant: Tenant {
-      @charged_to(tenant) + total_for(gaps[at..], tenant)
-        == (old self).charged_to(tenant) + total_for(parts, tenant)
-    }
-
-    @cover(noted, deduction.of, gap)
-  }
+  debtors = gaps.keys().sorted_by(tenant => tenants.position(tenant) else panic("they lived here"))
+  for debtor in debtors { @cover(noted, debtor, gaps[debtor]) }
 }
 
-// Spreads a gap over those who lived there at the time, in proportion to what they have left.
-fn Settlement.cover(edit self, noted: Map<DamageId, Damage>, id: DamageId, gap: Part) {
+// Spreads a gap, as one sum, over those who lived there at the time, in proportion to what they
+// have left. Their money goes to the damage that was noted first.
+fn Settlement.cover(edit self, noted: Map<DamageId, Damage>, debtor: Tenant, gap: Gap) {
+  spec whole = gap.values().sum()
+
   proved require @spares_outsiders(noted)
-  proved require noted.get(id) is some(damage) and damage.answerable.has(gap.tenant)
+  proved require every id, _ in gap {
+    noted.get(id) is some(damage) and damage.answerable.has(debtor)
+  }
+
   claim identical(@shares, old @shares) and @spares_outsiders(noted)
-  claim @due_to_landlord() == (old self).due_to_landlord() + gap.amount
+  claim @due_to_landlord() == (old self).due_to_landlord() + whole
   claim every tenant: Tenant {
-    @charged_to(tenant) == (old self).charged_to(tenant) + only_if(tenant == gap.tenant, gap.amount)
+    @charged_to(tenant) == (old self).charged_to(tenant) + only_if(tenant == debtor, whole)
   }
 
-  residents = noted[id].residents
-  var left: Amount = gap.amount
-  if Money(gap.amount).split_by_weights(residents.map(tenant => @refund(tenant).units))
-      is some(parts) {
-    for at, owner in residents {
-      invariant @due_to_landlord() + left == (old self).due_to_landlord() + gap.amount
-      invariant every tenant: Tenant {
-        @charged_to(tenant)
-          == (old self).charged_to(tenant) + only_if(tenant == gap.tenant, gap.amount - left)
-      }
-
-      left -= @draw(Draw { damage: id, owner, debtor: gap.tenant, amount: parts[at] })
+  // All the damage of one date has the same residents.
+  weights = noted[gap.key_at(0)].residents.map(tenant => @refund(tenant).units)
+  var asked = Money(gap.values().sum()).split_by_weights(weights) else weights.map(_ => Money(0))
+  for damage, amount in gap {
+    var left: Amount = amount
+    for at, owner in noted[damage].residents {
+      paid = @draw(Draw { damage, owner, debtor, amount: min(left, asked[at]) })
+      asked[at] -= paid
+      left -= paid
     }
-  }
 
-  if left > 0 {
-    @shortfalls.push(Shortfall { damage: id, debtor: gap.tenant, amount: left })
+    if left > 0 { @shortfalls.push(Shortfall { damage, debtor, amount: left }) }
   }
 }
 

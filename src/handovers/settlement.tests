@@ -1,4 +1,4 @@
-import ./events { Change, DamageNote, End, Event, Repair }
+import ./events { Acceptance, Change, DamageNote, End, Event, Repair }
 import ./helpers { carpet, house_after, on, oven, pays, replaces, start }
 import ./tenancy { Tenancy }
 
@@ -69,6 +69,37 @@ test "if later damage uses up a housemate's share, they owe a leaver what was co
   expect settlement.refunds_of_all() == [19.61, 0, 480.39, 470]
   expect settlement.reimbursements().get(("Bob", "Ann")) == 0.39
   expect settlement.draws.all(draw => draw.owner != "Ann" or draw.damage == "oven")
+}
+
+test "a gap is covered as one sum, so its odd pennies don't all fall on one housemate" {
+  door = DamageNote { ..carpet, id: "door" }
+  settlement = settled([on(99, ends([("carpet", 600.01), ("door", 0.01)]), [carpet, door])])
+  expect settlement.refunds_of_all() == [0, 499.99, 399.99, 0]
+}
+
+test "gaps are taken in order of arrival, and two parts of one item are owed as one" {
+  settlement = settled([
+    on(10, replaces("Dev", "Ann", ["oven"]), [DamageNote { ..oven, estimate: 0 }]),
+    on(20, :acceptance(Acceptance { tenant: "Dev", from: "Cat", of: "oven" })),
+    on(99, ends([("oven", 3000)])),
+  ])
+
+  expect settlement.reimbursements().map((people, amount) => "{people.0} {people.1} {amount}")
+    == ["Bob Ann 300.00", "Bob Cat 200.00", "Dev Ann 300.00", "Dev Cat 200.00"]
+  expect settlement.shortfalls == [Shortfall { damage: "oven", debtor: "Dev", amount: 1500 }]
+}
+
+test "deductions are listed newest first and then as noted, whoever pays them" {
+  door = DamageNote { id: "door", estimate: 0, room: "box" }
+  settlement = settled([
+    on(5, :inspection, [oven]),
+    on(10, replaces("Dev", "Ann")),
+    on(99, ends([("oven", 30), ("door", 900), ("carpet", 50)]), [carpet, door]),
+  ])
+
+  // Nothing is paid for the carpet, which is Dev's.
+  expect settlement.charges().map((charge, _) => "{charge.0} {charge.1}")
+    == ["carpet Dev", "door Bob", "oven Ann", "oven Bob", "oven Cat"]
 }
 
 test "a newcomer who accepted damage pays for it, even beyond the estimate" {

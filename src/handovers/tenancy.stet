@@ -148,7 +148,9 @@ fn Tenancy.apply(edit self, change: Change) {
     :buyout(buyout) => @buy_out(buyout)
     :acceptance(acceptance) => @accept(acceptance)
     :repair(repair) => @repair(repair.of)
-    :end(end) => @settlement = Settlement.new(@deposit.shares(), @damage, end.deductions)
+    :end(end) => {
+      @settlement = Settlement.new(@household.everyone, @deposit.shares(), @damage, end.deductions)
+    }
   }
 }
 
