@@ -266,3 +266,50 @@ test "gaps are covered in the tenants' order, and what's unpaid is the damage no
     }
   })
 }
+
+const dev_replaces_ann =
+  `{"date": "2026-02-01", "type": "handover",` + ` "leaving": "Ann", "arriving": "Dev"}`
+
+fn dev_pays_ann(date: Str) -> Text {
+  `{"date": "` + date + `", "type": "buyout", "buyer": "Dev", "seller": "Ann", "amount": 600}`
+}
+
+test "a quote says that it left out a buyout whose year was mistyped" with scenarios {
+  with_tool(() => {
+    history = history_of([dev_replaces_ann, dev_pays_ann("2062-02-03")])
+    expect run_command("quote - --on 2026-06-30 --leaving Dev --arriving Eve", input: history)
+      == CommandResult {
+        stdout: """
+          Dev's share: 0.00
+
+          Eve owes Ann 600.00
+
+          Later events left out: 1, starting 2062-02-03
+
+          """,
+      }
+  })
+}
+
+test "a report on an earlier day says how many events it left out" with scenarios {
+  with_tool(() => {
+    end = `{"date": "2026-08-31", "type": "end"}`
+    history = history_of([dev_replaces_ann, dev_pays_ann("2026-02-03"), end])
+    expect run_command("report - --on 2026-02-01", input: history) == CommandResult {
+      stdout: """
+        Protected deposit: 1500.00
+
+        Tenant  Room     Share  Held back
+        Ann     (left)  600.00       0.00
+        Bob     box     500.00       0.00
+        Cat     garden  400.00       0.00
+        Dev     attic     0.00       0.00
+
+        Dev owes Ann 600.00
+
+        Later events left out: 2, starting 2026-02-03
+
+        """,
+    }
+  })
+}
