@@ -166,7 +166,7 @@ test "each kind of failure has its message and exit code" with scenarios {
 }
 
 // Ann, Bob and Cat start with 600.00, 500.00 and 400.00, in the attic, the box and the garden room.
-fn history_of(events: [Str]) -> Text {
+fn history_of(events: [Text]) -> Text {
   start = `{"date": "2025-09-01", "rooms": [{"room": "attic", "rent": 600},`
     + `{"room": "box", "rent": 500}, {"room": "garden", "rent": 400}], "contributions": [`
     + `{"tenant": "Ann", "room": "attic", "amount": 600},`
@@ -311,5 +311,41 @@ test "a report on an earlier day says how many events it left out" with scenario
 
         """,
     }
+  })
+}
+
+type Year = Int where 2026 <= it <= 2030
+
+test "an answer is that of the events up to its day, and then owns up to all the others" (
+  years: List<Year>,
+  last_year: Year,
+  has_end: Bool,
+  is_quote: Bool,
+) with scenarios {
+  dates = years.sorted().map(year => "{year}-06-30")
+  var events = List<Text>()
+  for at, date in dates {
+    event = if has_end and at == dates.size - 1 {
+      `{"date": "DATE", "type": "end"}`
+    } else {
+      `{"date": "DATE", "type": "inspection", "damage": [{"id": "mark #", "estimate": 3}]}`
+    }
+
+    events.push(event.replace("DATE", date).replace("#", "{at}"))
+  }
+
+  command = if is_quote { "quote - --leaving Ann --arriving Dev" } else { "report -" }
+  arguments = "{command} --on {last_year}-06-30"
+  kept = years.count(year => year <= last_year)
+  with_tool(() => {
+    var expected = run_command(arguments, input: history_of(events[..kept]))
+    expect expected.exit_code
+      == if is_quote and has_end and kept > 0 and kept == dates.size { 1 } else { 0 }
+    expect not expected.stdout.contains("left out")
+    if dates.get(kept) is some(first) {
+      expected.stdout.add("\nLater events left out: {dates.size - kept}, starting {first}\n")
+    }
+
+    expect run_command(arguments, input: history_of(events)) == expected
   })
 }
