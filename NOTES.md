@@ -24,9 +24,6 @@
 6. **Who pays for damage that's noted in an empty room?** The rest of the house. So if Ann moves out
    and her room is inspected the next day, her housemates bear it and nothing is held back from her,
    unless the note says that it `happened` by the day she left. It could fall on the last occupant.
-7. **Should a quote, or a report with `--on`, say that later events were left out?** It doesn't. If
-   the last event is a buyout whose year is mistyped as 2062, the dates are still in order, so a quote
-   asks for that share again. It could count the events that it leaves out.
 8. **What if a holdback is more than the leaver has in their own room's part?** The rest comes off
    what other rooms owe them, in order of the rooms' names, and a quote still calls it off the price.
    If the newcomer accepts that damage, those rooms' occupants owe it to the newcomer. A quote doesn't

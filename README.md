@@ -31,6 +31,11 @@ The last one prints:
 
     Eve owes Cat 345.00
 
+    Later events left out: 3, starting 2026-10-01
+
+That last line ends any report or quote whose `--on` leaves events out. If you didn't expect it, look
+for a mistyped date.
+
 It exits with 1 if the history or the handover is refused, 2 for a wrong argument or a file that
 can't be read, and 3 if output was lost.
 
@@ -86,7 +91,8 @@ test "Dev replaces Ann" {
 ```
 
 `record` fails with a `Refusal`. `Quote.new` tries a handover without recording it, `house.settlement`
-is set by the `end` event, and `History.read` reads the JSON above.
+is set by the `end` event, and `History.read` reads the JSON above. If you `replay` a history up to
+some day, `left_out` lists the events after it.
 
 ## What's proved, and what's tested
 

@@ -43,7 +43,11 @@ fn read_history(file: cli.FileOrDash) -> History {
 
 fn run(command: Command) -> Text {
   match command {
-    :report(file, options) => report.of_tenancy(read_history(file).replay(options.on))
+    :report(file, options) => {
+      history = read_history(file)
+      answer = report.of_tenancy(history.replay(options.on))
+      report.with_left_out(answer, history.left_out(options.on))
+    }
     :quote(file, options) => {
       handover = Handover {
         leaving: Tenant(options.leaving),
@@ -51,8 +55,9 @@ fn run(command: Command) -> Text {
         accepts: options.accept.map(id => DamageId(id)),
       }
 
-      tenancy = read_history(file).replay(options.on)
-      report.of_quote(handover, Quote.new(tenancy, options.on, handover))
+      history = read_history(file)
+      quote = Quote.new(history.replay(options.on), options.on, handover)
+      report.with_left_out(report.of_quote(handover, quote), history.left_out(options.on))
     }
   }
 }

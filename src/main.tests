@@ -28,6 +28,8 @@ test "a report on a running tenancy" with scenarios {
 
         Eve owes Cat 45.00
 
+        Later events left out: 1, starting 2026-12-31
+
         """,
     }
   })
@@ -85,6 +87,8 @@ test "a quote" with scenarios {
 
         Eve owes Cat 345.00
 
+        Later events left out: 3, starting 2026-10-01
+
         """,
     }
   })
@@ -120,8 +124,13 @@ test "a quote for a leaver whose share doesn't cover their damage" with scenario
   with_tool(() => {
     history = example_text().replace(`"estimate": 25`, `"estimate": 900`)
     result = run_command("quote - --on 2026-09-30 --leaving Cat --arriving Eve", input: history)
-    expect result.stdout.lines().last_items(3)
-      == ["blind       900.00         370.00  held back from Cat", "", "Eve owes nothing"]
+    expect result.stdout.lines().last_items(5) == [
+      "blind       900.00         370.00  held back from Cat",
+      "",
+      "Eve owes nothing",
+      "",
+      "Later events left out: 3, starting 2026-10-01",
+    ]
   })
 }
 

@@ -1,7 +1,7 @@
 // Writes the library's answers for people to read.
 import printf
 import unicode { Align }
-import ./handovers/events { Handover }
+import ./handovers/events { Event, Handover }
 import ./handovers/quote { Quote }
 import ./handovers/settlement { Settlement }
 import ./handovers/tenancy { Debt, Tenancy }
@@ -44,6 +44,12 @@ pub fn of_quote(handover: Handover, quote: Quote) -> Text {
       }
     ),
   ])
+}
+
+// Ends a report or a quote with a word about any events that it takes no account of.
+pub fn with_left_out(answer: Text, left_out: [Event]) -> Text {
+  first = left_out.first() else return answer
+  paragraphs([answer, lines(["Later events left out: {left_out.size}, starting {first.date}"])])
 }
 
 fn shares_table(tenancy: Tenancy) -> Text {

@@ -23,3 +23,4 @@ grep -qx 't0 owes the landlord 4.90 for mark1' out
 
 "$PROGRAM" quote history.json --on 4000-06-01 --leaving t2000 --arriving last > out
 grep -qx 'last owes t2000 800.00' out
+grep -qx 'Later events left out: 1, starting 4001-01-01' out

@@ -75,6 +75,15 @@ pub fn History.replay(self, until: Date? = none) -> Tenancy {
   tenancy
 }
 
+// Lists the events that a replay up to that day leaves out. Tell the user of any, since one may
+// just have a mistyped date.
+pub fn History.left_out(self, until: Date?) -> List<Event> {
+  // Each event is either replayed or listed here.
+  claim if is_in_date_order(@events) { up_to(@events, until) + result == @events }
+
+  @events.filter(event => until is some(last_day) and event.date > last_day)
+}
+
 // A mistyped date could otherwise hide an event, such as a buyout, from a replay up to some day.
 fn check_date_order(events: [Event]) {
   claim succeeds == is_in_date_order(events)
