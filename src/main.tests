@@ -358,3 +358,39 @@ test "an answer is that of the events up to its day, and then owns up to all the
     expect run_command(arguments, input: history_of(events)) == expected
   })
 }
+
+// Ann has 400.00 in the garden room's part, and Cat owes her 200.00 for the attic.
+const swap_and_flood: List<Text> = [
+  `{"date": "2026-01-10", "type": "room_swap", "tenant": "Ann", "room": "garden"}`,
+  `{"date": "2026-03-01", "type": "inspection",`
+    + ` "damage": [{"id": "flood", "room": "garden", "estimate": 450}]}`,
+]
+
+test "a quote shows the money that moves in another room" with scenarios {
+  with_tool(() => {
+    arguments = "quote - --on 2026-03-31 --leaving Ann --arriving Dev --accept flood"
+    expect run_command(arguments, input: history_of(swap_and_flood)) == CommandResult {
+      stdout: """
+        Ann's share: 600.00
+
+        Damage  Ann's part  Off the price  Outcome
+        flood       450.00         450.00  passes to Dev
+
+        Dev owes nothing
+        Cat owes Ann 150.00 (was 200.00)
+        Cat owes Dev 50.00 (was 0.00)
+
+        """,
+    }
+  })
+}
+
+test "a quote shows a debt that's cleared, in a room that's empty" with scenarios {
+  with_tool(() => {
+    cat_leaves = `{"date": "2026-03-02", "type": "move_out", "tenant": "Cat"}`
+    history = history_of(swap_and_flood + [cat_leaves]).replace("450", "700")
+    result = run_command("quote - --on 2026-03-31 --leaving Ann --arriving Dev", input: history)
+    expect result.stdout.lines().last_items(3)
+      == ["", "Dev owes nothing", "The next tenant of attic will owe Ann 0.00 (was 200.00)"]
+  })
+}
