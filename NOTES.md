@@ -24,10 +24,6 @@
 6. **Who pays for damage that's noted in an empty room?** The rest of the house. So if Ann moves out
    and her room is inspected the next day, her housemates bear it and nothing is held back from her,
    unless the note says that it `happened` by the day she left. It could fall on the last occupant.
-8. **What if a holdback is more than the leaver has in their own room's part?** The rest comes off
-   what other rooms owe them, in order of the rooms' names, and a quote still calls it off the price.
-   If the newcomer accepts that damage, those rooms' occupants owe it to the newcomer. A quote doesn't
-   show that, since it lists only what the newcomer owes. It could list every debt that changes.
 
 ## Rules that must always hold
 1. Our shares always add up to the protected deposit, to the penny.
@@ -43,6 +39,7 @@
 7. In the final settlement, the ids of the damage and the order in which deductions are listed never
    change a refund or an amount owed.
 8. None of my share covers for a housemate until my own parts of all that date's damage are paid.
+9. A quote shows every debt in another room's part that its handover would change.
 
 ## Other rules
 - Damage falls on those whom its note names, or else on the room's occupant, or else on everyone in
@@ -54,6 +51,8 @@
 - No more is held back than the leaver has left to sell, and the damage noted first is covered first.
   A newcomer who accepts damage gets only what would have been held back for it.
 - A holdback comes off the price of the room that the leaver left, before anything else they're owed.
+  The rest comes off what other rooms owe them, in order of the rooms' names, and a quote still calls
+  it off the price. If the newcomer accepts that damage, those rooms' occupants owe it to the newcomer.
 - Accepted damage doesn't pass to the next newcomer, but an unpaid buyout does, along with the room.
 - Only someone who lives in the house can buy, top up or accept, so a payment made before moving in is
   recorded after the handover. Nobody can sell the money in their own room's part.

@@ -36,6 +36,9 @@ The last one prints:
 That last line ends any report or quote whose `--on` leaves events out. If you didn't expect it, look
 for a mistyped date.
 
+If the handover changes a debt in another room's part, that comes straight after what the newcomer
+owes, as in `Cat owes Dev 50.00 (was 0.00)`. A debt that it clears shows 0.00.
+
 It exits with 1 if the history or the handover is refused, 2 for a wrong argument or a file that
 can't be read, and 3 if output was lost.
 

@@ -29,6 +29,13 @@ pub fn of_quote(handover: Handover, quote: Quote) -> Text {
     ["{liability.damage}", "{liability.estimate}", "{liability.covered}", outcome]
   })
 
+  owed: List<Text> = if quote.owed.is_empty() {
+    ["{arriving} owes nothing"]
+  } else {
+    quote.owed.map(debt => describe(debt))
+  }
+
+  elsewhere = quote.elsewhere.map(change => "{describe(change.debt)} (was {change.was})")
   paragraphs([
     lines(["{leaving}'s share: {quote.share}"]),
     grid(
@@ -36,13 +43,7 @@ pub fn of_quote(handover: Handover, quote: Quote) -> Text {
       [:left, :right, :right],
       liabilities,
     ),
-    lines(
-      if quote.owed.is_empty() {
-        ["{arriving} owes nothing"]
-      } else {
-        quote.owed.map(debt => describe(debt))
-      }
-    ),
+    lines(owed + elsewhere),
   ])
 }
 

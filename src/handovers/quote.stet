@@ -1,14 +1,19 @@
 // Works out the terms of a handover, without recording it.
 import time { Date }
+import ./deposit { Stake }
 import ./events { DamageNote, Event, Handover }
 import ./tenancy { Debt, Tenancy, part_is_as_noted }
-import ./terms { Amount, DamageId }
+import ./terms { Amount, DamageId, Room }
 
 pub data Quote {
-  share: Amount,     // what the leaver has in the deposit
+  share: Amount,  // what the leaver has in the deposit
   owed: List<Debt>,  // what the newcomer owes the leaver, and anyone else with money in that room
+  elsewhere: List<ChangedDebt> = [],  // in other rooms' parts, by room and then by seller
   liabilities: List<Liability>,
 }
+
+// A debt as the handover leaves it, which is for 0 if the handover clears it.
+pub data ChangedDebt { debt: Debt, was: Amount }
 
 // Damage that the leaver is answerable for.
 pub data Liability {
@@ -34,6 +39,12 @@ pub fn Quote.new(
     tenancy.after(event) returns recorded and every debt: Debt {
       result.owed.has(debt) == (debt.buyer == handover.arriving and recorded.debts().has(debt))
     }
+  }
+
+  claim if succeeds {
+    tenancy.after(event) returns recorded
+      and tenancy.household.now.residents.get(handover.leaving) is some(room)
+      and lists_changes(result.elsewhere, tenancy, recorded, room)
   }
 
   // No more comes off the price than the leaver's real part of an estimate.
@@ -84,6 +95,40 @@ pub fn Quote.new(
   Quote {
     share: held.deposit.share(handover.leaving),
     owed: agreed.debts().filter(debt => debt.buyer == handover.arriving),
+    elsewhere: changed_debts(tenancy, agreed, tenancy.household.room_of(handover.leaving)),
     liabilities,
   }
+}
+
+// Says that the list has each debt outside that room whose amount differs, with its real amounts,
+// and has no others.
+spec fn lists_changes(
+  changes: [ChangedDebt],
+  before: Tenancy,
+  after: Tenancy,
+  handed_over: Room,
+) -> Bool {
+  (every change in changes {
+    change.debt.room != handed_over
+      and after.is_owed(change.debt)
+      and change.was == before.deposit.balance(change.debt.stake())
+      and change.was != change.debt.amount
+  })
+    and every stake: Stake {
+      stake.room == handed_over
+        or not after.is_for_sale(stake)
+        or after.deposit.balance(stake) == before.deposit.balance(stake)
+        or changes.any(change => change.debt.stake() == stake)
+    }
+}
+
+fn changed_debts(before: Tenancy, after: Tenancy, handed_over: Room) -> List<ChangedDebt> {
+  cleared = before.debts()
+    .filter(debt => after.deposit.balance(debt.stake()) == 0)
+    .map(debt => Debt { ..debt, amount: 0 })
+
+  (after.debts() + cleared)
+    .map(debt => ChangedDebt { debt, was: before.deposit.balance(debt.stake()) })
+    .filter(change => change.debt.room != handed_over and change.was != change.debt.amount)
+    .sorted_by(change => (change.debt.room, change.debt.seller))
 }

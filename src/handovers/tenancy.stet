@@ -31,6 +31,8 @@ pub type Tenancy {
 // there's no buyer until someone moves in.
 pub data Debt { room: Room, seller: Tenant, buyer: Tenant?, amount: Amount }
 
+pub fn Debt.stake(self) -> Stake { Stake { owner: @seller, room: @room } }
+
 pub fn Tenancy.new(start: Start) -> Tenancy {
   claim if succeeds {
     result.deposit.protected == start.contributions.sum(paid => paid.amount)
@@ -159,6 +161,9 @@ fn Tenancy.apply(edit self, change: Change) {
 pub fn Tenancy.debts(self) -> List<Debt> {
   claim if @settlement is not none { result.is_empty() }
   claim every debt in result { @is_owed(debt) }
+  claim @settlement is not none or every stake, _ in @deposit.stakes {
+    not @is_for_sale(stake) or result.any(debt => debt.stake() == stake)
+  }
 
   if @settlement is not none { return [] }
   var debts = List<Debt>()
@@ -423,9 +428,6 @@ fn Tenancy.offset_debts(edit self) {
   for debt in @debts() {
     buyer = debt.buyer else continue
     sellers_room = @household.now.residents.get(debt.seller) else continue
-    @deposit.offset(
-      Stake { owner: debt.seller, room: debt.room },
-      Stake { owner: buyer, room: sellers_room },
-    )
+    @deposit.offset(debt.stake(), Stake { owner: buyer, room: sellers_room })
   }
 }

@@ -60,6 +60,11 @@ pub spec fn Tenancy.is_owed(self, debt: Debt) -> Bool {
     }
 }
 
+// The money isn't held back, and is in the part of a room that its owner doesn't live in.
+pub spec fn Tenancy.is_for_sale(self, stake: Stake) -> Bool {
+  stake.held_for is none and @household.now.residents.get(stake.owner) != stake.room
+}
+
 // Damage is never lost or made up, and is tied for good to those who lived there when it happened.
 // Blame moves only to someone whom an event names as accepting it.
 pub spec fn Tenancy.blames_fairly(self, was: Tenancy, event: Event) -> Bool {
