@@ -394,3 +394,11 @@ test "a quote shows a debt that's cleared, in a room that's empty" with scenario
       == ["", "Dev owes nothing", "The next tenant of attic will owe Ann 0.00 (was 200.00)"]
   })
 }
+
+test "a newcomer with an empty name is refused" with scenarios {
+  with_tool(() => {
+    arguments = `quote - --on 2026-03-31 --leaving Ann --arriving ""`
+    result = run_command(arguments, input: history_of(swap_and_flood))
+    expect result.exit_code == 1 and result.stdout == "" and result.stderr.contains("empty")
+  })
+}
