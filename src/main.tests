@@ -402,3 +402,39 @@ test "a newcomer with an empty name is refused" with scenarios {
     expect result.exit_code == 1 and result.stdout == "" and result.stderr.contains("empty")
   })
 }
+
+test "a history is refused if any one name or id in it is empty, even in an event that's left out"
+    with scenarios {
+  // With these, the example has every field that holds a name or an id.
+  more = [
+    `{"date": "2025-10-01", "type": "inspection", "damage": [`,
+    `  {"id": "door", "estimate": 9, "caused_by": ["Bob"]}]},`,
+    `{"date": "2025-10-02", "type": "move_out", "tenant": "Bob"},`,
+    `{"date": "2025-10-03", "type": "acceptance", "tenant": "Cat", "from": "Bob", "of": "door"},`,
+    `{"date": "2025-10-04", "type": "repair", "of": "door"},`,
+    `{"date": "2025-10-05", "type": "move_in", "tenant": "Bob", "room": "box"},`,
+    `{"date": "2025-10-06", "type": "rent_change", "repayments": [{"tenant": "Bob", "amount": 0}]},`,
+  ]
+
+  history = example_text().replace(`"events": [`, `"events": [` + more.join("\n"))
+  names = "Ann Bob Cat Dev Eve attic box garden door carpet oven blind cleaning".words().list()
+  pieces = history.split('"').list()
+  with_tool(() => {
+    arguments = each("report -", "report - --on 2025-09-01")
+    expect run_command(arguments, input: history).exit_code == 0
+    for at, piece in pieces {
+      if not names.has(piece) { continue }
+      emptied = pieces[..at].join(`"`) + `""` + pieces[at + 1..].join(`"`)
+      result = run_command(arguments, input: emptied)
+      expect result.exit_code == 1 and result.stdout == "" and result.stderr.contains("empty")
+    }
+  })
+}
+
+test "a quote is refused if any name or id in its options is empty" with scenarios {
+  with_tool(() => {
+    arguments = "quote house.json --on 2026-09-30 --leaving Cat --arriving Eve --accept blind"
+    result = run_command(arguments.replace(each("Cat", "Eve", "blind"), `""`))
+    expect result.exit_code == 1 and result.stdout == "" and result.stderr.contains("empty")
+  })
+}
