@@ -81,3 +81,5 @@
   read or are out of date order.
 - Names and ids are compared exactly, so "ann" isn't "Ann". A newcomer with a former tenant's name is
   taken for that person, with their share and their damage, so give namesakes different names.
+- The name of a tenant or a room, or the id of some damage, can't be empty, even in an event that
+  `--on` leaves out. An empty one in a quote's options is a refusal too, with exit 1. " " isn't empty.

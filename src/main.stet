@@ -37,6 +37,13 @@ QuoteOptions is cli.Cli {
   accept as "--accept DAMAGE"
 }
 
+// This refuses the handover, so it isn't a wrong argument.
+type EmptyOption { name: Text }
+
+EmptyOption is Shown {
+  fn text(self) -> Text { "{@name} can't be empty" }
+}
+
 fn read_history(file: cli.FileOrDash) -> History {
   History.read(io.reader_or_stdin(file.path()).read_all())
 }
@@ -49,13 +56,14 @@ fn run(command: Command) -> Text {
       report.with_left_out(answer, history.left_out(options.on))
     }
     :quote(file, options) => {
+      history = read_history(file)
       handover = Handover {
-        leaving: Tenant(options.leaving),
-        arriving: Tenant(options.arriving),
-        accepts: options.accept.map(id => DamageId(id)),
+        leaving: Tenant.of(options.leaving) else fail EmptyOption { name: "--leaving" },
+        arriving: Tenant.of(options.arriving) else fail EmptyOption { name: "--arriving" },
+        accepts: options.accept.map(id => DamageId.of(id)
+          else fail EmptyOption { name: "--accept" }),
       }
 
-      history = read_history(file)
       quote = Quote.new(history.replay(options.on), options.on, handover)
       report.with_left_out(report.of_quote(handover, quote), history.left_out(options.on))
     }
