@@ -438,3 +438,11 @@ test "a quote is refused if any name or id in its options is empty" with scenari
     expect result.exit_code == 1 and result.stdout == "" and result.stderr.contains("empty")
   })
 }
+
+test "damage that's accepted twice in one handover is said to be listed twice" with scenarios {
+  with_tool(() => {
+    arguments = "quote - --on 2026-03-31 --leaving Ann --arriving Dev --accept flood --accept flood"
+    expect run_command(arguments, input: history_of(swap_and_flood))
+      == CommandResult { exit_code: 1, stderr: "handovers: the damage flood is listed twice\n" }
+  })
+}
