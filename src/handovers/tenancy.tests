@@ -2,7 +2,7 @@
 import random
 import ./events { Deduction, End }
 import ./generated { Pence, Turns, play }
-import ./helpers { house_after }
+import ./helpers { house_after, replaces }
 
 fn deductions_for(house: Tenancy, approved: [Pence]) -> List<Deduction> {
   open = house.damage.values().filter(damage => not damage.is_repaired)
@@ -168,4 +168,39 @@ test "paying the listed debts leaves former tenants only what's held back or in 
     occupant = house.household.now.occupant(stake.room)
     expect stake.held_for is not none or occupant is none or occupant == stake.owner
   }
+}
+
+test "the reason for refusing what a newcomer accepts is true" (
+  turns: Turns,
+  leaver: u8,
+  picks: List<u8>,
+) {
+  (house, diary) = play(turns)
+  residents = house.household.now.residents.keys()
+  leaving = residents[Int(leaver) % residents.size]
+  ids = diary.marks.keys() + [DamageId("roof")]
+  is_open = Map.of(ids, id => {
+    (id, diary.marks.get(id) is some(mark) and not mark.is_repaired and mark.bearers.has(leaving))
+  })
+
+  // Most picks are of damage that could be accepted, so that a list gets past its first item.
+  open = ids.filter(id => is_open[id])
+  accepts = picks.map(pick => {
+    choices = if pick < 200 and not open.is_empty() { open } else { ids }
+    choices[Int(pick) % choices.size]
+  })
+
+  _ = house.after(Event { date: house.latest, change: replaces("Gus", leaving, accepts) }) catch e {
+    expect match e {
+      :damage_listed_twice(id) => accepts.count(listed => listed == id) > 1
+      :unknown_damage(id) => not diary.marks.has(id)
+      :already_repaired(id) => diary.marks[id].is_repaired
+      :not_answerable(tenant, id) => not diary.marks[id].bearers.has(tenant)
+      else => false
+    }
+
+    return
+  }
+
+  expect accepts.all(id => is_open[id]) and Set.of(accepts).size == accepts.size
 }
