@@ -199,6 +199,7 @@ fn Tenancy.hand_over(edit self, handover: Handover) {
 
   // Accepted damage is held back for too, since that money is what the newcomer gets for it.
   @hold_back(handover.leaving)
+  var accepted = Set<DamageId>()
   for at, id in handover.accepts {
     invariant @damage_follows(old self, :handover(Handover {
       ..handover,
@@ -216,6 +217,7 @@ fn Tenancy.hand_over(edit self, handover: Handover) {
       handover.accepts[..at].sum(done => (old self).open_part(handover.leaving, done)),
     )
 
+    if not accepted.add(id) { fail Refusal.damage_listed_twice(id) }
     @accept(Acceptance { tenant: handover.arriving, from: handover.leaving, of: id })
   }
 }
