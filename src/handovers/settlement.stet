@@ -1,4 +1,6 @@
 // Divides the approved deductions and the rest of the deposit at the end of a tenancy.
+part settlement_lemmas
+
 import time { Date }
 import ./damage { Damage, total_for }
 import ./events { Deduction }
@@ -166,8 +168,39 @@ pub fn Settlement.new(
 
   deducted = Set.of(newest_first.map(deduction => deduction.of))
   var settlement = Settlement { shares, refunds: shares, deducted }
-  for _, of_one_date in newest_first.group_by(deduction => noted[deduction.of].happened) {
-    settlement.deduct(tenants, noted, of_one_date)
+  by_date = newest_first.group_by(deduction => noted.get(deduction.of)?.happened)
+  days = by_date.entry_list()
+  prove every day in days {
+    day.value.size > 0 and every deduction in day.value { date_of(noted, deduction.of) == day.key }
+  }
+
+  proof sum_by_groups(
+    newest_first,
+    deduction => noted.get(deduction.of)?.happened,
+    by_date,
+    deduction => deduction.amount.units,
+  )
+
+  prove every tenant: Tenant {
+    days.sum(day => own_parts(noted, day.value, tenant)) == own_parts(noted, newest_first, tenant)
+  } by {
+    sum_by_groups(
+      newest_first,
+      deduction => noted.get(deduction.of)?.happened,
+      by_date,
+      deduction => own_part(noted, deduction, tenant).units,
+    )
+  }
+
+  for at, day in days {
+    invariant every older in days[at..] { settlement.has_nothing_on(noted, older.key) }
+    invariant settlement.due_to_landlord()
+      == days[..at].sum(done => done.value.sum(deduction => deduction.amount))
+    invariant every tenant: Tenant {
+      settlement.charged_to(tenant) == days[..at].sum(done => own_parts(noted, done.value, tenant))
+    }
+
+    settlement.deduct(tenants, noted, day.value)
   }
 
   settlement
@@ -194,8 +227,13 @@ fn Settlement.deduct(
   noted: Map<DamageId, Damage>,
   deductions: [Deduction],
 ) {
-  proved require @spares_outsiders(noted)
+  spec date = date_of(noted, deductions[0].of)
+
+  proved require @spares_outsiders(noted) and @pays_own_parts_first(noted)
+  proved require deductions.size > 0 and @has_nothing_on(noted, date)
+  proved require every deduction in deductions { date_of(noted, deduction.of) == date }
   claim identical(@shares, old @shares) and @spares_outsiders(noted)
+  claim @pays_own_parts_first(noted) and @adds_only_on(old self, noted, date)
   claim @due_to_landlord()
     == (old self).due_to_landlord() + deductions.sum(deduction => deduction.amount)
   claim every tenant: Tenant {
@@ -203,23 +241,94 @@ fn Settlement.deduct(
   }
 
   var gaps = Map<Tenant, Gap>()
-  for deduction in deductions {
-    for part in noted[deduction.of].parts(deduction.amount) {
-      paid = @draw(Draw {
-        damage: deduction.of,
-        owner: part.tenant,
-        debtor: part.tenant,
-        amount: part.amount,
-      })
+  for at, deduction in deductions {
+    invariant @nobody_covers_on(noted, date)
+    invariant identical(@shares, old @shares) and @spares_outsiders(noted)
+    invariant @adds_only_on(old self, noted, date)
+    invariant @has_gaps(noted, date, gaps)
+    invariant @due_to_landlord() + all_gaps(gaps.entry_list())
+      == (old self).due_to_landlord() + deductions[..at].sum(done => done.amount)
+    invariant every tenant: Tenant {
+      @charged_to(tenant) + gap_of(gaps.entry_list(), tenant)
+        == (old self).charged_to(tenant) + own_parts(noted, deductions[..at], tenant)
+    }
 
-      if paid < part.amount {
-        gaps.get_or_insert(part.tenant, Map()).get_or_insert(deduction.of, 0) += part.amount - paid
+    @pay_own_parts(noted, deduction, edit gaps)
+  }
+
+  spec paid = self
+  in_order =
+    gaps.entry_list().sorted_by(gap => tenants.position(gap.key) else panic("they lived here"))
+  for at, gap in in_order {
+    invariant identical(@shares, old @shares) and @spares_outsiders(noted)
+    invariant @adds_only_on(old self, noted, date)
+    invariant @has_gaps(noted, date, gaps)
+    invariant @due_to_landlord() == paid.due_to_landlord() + all_gaps(in_order[..at])
+    invariant every tenant: Tenant {
+      @charged_to(tenant) == paid.charged_to(tenant) + gap_of(in_order[..at], tenant)
+    }
+
+    @cover(noted, gap.key, gap.value)
+  }
+}
+
+// Takes each person's part from their own share, and adds what that can't pay to their gap.
+fn Settlement.pay_own_parts(
+  edit self,
+  noted: Map<DamageId, Damage>,
+  deduction: Deduction,
+  edit gaps: Map<Tenant, Gap>,
+) {
+  spec date = date_of(noted, deduction.of)
+
+  proved require @spares_outsiders(noted) and @has_gaps(noted, date, gaps)
+  proved require @nobody_covers_on(noted, date)
+  claim @nobody_covers_on(noted, date)
+  claim identical(@shares, old @shares) and @spares_outsiders(noted)
+  claim @has_gaps(noted, date, gaps) and @adds_only_on(old self, noted, date)
+  claim @due_to_landlord() + all_gaps(gaps.entry_list())
+    == (old self).due_to_landlord() + all_gaps((old gaps).entry_list()) + deduction.amount
+  claim every tenant: Tenant {
+    @charged_to(tenant) + gap_of(gaps.entry_list(), tenant)
+      == (old self).charged_to(tenant)
+        + gap_of((old gaps).entry_list(), tenant)
+        + own_part(noted, deduction, tenant)
+  }
+
+  parts = noted[deduction.of].parts(deduction.amount)
+  for at, part in parts {
+    invariant @nobody_covers_on(noted, date)
+    invariant identical(@shares, old @shares) and @spares_outsiders(noted)
+    invariant @has_gaps(noted, date, gaps)
+    invariant @adds_only_on(old self, noted, date)
+    invariant @due_to_landlord() + all_gaps(gaps.entry_list())
+      == (old self).due_to_landlord()
+        + all_gaps((old gaps).entry_list())
+        + parts[..at].sum(done => done.amount)
+    invariant every tenant: Tenant {
+      @charged_to(tenant) + gap_of(gaps.entry_list(), tenant)
+        == (old self).charged_to(tenant)
+          + gap_of((old gaps).entry_list(), tenant)
+          + total_for(parts[..at], tenant)
+    }
+
+    paid = @draw(Draw {
+      damage: deduction.of,
+      owner: part.tenant,
+      debtor: part.tenant,
+      amount: part.amount,
+    })
+
+    if paid < part.amount {
+      spec before = gaps
+      gaps.get_or_insert(part.tenant, Map()).get_or_insert(deduction.of, 0) += part.amount - paid
+      prove every tenant: Tenant {
+        gap_of(gaps.entry_list(), tenant)
+          == gap_of(before.entry_list(), tenant)
+            + only_if(tenant == part.tenant, part.amount - paid)
       }
     }
   }
-
-  debtors = gaps.keys().sorted_by(tenant => tenants.position(tenant) else panic("they lived here"))
-  for debtor in debtors { @cover(noted, debtor, gaps[debtor]) }
 }
 
 // Spreads a gap, as one sum, over those who lived there at the time, in proportion to what they
@@ -233,6 +342,7 @@ fn Settlement.cover(edit self, noted: Map<DamageId, Damage>, debtor: Tenant, gap
   }
 
   claim identical(@shares, old @shares) and @spares_outsiders(noted)
+  claim @only_covers(old self, debtor, gap)
   claim @due_to_landlord() == (old self).due_to_landlord() + whole
   claim every tenant: Tenant {
     @charged_to(tenant) == (old self).charged_to(tenant) + only_if(tenant == debtor, whole)
@@ -242,8 +352,24 @@ fn Settlement.cover(edit self, noted: Map<DamageId, Damage>, debtor: Tenant, gap
   weights = noted[gap.key_at(0)].residents.map(tenant => @refund(tenant).units)
   var asked = Money(gap.values().sum()).split_by_weights(weights) else weights.map(_ => Money(0))
   for damage, amount in gap {
+    invariant @only_covers(old self, debtor, gap)
+    invariant @due_to_landlord() + _rest.entry_list().sum(rest => rest.value)
+      == (old self).due_to_landlord() + whole
+    invariant every tenant: Tenant {
+      @charged_to(tenant)
+        == (old self).charged_to(tenant)
+          + only_if(tenant == debtor, whole - _rest.entry_list().sum(rest => rest.value))
+    }
+
+    spec before = self
     var left: Amount = amount
     for at, owner in noted[damage].residents {
+      invariant @only_covers(old self, debtor, gap)
+      invariant @due_to_landlord() + left == before.due_to_landlord() + amount
+      invariant every tenant: Tenant {
+        @charged_to(tenant) == before.charged_to(tenant) + only_if(tenant == debtor, amount - left)
+      }
+
       paid = @draw(Draw { damage, owner, debtor, amount: min(left, asked[at]) })
       asked[at] -= paid
       left -= paid
