@@ -79,7 +79,14 @@ pub fn History.replay(self, until: Date? = none) -> Tenancy {
 // just have a mistyped date.
 pub fn History.left_out(self, until: Date?) -> List<Event> {
   // Each event is either replayed or listed here.
-  claim if is_in_date_order(@events) { up_to(@events, until) + result == @events }
+  claim result.size + up_to(@events, until).size == @events.size
+  claim every event: Event {
+    result.has(event) == (@events.has(event) and not up_to(@events, until).has(event))
+  }
+
+  claim if is_in_date_order(@events) {
+    every event in result { result[0].date <= event.date }
+  }
 
   @events.filter(event => until is some(last_day) and event.date > last_day)
 }

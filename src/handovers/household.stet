@@ -48,13 +48,15 @@ pub spec fn Household.continues(self, was: Household, last_day: Date) -> Bool {
   }
 }
 
-// Says that the change put everyone in the right room, or in none, and left the past alone.
+// Says that the change put everyone in the right room, or in none, and left the past alone. Nobody
+// arrives who already lives here.
 pub spec fn Household.follows(self, was: Household, day: Date, change: Change) -> Bool {
   @continues(was, day) and every tenant: Tenant {
     @now.residents.get(tenant) == change.room_after(tenant, was.now.residents)
       and @now.residents.has(tenant)
         == (change.brings_in(tenant)
           or (was.now.residents.has(tenant) and not change.sees_out(tenant)))
+      and not (change.brings_in(tenant) and was.now.residents.has(tenant))
   }
 }
 

@@ -3,7 +3,7 @@ import time { Date }
 import ./deposit { Stake }
 import ./events { DamageNote, Event, Handover }
 import ./tenancy { Debt, Tenancy, part_is_as_noted }
-import ./terms { Amount, DamageId, Room }
+import ./terms { Amount, DamageId, Room, Tenant }
 
 pub data Quote {
   share: Amount,  // what the leaver has in the deposit
@@ -123,12 +123,36 @@ spec fn lists_changes(
 }
 
 fn changed_debts(before: Tenancy, after: Tenancy, handed_over: Room) -> List<ChangedDebt> {
+  proved require before.settlement is none and after.settlement is none
+  proved require every tenant: Tenant {
+    every room: Room {
+      room == handed_over
+        or (before.household.now.residents.get(tenant) == room)
+          == (after.household.now.residents.get(tenant) == room)
+    }
+  }
+
+  claim lists_changes(result, before, after, handed_over)
+
   cleared = before.debts()
     .filter(debt => after.deposit.balance(debt.stake()) == 0)
     .map(debt => Debt { ..debt, amount: 0 })
 
-  (after.debts() + cleared)
+  prove every debt in cleared { debt.room == handed_over or after.is_owed(debt) }
+  debts = after.debts() + cleared
+  prove every debt in debts { debt.room == handed_over or after.is_owed(debt) }
+  prove every stake: Stake {
+    stake.room == handed_over
+      or not after.is_for_sale(stake)
+      or after.deposit.balance(stake) == before.deposit.balance(stake)
+      or debts.any(debt => debt.stake() == stake)
+  } by {
+    cases after.deposit.balance(stake) == 0
+  }
+
+  changes = debts
     .map(debt => ChangedDebt { debt, was: before.deposit.balance(debt.stake()) })
     .filter(change => change.debt.room != handed_over and change.was != change.debt.amount)
-    .sorted_by(change => (change.debt.room, change.debt.seller))
+  prove lists_changes(changes, before, after, handed_over)
+  changes.sorted_by(change => (change.debt.room, change.debt.seller))
 }
