@@ -1,29 +1,7 @@
 # Notes
 
 ## Open questions about the spec
-1. **What if someone's share can't cover their part of a deduction?** Paying the landlord in full
-   from the deposit could then take a newcomer's money for older damage, which the spec forbids. So
-   the gap comes only from the shares of those who lived in the house when the damage happened, and
-   the person who fell short owes it back to them. What they can't cover isn't taken from the
-   deposit, and is owed straight to the landlord. A leaver helps to cover even damage that they
-   passed on, if the person who accepted it falls short. They could be spared that instead.
-2. **Does a share change hands at the handover, or when it's paid for?** When it's paid for. A
-   buyout that's still unpaid at the end lapses, and the seller is refunded from the deposit.
-3. **What do room swaps and rent changes do to the deposit?** Each room carries a part of it, which
-   its occupant is expected to own. That part starts as the first occupant's contribution, stays
-   with the room in a swap, and is divided afresh in proportion to rent at each rent change.
-   That includes one that only tops up, so a house that paid in equally then has debts. A room that
-   starts empty has no part until then, so its first tenant owes nothing. The parts could instead be
-   divided just when a rent differs or an empty room is taken.
-4. **May later damage lower a leaver's refund, if they're owed the difference?** It may. The newest
-   damage is paid for first, which spares newcomers but can use up a housemate's share. A leaver then
-   helps to cover that housemate's part of damage from the leaver's own stay. Say that Ann has 30.00
-   held back, and an oven that she shared with Bob and Cat is approved at 30.00. She gets 20.00. If
-   later damage takes all of Bob's share and Cat's is 500.00, she gets 19.61 and Bob owes her 0.39.
-   Sparing Ann's refund too would put that on Cat, or leave the landlord to collect it from Bob.
-6. **Who pays for damage that's noted in an empty room?** The rest of the house. So if Ann moves out
-   and her room is inspected the next day, her housemates bear it and nothing is held back from her,
-   unless the note says that it `happened` by the day she left. It could fall on the last occupant.
+None.
 
 ## Rules that must always hold
 1. Our shares always add up to the protected deposit, to the penny.
@@ -34,7 +12,7 @@
 5. After I leave, I'm never charged for damage that happens while I'm gone, and none of my share is
    kept for it, unless I come back and accept it. Whatever is approved for it, I'm left with the
    same: my refund, plus what housemates owe me, less what I owe. The refund itself is the same too,
-   unless I cover for a housemate (question 4).
+   unless I cover for a housemate.
 6. An event that's refused changes nothing.
 7. In the final settlement, the ids of the damage and the order in which deductions are listed never
    change a refund or an amount owed.
@@ -45,6 +23,8 @@
 - Damage falls on those whom its note names, or else on the room's occupant, or else on everyone in
   the house. That last case covers shared areas and empty rooms. They bear it equally, whatever their
   rents, and odd pennies fall on those who arrived first.
+- Damage that's noted in an empty room falls on the rest of the house, and nothing is held back from
+  its last occupant, unless the note says that it `happened` by the day they left.
 - Damage belongs to those who lived there as its day began, so the day of a handover or a swap is the
   old occupant's. It's dated on the day it's noted unless `happened` is earlier.
 - A holdback isn't a cap: the approved deduction is divided, whatever the estimate was.
@@ -53,6 +33,8 @@
 - A holdback comes off the price of the room that the leaver left, before anything else they're owed.
   The rest comes off what other rooms owe them, in order of the rooms' names, and a quote still calls
   it off the price. If the newcomer accepts that damage, those rooms' occupants owe it to the newcomer.
+- A share changes hands when it's paid for, and not at the handover. A buyout that's still unpaid at
+  the end lapses, and the seller is refunded from the deposit.
 - Accepted damage doesn't pass to the next newcomer, but an unpaid buyout does, along with the room.
 - Only someone who lives in the house can buy, top up or accept, so a payment made before moving in is
   recorded after the handover. Nobody can sell the money in their own room's part.
@@ -62,6 +44,10 @@
 - With `waives_holdback`, a buyout can buy held-back money too. The seller stays answerable, and
   what's still held back covers the damage noted first.
 - Two housemates' debts to each other are offset.
+- A room's part of the deposit starts as its first occupant's contribution, and stays with the room in
+  a swap. It's divided afresh in proportion to rent at each rent change, even one that only tops up, so
+  a house that paid in equally then has debts. A room that starts empty has no part until then, so its
+  first tenant owes nothing.
 - A rent change never moves or repays held-back money, so a room's part may stay above its rent's share.
   The rooms that are listed last are then left below theirs.
 - Deductions are paid newest date first, so that old damage can't reach a newcomer by using up a
@@ -69,6 +55,11 @@
 - One date's deductions are paid together. First everyone pays their own parts, as far as their share
   goes. Then each person's whole gap is covered as one sum by those who lived there, in proportion to
   what they have left. Gaps are taken in order of first arrival, as the report lists the tenants.
+- Only those who lived there when the damage happened cover a gap, and the person who fell short owes
+  it back to them. That includes a leaver who passed the damage on. What they can't cover isn't taken
+  from the deposit, and is owed straight to the landlord.
+- Later damage may lower a leaver's refund, if they're owed the difference. It can use up a housemate's
+  share, and the leaver then helps to cover that housemate's part of damage from the leaver's own stay.
 - Money, their own or a housemate's, goes to a person's damage of one date in the order it was noted,
   so what they owe the landlord is for the damage noted last. That's one line for each person and item.
 - The report lists deductions newest date first, and then in the order noted, paid or not. It lists

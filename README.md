@@ -11,7 +11,7 @@ liabilities pass along. At the end it divides the approved deductions and the re
 - At the end, each person's part of a deduction comes from their own share, and then from those who
   lived there at the time, whom they then owe. Anything left is owed straight to the landlord.
 
-[NOTES.md](NOTES.md) has the open questions and the finer rules.
+[NOTES.md](NOTES.md) has the finer rules.
 
 ## The command
 
@@ -61,6 +61,10 @@ in date order. Each event has a `date`, a `type` and that type's fields. Those i
 Any event can list `damage`, each with an `id` and an `estimate`, and optionally a `room`, the tenants
 that it was `caused_by` and the date that it `happened`. To note damage before a quote, add an
 `inspection`.
+
+**If you inspect a room after its tenant has left, give `happened`,** as a day no later than the one
+that they left. Nobody can tell when an empty room was damaged, so without it the damage falls on the
+rest of the house, or on the room's new occupant if it has one.
 
 ## The library
 
