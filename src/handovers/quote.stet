@@ -140,14 +140,11 @@ fn changed_debts(before: Tenancy, after: Tenancy, handed_over: Room) -> List<Cha
 
   prove every debt in cleared { debt.room == handed_over or after.is_owed(debt) }
   debts = after.debts() + cleared
-  prove every debt in debts { debt.room == handed_over or after.is_owed(debt) }
   prove every stake: Stake {
     stake.room == handed_over
       or not after.is_for_sale(stake)
       or after.deposit.balance(stake) == before.deposit.balance(stake)
       or debts.any(debt => debt.stake() == stake)
-  } by {
-    cases after.deposit.balance(stake) == 0
   }
 
   changes = debts

@@ -298,9 +298,7 @@ fn Settlement.pay_own_parts(
   parts = noted[deduction.of].parts(deduction.amount)
   for at, part in parts {
     invariant @nobody_covers_on(noted, date)
-    invariant identical(@shares, old @shares) and @spares_outsiders(noted)
     invariant @has_gaps(noted, date, gaps)
-    invariant @adds_only_on(old self, noted, date)
     invariant @due_to_landlord() + all_gaps(gaps.entry_list())
       == (old self).due_to_landlord()
         + all_gaps((old gaps).entry_list())

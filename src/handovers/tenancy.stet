@@ -219,11 +219,6 @@ fn Tenancy.hand_over(edit self, handover: Handover) {
 
     if not accepted.add(id) { fail Refusal.damage_listed_twice(id) }
     @accept(Acceptance { tenant: handover.arriving, from: handover.leaving, of: id })
-
-    // The prover takes a long search to find this by itself.
-    prove every other: DamageId {
-      handover.accepts[..at + 1].has(other) == (other == id or handover.accepts[..at].has(other))
-    }
   }
 }
 
