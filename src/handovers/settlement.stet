@@ -43,11 +43,9 @@ pub fn Settlement.charges(self) -> Map<(DamageId, Tenant), Amount> {
     charges.get_or_insert((rest.damage, rest.debtor), 0) += rest.amount
   }
 
-  in_order = charges.keys().sorted_by(((damage, _)) => {
-    @deducted.position(damage) else panic("only a deduction is charged for")
-  })
-
-  Map.of(in_order, key => (key, charges[key]))
+  var in_order = charges.entry_list()
+  in_order.sort_by_int(charge => @deducted.position(charge.key.0) else panic("it was deducted"))
+  Map.of(in_order, charge => (charge.key, charge.value))
 }
 
 // Returns what each debtor owes each housemate who covered for them.
