@@ -10,6 +10,7 @@ liabilities pass along. At the end it divides the approved deductions and the re
   or goes to the newcomer, with the liability, if the newcomer expressly accepts that damage.
 - At the end, each person's part of a deduction comes from their own share, and then from those who
   lived there at the time, whom they then owe. Anything left is owed straight to the landlord.
+  Everyone pays all their own parts of one date's damage before they cover for a housemate.
 
 [NOTES.md](NOTES.md) has the finer rules.
 
@@ -121,34 +122,47 @@ Proved, for every history that's accepted, whether it's recorded or replayed:
   they lived there when it happened or that they accepted it.
 - Each person's refund, plus what housemates owe them, less what they owe, is their share less their
   own equal part of each deduction. So damage from outside their stay can't change that sum.
+- Nobody's share covers for a housemate if, for damage of the same date, someone covers for them or
+  they owe the landlord.
 - The refunds and what the landlord keeps add up to the deposit. What the landlord keeps and what's
   owed to them directly add up to the approved deductions.
 - No more is held back than a person's part of the estimate, and nothing for repaired damage. An
   `acceptance` that notes no new damage moves exactly what was held back.
 - A listed debt is the seller's own money in that room, isn't held back, and is owed by the occupant.
+  Until the end, all such money is listed.
 - A quote gives the leaver's real share, and their real part of each open estimate. It shows no more
   than that part as off the price, and its prices are the newcomer's debts once the handover is recorded.
+- A quote lists each debt in another room's part that its handover would change, with the real amounts
+  before and after, and no debt that it wouldn't change.
 - A history is in date order, so looking at an earlier day never skips an event from its middle.
+  `left_out` has just the events that weren't replayed, and its first is the earliest.
 - A refused event changes nothing.
 
 The claims are in src/handovers, mostly in tenancy_rules.stet and history_rules.stet. They would hold
-if every event were refused, if too little were held back, or if a debt were left off the list. So
-these are only tested, on generated histories that are compared after each event with a plain diary
-(diary.tests):
+if every event were refused, if too little were held back, or if deductions were paid in another
+order. So these are only tested, on generated histories that are compared after each event with a
+plain diary (diary.tests):
 
-- Fair events are accepted, and unfair ones refused.
+- Fair events are accepted, and unfair ones refused. If what a newcomer accepts is refused, the reason
+  is true.
 - Enough is held back, and the damage noted first is covered first. A newcomer who accepts damage
   gets all that would have been held back, and a quote shows those same amounts.
 - What's held back really comes off the newcomer's price, before any other debt to the leaver.
-- No debt is left out, housemates' debts are offset, and the rooms' parts follow the rents.
+- Housemates' debts are offset, and the rooms' parts follow the rents.
 - Odd pennies fall on those who arrived first.
 - Older damage never lowers a newcomer's refund, even indirectly. Later damage doesn't change a
   leaver's refund unless they cover for a housemate.
+- The ids of the damage and the order of the deductions never change a refund or an amount owed.
+- The newest date is paid first, housemates divide each gap as one sum, and what's owed to the landlord
+  is for the damage noted last.
 - The landlord is left short only when everyone who lived there has run out.
-- The lists of charges and of who owes whom at the end, which the report prints, match the settlement.
+- The lists of charges and of who owes whom at the end, which the report prints, match the settlement
+  and are in the right order.
+- A quote prints its debts in the report's words and order, and both say what `--on` left out.
 
 Only examples test how much a resident may sell and from which room, whose money a rent change moves,
-how housemates divide a gap, which deductions are refused, and the JSON and the printed reports.
-The scripts in test/ run the command on a very long history, and on a very long list of damage.
+which deductions are refused, that an empty name or id is refused, and the JSON and the rest of the
+printed reports. The scripts in test/ run the command on a very long history, a very long list of
+damage and a very long list of deductions.
 Arithmetic and lookups that the compiler can't prove safe are checked at run time, and the proofs say
 nothing about a call that fails such a check.
