@@ -1,7 +1,8 @@
 # Notes
 
 ## Open questions about the spec
-None.
+1. Should a `payback` be allowed after the end? The end leaves repair debts standing, but nothing can
+   be recorded after it. For now a payback is refused then too, so the final report keeps the debt.
 
 ## Rules that must always hold
 1. Our shares always add up to the protected deposit, to the penny.
@@ -18,6 +19,10 @@ None.
    change a refund or an amount owed.
 8. None of my share covers for a housemate until my own parts of all that date's damage are paid.
 9. A quote shows every debt in another room's part that its handover would change.
+10. A paid repair costs me exactly my own part of it, counting my share, my cash and repair debts
+    together. If I paid the bill, I'm due the rest of it once, and never twice.
+11. Nobody who has left has anything for sale while they owe a present tenant for repairs.
+12. Money that's held back for one item is never taken for the repair of another.
 
 ## Other rules
 - Damage falls on those whom its note names, or else on the room's occupant, or else on everyone in
@@ -33,8 +38,8 @@ None.
 - A holdback comes off the price of the room that the leaver left, before anything else they're owed.
   The rest comes off what other rooms owe them, in order of the rooms' names, and a quote still calls
   it off the price. If the newcomer accepts that damage, those rooms' occupants owe it to the newcomer.
-- A share changes hands when it's paid for, and not at the handover. A buyout that's still unpaid at
-  the end lapses, and the seller is refunded from the deposit.
+- A share changes hands when it's paid for or pays for a repair, and not just by a handover. A buyout
+  that's still unpaid at the end lapses, and the seller is refunded from the deposit.
 - Accepted damage doesn't pass to the next newcomer, but an unpaid buyout does, along with the room.
 - Only someone who lives in the house can buy, top up or accept, so a payment made before moving in is
   recorded after the handover. Nobody can sell the money in their own room's part.
@@ -65,6 +70,25 @@ None.
 - The report lists deductions newest date first, and then in the order noted, paid or not. It lists
   what's owed by date, newest first, and then in the order that the gaps were taken.
 - Repaired damage can't be deducted for or accepted.
+- A repair gives both its `cost` and who it was `paid_by`, or neither. The payer has to live in the
+  house. The cost is divided as a deduction would be, whatever the estimate was, and may be 0.00.
+- The payer bears their own part. Anyone else's is paid first from what's held back from them for that
+  damage, even if they've moved back in. Any more is freed, and the rest is a repair debt to the payer.
+- Repair debts are between people, and don't go with a room. Two people have one balance, so their
+  repair debts to each other are offset, but never against a debt for a room or against a holdback.
+- After every event, anyone who has left pays their repair debts to present tenants from what they have
+  for sale once their holdbacks are covered. People are paid in the order that the report lists them.
+  Any other repair debt waits for a `payback`. Held-back money isn't for sale, though a buyer may still
+  waive the holdback.
+- A share that pays for a repair is as if its new owner had bought it, and stays in its room's part.
+  It's taken from the new owner's own room's part first, and then from the others in order of name.
+- A `payback` changes no share, and either person may have left. It's refused if it names an unknown
+  person or the same one twice, or is for more than is owed, and then the refusal says how much that is.
+- The end leaves repair debts standing, and takes nothing from a refund for them.
+- The report lists paid repairs in the order recorded, in its last table. Repair debts follow all other
+  debts, by debtor and then by the person owed, both as the tenants are listed. Cleared ones are left out.
+- A quote starts with the leaver's share before the handover, so before it pays any repair debt. The
+  repair debts that it changes follow its other debts, in the report's order.
 - The last tenant can't move out, except by a handover or the end. A former tenant can move back in.
   Their holdbacks stay, but no more is held back until they leave again.
 - A room has one tenant, so a couple lists theirs as two. Rooms are all listed at the start.
