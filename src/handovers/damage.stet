@@ -140,6 +140,14 @@ pub fn Damage.parts(self, cost: Amount) -> List<Part> {
   parts
 }
 
+// Divides the cost with one part for each person, though someone who accepted damage may bear
+// several.
+pub fn Damage.parts_by_tenant(self, cost: Amount) -> List<Part> {
+  var totals = Map<Tenant, Amount>()
+  for part in @parts(cost) { totals.get_or_insert(part.tenant, 0) += part.amount }
+  totals.map((tenant, amount) => Part { tenant, amount })
+}
+
 // Returns the tenant's part of the estimate.
 pub fn Damage.estimate_for(self, tenant: Tenant) -> Amount {
   claim result == @part_of(@estimate, tenant)

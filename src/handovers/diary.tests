@@ -1,7 +1,7 @@
 // A slow, plain model of a tenancy, which is kept from the events alone. It calls none of the
 // library's functions, and knows each person's share but not which room's part it's in.
 import time { Date }
-import ./events { Buyout, Change, DamageNote, Deduction, Event, RentChange, Start }
+import ./events { Buyout, Change, DamageNote, Deduction, Event, RentChange, Repair, Start }
 import ./terms { DamageId, Money, Room, Tenant }
 
 // Damage on the day of arrival is before the stay, and on the day of departure is within it.
@@ -18,12 +18,14 @@ pub data Diary {
   events: List<Event> = [],
   stays: List<Stay> = [],
   moves: List<Move> = [],
-  // what each person has paid or been given for accepting damage, less what they've been paid or
-  // have given
+  // what each person has paid, or been given for a repair or for accepting damage, less what
+  // they've been paid or have given
   shares: Map<Tenant, Money> = Map(),
   marks: Map<DamageId, Mark> = Map(),
   held: Map<(Tenant, DamageId), Money> = Map(),
   accepted: Set<(Tenant, DamageId)> = Set(),
+  // all that the first person has come to owe the second for repairs, less all that they've paid
+  charged: Map<(Tenant, Tenant), Money> = Map(),
 }
 
 pub fn Diary.new(start: Start) -> Diary {
@@ -91,6 +93,10 @@ pub fn Diary.all_held(self, tenant: Tenant) -> Money {
   @marks.keys().sum(id => @held_for(tenant, id))
 }
 
+pub fn Diary.owes(self, debtor: Tenant, creditor: Tenant) -> Money {
+  max((@charged.get((debtor, creditor)) else 0) - (@charged.get((creditor, debtor)) else 0), 0)
+}
+
 pub fn Diary.write(edit self, event: Event) {
   @events.push(event)
   for note in event.damage { @note(note, note.happened else event.date) }
@@ -134,6 +140,10 @@ fn Diary.change(edit self, change: Change, date: Date) {
       for paid in rents.repayments { @credit(paid.tenant, -paid.amount) }
     }
     :repair(repair) => {
+      if repair.paid_by is some(payer) and repair.cost is some(cost) {
+        @share_bill(repair.of, payer, cost)
+      }
+
       @marks[repair.of].is_repaired = true
       @held.retain((key, _) => key.1 != repair.of)
     }
@@ -166,6 +176,20 @@ fn Diary.accept(edit self, tenant: Tenant, from: Tenant, id: DamageId) {
   amount = @held.swap_remove((from, id)) else 0
   @credit(tenant, amount)
   @credit(from, -amount)
+}
+
+fn Diary.share_bill(edit self, id: DamageId, payer: Tenant, cost: Money) {
+  for tenant in @shares.keys().filter(tenant => tenant != payer) {
+    part = @marks[id].part_of(cost, tenant)
+    @charged.get_or_insert((tenant, payer), 0) += part
+    @pay_by_share(tenant, payer, min(part, @held_for(tenant, id)))
+  }
+}
+
+fn Diary.pay_by_share(edit self, debtor: Tenant, creditor: Tenant, amount: Money) {
+  @charged.get_or_insert((debtor, creditor), 0) -= amount
+  @credit(debtor, -amount)
+  @credit(creditor, amount)
 }
 
 // Works out each former tenant's holdbacks afresh.
@@ -214,7 +238,7 @@ fn Diary.allows_change(self, change: Change) -> Bool? {
     :acceptance(acceptance) => @has(acceptance.tenant)
       and acceptance.tenant != acceptance.from
       and @is_open(acceptance.of, acceptance.from)
-    :repair(repair) => not @marks[repair.of].is_repaired
+    :repair(repair) => not @marks[repair.of].is_repaired and @allows_bill(repair)
     :end(_) => panic("the end isn't generated")
   }
 }
@@ -223,6 +247,14 @@ fn Diary.has(self, tenant: Tenant) -> Bool { @room_of(tenant) is not none }
 
 fn Diary.is_open(self, id: DamageId, tenant: Tenant) -> Bool {
   not @marks[id].is_repaired and @marks[id].bearers.has(tenant)
+}
+
+fn Diary.allows_bill(self, repair: Repair) -> Bool {
+  if repair.paid_by is some(payer) {
+    @has(payer) and repair.cost is not none
+  } else {
+    repair.cost is none
+  }
 }
 
 fn Diary.allows_rents(self, rents: RentChange) -> Bool {

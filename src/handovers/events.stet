@@ -177,8 +177,9 @@ pub data Buyout is Json {
 // The tenant expressly takes on someone's part of some damage, and gets what was held back for it.
 pub data Acceptance is Json { tenant: Tenant, from: Tenant, of: DamageId }
 
-// The damage has been put right, so nobody is answerable for it any more.
-pub data Repair is Json { of: DamageId }
+// The damage has been put right, so nobody is answerable for it any more. If a tenant paid for
+// that, give both the cost and who they are.
+pub data Repair is Json { of: DamageId, cost: Amount? = none, paid_by: Tenant? = none }
 
 // The tenancy is over. A deduction for anything else, such as cleaning, is noted as damage first.
 pub data End is Json { deductions: List<Deduction> = [] }

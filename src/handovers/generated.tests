@@ -5,7 +5,8 @@ import ./events {
   Acceptance, Buyout, Change, DamageNote, Event, Handover, MoveIn, MoveOut, Payment, Rent,
   RentChange, Repair, RoomSwap,
 }
-import ./helpers { day, start }
+import ./helpers { day, mends, start }
+import ./repairs { RepairDebt }
 import ./tenancy { Tenancy }
 import ./terms { DamageId, Money, Room, Tenant }
 
@@ -37,6 +38,8 @@ pub type Step =
   | accept(tenant: u8, from: Person, damage: u8)
   | accept_part(tenant: u8, from: u8, damage: u8)  // from someone who is answerable
   | repair(u8)
+  | bill(damage: u8, Pence?, Person?)
+  | paid_repair(damage: u8, Pence, payer: u8)  // of damage that's open, by someone who lives here
 
 pub data Note { estimate: Pence, room: Place?, cause: u8?, found_late: DaysAgo }
 pub data Turn { step: Step, is_same_day: Bool, notes: (Note?, Note?) }
@@ -132,6 +135,16 @@ fn change_for(step: Step, house: Tenancy, today: Int, damage: List<DamageNote>) 
       })
     }
     :repair(which) => :repair(Repair { of: try pick(noted, which) })
+    :bill(which, cost, payer) => :repair(Repair {
+      of: try pick(noted, which),
+      cost: cost.map(pence => Money.units(pence)),
+      paid_by: payer.map(person => Tenant(person.tenant)),
+    })
+    :paid_repair(which, cost, payer) => mends(
+      try pick(residents, payer),
+      try pick(noted.filter(id => not inspected.damage[id].is_repaired), which),
+      Money.units(cost),
+    )
   }
 }
 
@@ -161,6 +174,7 @@ pub fn play(turns: Turns) -> (Tenancy, Diary) {
     check_damage(house, diary)
     check_rooms(house, diary, was, event)
     check_debts(house, diary)
+    check_repair_debts(house, diary)
     check_prices(house, diary, was, event)
   }
 
@@ -244,6 +258,18 @@ fn check_debts(house: Tenancy, diary: Diary) {
   for debt in debts {
     expect not debts.any(other => other.buyer == debt.seller and debt.buyer == other.seller)
   }
+}
+
+fn check_repair_debts(house: Tenancy, diary: Diary) {
+  var owed = List<RepairDebt>()
+  for debtor, _ in diary.shares {
+    for creditor, _ in diary.shares {
+      amount = diary.owes(debtor, creditor)
+      if amount > 0 { owed.push(RepairDebt { debtor, creditor, amount }) }
+    }
+  }
+
+  expect house.repair_debts() == owed
 }
 
 // What the tenant could sell in the room, or in all rooms.

@@ -1,5 +1,5 @@
 import time { Date }
-import ./events { Buyout, Change, Contribution, DamageNote, Event, Handover, Rent, Start }
+import ./events { Buyout, Change, Contribution, DamageNote, Event, Handover, Rent, Repair, Start }
 import ./tenancy { Tenancy }
 import ./terms { Amount, DamageId, Tenant }
 
@@ -40,6 +40,10 @@ pub fn pays(buyer: Tenant, seller: Tenant, amount: Amount) -> Change {
   :buyout(Buyout { buyer, seller, amount })
 }
 
+pub fn mends(payer: Tenant, id: DamageId, cost: Amount) -> Change {
+  :repair(Repair { of: id, cost, paid_by: payer })
+}
+
 pub fn house_after(events: [Event]) -> Tenancy {
   var house = Tenancy.new(start())
   for event in events { house.record(event) }
@@ -48,4 +52,8 @@ pub fn house_after(events: [Event]) -> Tenancy {
 
 pub fn debts_of(house: Tenancy) -> List<Text> {
   house.debts().map(debt => "{debt.buyer else "nobody"} owes {debt.seller} {debt.amount}")
+}
+
+pub fn repair_debts_of(house: Tenancy) -> List<Text> {
+  house.repair_debts().map(debt => "{debt.debtor} owes {debt.creditor} {debt.amount}")
 }

@@ -99,6 +99,11 @@ pub fn Household.check_known(self, tenant: Tenant) {
   if not @everyone.has(tenant) { fail Refusal.unknown_tenant(tenant) }
 }
 
+// Returns the tenant's place in the order of first arrival.
+pub fn Household.place_of(self, tenant: Tenant) -> Size {
+  @everyone.position(tenant) else panic("they have lived here")
+}
+
 pub fn Household.first_period(self) -> Period { @earlier.first() else @now }
 
 // Returns the period that was running when the day began, so that someone who arrives on that day

@@ -25,6 +25,7 @@ pub type Refusal =
   | unknown_damage(DamageId)
   | already_repaired(DamageId)
   | not_answerable(Tenant, DamageId)
+  | incomplete_bill(DamageId)
 
 pub Refusal is Shown {
   fn text(self) -> Text {
@@ -51,6 +52,7 @@ pub Refusal is Shown {
       :unknown_damage(id) => "no damage called {id} has been noted"
       :already_repaired(id) => "{id} has already been repaired"
       :not_answerable(tenant, id) => "{tenant} isn't answerable for {id}"
+      :incomplete_bill(id) => "the repair of {id} has to give both cost and paid_by, or neither"
     }
   }
 }

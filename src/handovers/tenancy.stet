@@ -9,6 +9,7 @@ import ./events {
 }
 import ./household { Household }
 import ./refusal { Refusal }
+import ./repairs { PaidRepair, RepairDebt, RepairLedger }
 import ./settlement { Settlement, own_parts }
 import ./terms { Amount, DamageId, Money, Room, Tenant, only_if }
 
@@ -17,8 +18,10 @@ pub type Tenancy {
   pub readonly rents: Map<Room, Amount>,
   pub readonly deposit: Deposit,
   pub readonly damage: Map<DamageId, Damage> = Map(),  // in the order it was noted
-  pub readonly latest: Date,                           // the date of the latest event
-  pub readonly settlement: Settlement? = none,         // none until the tenancy ends
+  pub readonly paid_repairs: List<PaidRepair> = [],    // in the order they were recorded
+  pub readonly ledger: RepairLedger = RepairLedger.empty(),
+  pub readonly latest: Date,                    // the date of the latest event
+  pub readonly settlement: Settlement? = none,  // none until the tenancy ends
 }
   claim @household.now.began <= @latest
   claim every id, damage in @damage { damage.id == id }
@@ -149,7 +152,7 @@ fn Tenancy.apply(edit self, change: Change) {
     :rent_change(rents) => @change_rents(rents)
     :buyout(buyout) => @buy_out(buyout)
     :acceptance(acceptance) => @accept(acceptance)
-    :repair(repair) => @repair(repair.of)
+    :repair(repair) => @repair(repair)
     :end(end) => {
       @settlement = Settlement.new(@household.everyone, @deposit.shares(), @damage, end.deductions)
     }
@@ -176,6 +179,13 @@ pub fn Tenancy.debts(self) -> List<Debt> {
   }
 
   debts.sorted_by(debt => (debt.room, debt.seller))
+}
+
+// Lists them by debtor and then by creditor, both in order of arrival. They outlast the end.
+pub fn Tenancy.repair_debts(self) -> List<RepairDebt> {
+  @ledger.debts
+    .map(((debtor, creditor), amount) => RepairDebt { debtor, creditor, amount })
+    .sorted_by(debt => (@household.place_of(debt.debtor), @household.place_of(debt.creditor)))
 }
 
 fn Tenancy.hand_over(edit self, handover: Handover) {
@@ -364,15 +374,52 @@ fn Tenancy.accept(edit self, acceptance: Acceptance) {
   @deposit.pass_on(from, tenant, id)
 }
 
-fn Tenancy.repair(edit self, id: DamageId) {
-  claim @deposit.has_same_shares(old @deposit)
-  claim if succeeds { @damage_follows(old self, :repair(Repair { of: id })) }
+fn Tenancy.repair(edit self, repair: Repair) {
+  claim if succeeds { @damage_follows(old self, :repair(repair)) }
+
+  Repair { of: id, cost, paid_by } = repair
+  match (cost, paid_by) {
+    (some(amount), some(payer)) => @share_bill(id, payer, amount)
+    (none, none) => {}
+    else => fail Refusal.incomplete_bill(id)
+  }
 
   edit damage = @damage.get(id) else fail Refusal.unknown_damage(id)
   damage.repair()
   answerable = copy damage.answerable
   @deposit.release(id)
   for tenant in answerable { @hold_back(tenant) }
+}
+
+// Has everyone else pay the payer their part, from what's held back for the damage or as a debt.
+fn Tenancy.share_bill(edit self, id: DamageId, payer: Tenant, cost: Amount) {
+  _ = @household.room_of(payer)
+  damage = @damage.get(id) else fail Refusal.unknown_damage(id)
+  borne_by = damage.parts_by_tenant(cost)
+  for part in borne_by {
+    if part.tenant == payer { continue }
+    paid = @pass_share(part.tenant, payer, id, part.amount)
+    @ledger.charge(part.tenant, payer, part.amount - paid)
+  }
+
+  @paid_repairs.push(PaidRepair { damage: id, paid_by: payer, cost, borne_by })
+}
+
+// Passes up to `limit` of what's held for that damage, or of free money if it's none, as if it had
+// been bought. Returns how much that was.
+fn Tenancy.pass_share(
+  edit self,
+  from: Tenant,
+  to: Tenant,
+  held_for: DamageId?,
+  limit: Amount,
+) -> Amount {
+  own_room = @household.now.residents.get(to)
+  stakes = @deposit.stakes_of(from)
+    .filter(stake => stake.held_for == held_for)
+    .sorted_by(stake => stake.room != own_room)
+
+  @deposit.sell(from, to, stakes, limit)
 }
 
 // Keeps a former tenant's part of each estimate off the market, as far as their unsold money goes.

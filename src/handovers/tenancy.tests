@@ -83,7 +83,7 @@ fn renamed(take event: Event, names: Map<DamageId, DamageId>) -> Event {
     :handover(handover) =>
       :handover(Handover { ..handover, accepts: handover.accepts.map(id => names[id]) })
     :acceptance(acceptance) => :acceptance(Acceptance { ..acceptance, of: names[acceptance.of] })
-    :repair(repair) => :repair(Repair { of: names[repair.of] })
+    :repair(repair) => :repair(Repair { ..repair, of: names[repair.of] })
     else => event.change
   }
 

@@ -1,0 +1,114 @@
+import ./events { Acceptance, DamageNote, End, MoveIn, MoveOut, Repair, RoomSwap }
+import ./helpers { carpet, debts_of, house_after, mends, on, oven, pays, repair_debts_of, replaces }
+import ./terms { Money }
+
+test "a holdback pays for the repair, and any more is freed" {
+  house = house_after([
+    on(10, replaces("Dev", "Ann"), [carpet]),
+    on(11, pays("Dev", "Ann", 520)),
+    on(20, mends("Dev", "carpet", 60)),
+  ])
+
+  expect house.deposit.share("Dev") == 580
+  expect debts_of(house) == ["Dev owes Ann 20.00"] and repair_debts_of(house) == []
+  expect house.paid_repairs == [
+    PaidRepair {
+      damage: "carpet",
+      paid_by: "Dev",
+      cost: 60,
+      borne_by: [Part { tenant: "Ann", amount: 60 }],
+    },
+  ]
+}
+
+test "what a holdback doesn't pay is a debt, and another item's holdback is left alone" {
+  house = house_after([
+    on(10, replaces("Dev", "Ann"), [carpet, oven]),
+    on(11, pays("Dev", "Ann", 486.66)),
+    on(20, mends("Bob", "carpet", 120)),
+  ])
+
+  expect house.deposit.held_back("Ann", "oven") == 33.34
+  expect debts_of(house) == ["Dev owes Bob 80.00"]
+  expect repair_debts_of(house) == ["Ann owes Bob 40.00"]
+}
+
+test "the payer bears their own part, and two people's repair debts are offset" {
+  var house = house_after([on(5, mends("Bob", "oven", 100), [carpet, oven])])
+  expect repair_debts_of(house) == ["Ann owes Bob 33.34", "Cat owes Bob 33.33"]
+
+  house.record(on(6, mends("Ann", "sink", 120), [DamageNote { id: "sink", estimate: 1 }]))
+  expect repair_debts_of(house) == ["Bob owes Ann 6.66", "Cat owes Ann 40.00", "Cat owes Bob 33.33"]
+}
+
+test "a repair debt isn't offset against a debt for a room" {
+  house = house_after([
+    on(5, :room_swap(RoomSwap { tenant: "Cat", room: "attic" }), [carpet]),
+    on(6, mends("Cat", "carpet", 50)),
+  ])
+
+  expect debts_of(house) == ["Cat owes Ann 200.00"]
+  expect repair_debts_of(house) == ["Ann owes Cat 50.00"]
+}
+
+test "someone who accepted a second part of some damage bears both as one" {
+  accepts = Acceptance { tenant: "Cat", from: "Ann", of: "oven" }
+  house = house_after([on(5, :acceptance(accepts), [oven]), on(6, mends("Bob", "oven", 100))])
+  expect house.paid_repairs[0].borne_by
+    == [Part { tenant: "Cat", amount: 66.67 }, Part { tenant: "Bob", amount: 33.33 }]
+  expect repair_debts_of(house) == ["Cat owes Bob 66.67"]
+}
+
+test "a tenant who has come back still pays from their holdback, unless they paid the bill" {
+  var house = house_after([
+    on(5, :move_out(MoveOut { tenant: "Ann" }), [carpet, oven]),
+    on(6, :move_in(MoveIn { tenant: "Ann", room: "attic" })),
+    on(7, mends("Bob", "carpet", 100)),
+  ])
+
+  expect debts_of(house) == ["Ann owes Bob 80.00"]
+  expect repair_debts_of(house) == ["Ann owes Bob 20.00"]
+
+  house.record(on(8, mends("Ann", "oven", 90)))
+  expect house.deposit.share("Ann") == 520 and house.deposit.held_back("Ann", "oven") == 0
+  expect repair_debts_of(house) == ["Bob owes Ann 10.00", "Cat owes Ann 30.00"]
+}
+
+test "a holdback is taken from the payer's own room first, and then in order of name" {
+  // Ann has 400.00 held back in the cellar's part, and 200.00 in the attic's.
+  house = house_after([
+    on(5, :room_swap(RoomSwap { tenant: "Cat", room: "attic" }), [
+      DamageNote { ..carpet, estimate: 600 },
+    ]),
+    on(10, replaces("Dev", "Ann")),
+  ])
+
+  expect debts_of(house.after(on(20, mends("Dev", "carpet", 450))))
+    == ["Cat owes Ann 150.00", "Cat owes Dev 50.00"]
+  expect debts_of(house.after(on(20, mends("Bob", "carpet", 450))))
+    == ["Cat owes Bob 200.00", "Dev owes Ann 150.00", "Dev owes Bob 250.00"]
+}
+
+test "the end leaves repair debts standing, and takes nothing from a refund for them" {
+  house = house_after([on(5, mends("Bob", "carpet", 50), [carpet]), on(9, :end(End {}))])
+  expect house.settlement is some(settlement) and settlement.refund("Ann") == 600
+  expect repair_debts_of(house) == ["Ann owes Bob 50.00"]
+}
+
+test "a bill needs a cost, a payer who lives here and damage that's open" {
+  var house = house_after([on(10, replaces("Dev", "Ann"), [carpet])])
+  half = each(Repair { of: "carpet", cost: 60 }, Repair { of: "carpet", paid_by: "Dev" })
+  expect house.record(on(11, :repair(half))) fails :incomplete_bill("carpet")
+  expect house.record(on(11, mends("Ann", "carpet", 60))) fails :not_living_here("Ann")
+  expect house.record(on(11, mends("Gus", "carpet", 60))) fails :not_living_here("Gus")
+  expect house.record(on(11, mends("Dev", "roof", 60))) fails :unknown_damage("roof")
+
+  house.record(on(11, mends("Dev", "carpet", 60)))
+  expect house.record(on(12, mends("Dev", "carpet", 60))) fails :already_repaired("carpet")
+}
+
+test "a repair debt that's too large to count is refused" {
+  most = Money.units(Int.max_value())
+  var house = house_after([on(5, mends("Bob", "carpet", most), [carpet])])
+  expect house.record(on(6, mends("Bob", "oven", 1), [oven])) fails :too_much_money
+}
