@@ -26,6 +26,8 @@ pub data Diary {
   accepted: Set<(Tenant, DamageId)> = Set(),
   // all that the first person has come to owe the second for repairs, less all that they've paid
   charged: Map<(Tenant, Tenant), Money> = Map(),
+  // what leavers paid of their repair debts after the latest event, by debtor and then creditor
+  collected: Map<(Tenant, Tenant), Money> = Map(),
 }
 
 pub fn Diary.new(start: Start) -> Diary {
@@ -98,6 +100,12 @@ pub fn Diary.owes(self, debtor: Tenant, creditor: Tenant) -> Money {
 }
 
 pub fn Diary.write(edit self, event: Event) {
+  @write_change(event)
+  @collect()
+}
+
+// Leaves out the repair debts that are paid once the event is over.
+pub fn Diary.write_change(edit self, event: Event) {
   @events.push(event)
   for note in event.damage { @note(note, note.happened else event.date) }
   @hold_back()
@@ -186,6 +194,18 @@ fn Diary.share_bill(edit self, id: DamageId, payer: Tenant, cost: Money) {
   }
 }
 
+fn Diary.collect(edit self) {
+  @collected = Map()
+  for debtor in @shares.keys().filter(tenant => not @has(tenant)) {
+    for creditor in @shares.keys().filter(tenant => @has(tenant)) {
+      for_sale = @shares[debtor] - @all_held(debtor)
+      amount = min(for_sale, @owes(debtor, creditor))
+      @pay_by_share(debtor, creditor, amount)
+      @collected[(debtor, creditor)] = amount
+    }
+  }
+}
+
 fn Diary.pay_by_share(edit self, debtor: Tenant, creditor: Tenant, amount: Money) {
   @charged.get_or_insert((debtor, creditor), 0) -= amount
   @credit(debtor, -amount)
@@ -220,7 +240,7 @@ pub fn Diary.allows(self, event: Event) -> Bool? {
   }
 
   var inspected = copy self
-  inspected.write(Event { ..event, change: :inspection })
+  inspected.write_change(Event { ..event, change: :inspection })
   inspected.allows_change(event.change)
 }
 

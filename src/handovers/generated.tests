@@ -270,6 +270,11 @@ fn check_repair_debts(house: Tenancy, diary: Diary) {
   }
 
   expect house.repair_debts() == owed
+  for RepairDebt { debtor, creditor, .. } in owed {
+    if diary.room_of(debtor) is none and diary.room_of(creditor) is not none {
+      expect free_money(house.deposit, debtor) == 0
+    }
+  }
 }
 
 // What the tenant could sell in the room, or in all rooms.
@@ -281,14 +286,27 @@ fn free_money(deposit: Deposit, tenant: Tenant, room: Room? = none) -> Money {
 }
 
 // When someone leaves, or their damage is found later, whatever is set against it comes off the
-// price of the room that they left, as far as that price goes.
+// price of the room that they left, as far as that price goes. Then each repair debt that they pay
+// comes off what they have in its creditor's room.
 fn check_prices(house: Tenancy, diary: Diary, was: Deposit, event: Event) {
-  if event.change is not :handover(_) | :move_out(_) | :inspection { return }
+  if event.change is not :handover(_) | :move_out(_) | :move_in(_) | :inspection { return }
   for tenant, _ in diary.shares {
     if diary.room_of(tenant) is not none { continue }
-    room = diary.last_room(tenant)
-    set_against = free_money(was, tenant) - free_money(house.deposit, tenant)
-    expect free_money(house.deposit, tenant, room)
-      == max(free_money(was, tenant, room) - set_against, 0)
+    var prices = Map.of(diary.rents.keys(), room => (room, free_money(was, tenant, room)))
+    paid = diary.collected.filter((people, _) => people.0 == tenant)
+    set_against = free_money(was, tenant) - free_money(house.deposit, tenant) - paid.values().sum()
+    take_off(edit prices, set_against, diary.last_room(tenant))
+    for (_, creditor), amount in paid { take_off(edit prices, amount, diary.room_of(creditor)) }
+    for room, price in prices { expect free_money(house.deposit, tenant, room) == price }
+  }
+}
+
+// Takes the amount off the first room's price, and then off the others in order of name.
+fn take_off(edit prices: Map<Room, Money>, amount: Money, first: Room?) {
+  var left = amount
+  for room in prices.keys().sorted_by(room => (room != first, room)) {
+    taken = min(left, prices[room])
+    prices[room] -= taken
+    left -= taken
   }
 }

@@ -6,7 +6,7 @@ import ./tenancy { Debt, Tenancy, part_is_as_noted }
 import ./terms { Amount, DamageId, Room, Tenant }
 
 pub data Quote {
-  share: Amount,  // what the leaver has in the deposit
+  share: Amount,  // what the leaver has in the deposit before the handover
   owed: List<Debt>,  // what the newcomer owes the leaver, and anyone else with money in that room
   elsewhere: List<ChangedDebt> = [],  // in other rooms' parts, by room and then by seller
   liabilities: List<Liability>,
@@ -93,7 +93,7 @@ pub fn Quote.new(
   }
 
   Quote {
-    share: held.deposit.share(handover.leaving),
+    share: tenancy.deposit.share(handover.leaving),
     owed: agreed.debts().filter(debt => debt.buyer == handover.arriving),
     elsewhere: changed_debts(tenancy, agreed, tenancy.household.room_of(handover.leaving)),
     liabilities,

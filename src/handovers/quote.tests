@@ -79,7 +79,10 @@ test "a quote gives the terms of the same handover once it's recorded" (
 
   // What's off the price is really held back, or really goes to the newcomer.
   passed = quote.liabilities.filter(item => item.is_accepted).sum(item => item.covered)
-  expect house.deposit.share(arriving) == before.deposit.share(arriving) + passed
+  var agreed = copy diary
+  agreed.write(event)
+  repaid = agreed.collected.filter((people, _) => people.1 == arriving).values().sum()
+  expect house.deposit.share(arriving) == before.deposit.share(arriving) + passed + repaid
   for item in quote.liabilities {
     expect house.deposit.held_back(leaving, item.damage)
       == if item.is_accepted { 0 } else { item.covered }

@@ -112,3 +112,72 @@ test "a repair debt that's too large to count is refused" {
   var house = house_after([on(5, mends("Bob", "carpet", most), [carpet])])
   expect house.record(on(6, mends("Bob", "oven", 1), [oven])) fails :too_much_money
 }
+
+test "a leaver pays a repair debt from what's for sale once their holdbacks are covered" {
+  house = house_after([
+    on(10, replaces("Dev", "Ann"), [carpet, oven]),
+    on(20, mends("Dev", "carpet", 120)),
+  ])
+
+  expect house.deposit.share("Dev") == 120 and house.deposit.held_back("Ann", "oven") == 33.34
+  expect debts_of(house) == ["Dev owes Ann 446.66"] and repair_debts_of(house) == []
+}
+
+test "a leaver with too little pays people in order of arrival, and not as the debts arose" {
+  flood = DamageNote { id: "flood", estimate: 360, room: "cellar" }
+  house = house_after([
+    on(5, mends("Bob", "sink", 60), [DamageNote { id: "sink", estimate: 60 }]),
+    on(6, mends("Ann", "oven", 90), [oven]),
+    on(10, replaces("Abe", "Cat"), [flood]),
+  ])
+
+  expect debts_of(house) == ["Abe owes Ann 30.00", "Abe owes Bob 10.00"]
+  expect repair_debts_of(house) == ["Bob owes Ann 10.00", "Cat owes Bob 10.00"]
+}
+
+test "money that's freed covers other damage before it pays a repair debt" {
+  house = house_after([
+    on(5, mends("Bob", "sink", 90), [DamageNote { id: "sink", estimate: 90 }]),
+    on(10, replaces("Dev", "Ann"), [DamageNote { ..carpet, estimate: 600 }, oven]),
+    on(20, mends("Dev", "carpet", 550)),
+  ])
+
+  expect house.deposit.held_back("Ann", "oven") == 33.34
+  expect repair_debts_of(house) == ["Ann owes Bob 13.34", "Cat owes Bob 30.00"]
+}
+
+test "a debt to someone who has left waits, and is paid if they come back" {
+  var house = house_after([
+    on(5, mends("Bob", "carpet", 50), [carpet]),
+    on(6, :move_out(MoveOut { tenant: "Bob" })),
+    on(7, replaces("Dev", "Ann")),
+  ])
+
+  expect repair_debts_of(house) == ["Ann owes Bob 50.00"]
+  house.record(on(8, :move_in(MoveIn { tenant: "Bob", room: "box" })))
+  expect debts_of(house) == ["Dev owes Ann 550.00", "Dev owes Bob 50.00"]
+  expect repair_debts_of(house) == []
+}
+
+test "a leaver's repair debt is taken from the creditor's own room first" {
+  // Ann has 400.00 in the cellar's part, and Cat owes her 200.00 for the attic.
+  house = house_after([
+    on(5, :room_swap(RoomSwap { tenant: "Cat", room: "attic" }), [carpet]),
+    on(6, mends("Cat", "carpet", 230)),
+    on(10, replaces("Dev", "Ann")),
+  ])
+
+  expect debts_of(house) == ["Dev owes Ann 370.00", "Dev owes Cat 30.00"]
+}
+
+test "a share that pays a repair debt is offset against a debt for a room" {
+  // Cat owes Ann 200.00 for the attic, and then gets 50.00 of Ann's room's part from Bob.
+  house = house_after([
+    on(5, :room_swap(RoomSwap { tenant: "Cat", room: "attic" })),
+    on(6, mends("Cat", "door", 50), [DamageNote { id: "door", estimate: 50, room: "box" }]),
+    on(7, :room_swap(RoomSwap { tenant: "Ann", room: "box" })),
+    on(8, :move_out(MoveOut { tenant: "Bob" })),
+  ])
+
+  expect debts_of(house) == ["Cat owes Ann 150.00", "Ann owes Bob 50.00", "nobody owes Bob 400.00"]
+}

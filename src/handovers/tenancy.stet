@@ -120,6 +120,7 @@ pub fn Tenancy.after(take self, event: Event) -> Tenancy {
   @note_all(event.damage)
   spec noted = self
   @apply(event.change)
+  @collect_repair_debts()
   @offset_debts()
   proof blame_carries_through(old self, noted, self, event)
   proof money_carries_through(old self, noted, self, event)
@@ -403,6 +404,27 @@ fn Tenancy.share_bill(edit self, id: DamageId, payer: Tenant, cost: Amount) {
   }
 
   @paid_repairs.push(PaidRepair { damage: id, paid_by: payer, cost, borne_by })
+}
+
+// Has anyone who has left pay their repair debts to present tenants, from what they have for sale.
+fn Tenancy.collect_repair_debts(edit self) {
+  if @ledger.debts.is_empty() { return }
+
+  // Most leavers have nothing to sell, and asking each of them would go through every stake.
+  var sellers = Set<Tenant>()
+  for stake, _ in @deposit.stakes {
+    if stake.held_for is none and not @household.has(stake.owner) { _ = sellers.add(stake.owner) }
+  }
+
+  var due = List<(Tenant, Tenant)>()
+  for (debtor, creditor), _ in @ledger.debts {
+    if sellers.has(debtor) and @household.has(creditor) { due.push((debtor, creditor)) }
+  }
+
+  for (debtor, creditor) in due.sorted_by(((_, creditor)) => @household.place_of(creditor)) {
+    paid = @pass_share(debtor, creditor, none, @ledger.owed(debtor, creditor))
+    @ledger.reduce(debtor, creditor, paid)
+  }
 }
 
 // Passes up to `limit` of what's held for that damage, or of free money if it's none, as if it had
