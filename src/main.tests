@@ -411,7 +411,8 @@ test "a history is refused if any one name or id in it is empty, even in an even
     `  {"id": "door", "estimate": 9, "caused_by": ["Bob"]}]},`,
     `{"date": "2025-10-02", "type": "move_out", "tenant": "Bob"},`,
     `{"date": "2025-10-03", "type": "acceptance", "tenant": "Cat", "from": "Bob", "of": "door"},`,
-    `{"date": "2025-10-04", "type": "repair", "of": "door"},`,
+    `{"date": "2025-10-04", "type": "repair", "of": "door", "cost": 9, "paid_by": "Ann"},`,
+    `{"date": "2025-10-04", "type": "payback", "from": "Cat", "to": "Ann", "amount": 9},`,
     `{"date": "2025-10-05", "type": "move_in", "tenant": "Bob", "room": "box"},`,
     `{"date": "2025-10-06", "type": "rent_change", "repayments": [{"tenant": "Bob", "amount": 0}]},`,
   ]

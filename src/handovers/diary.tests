@@ -155,6 +155,7 @@ fn Diary.change(edit self, change: Change, date: Date) {
       @marks[repair.of].is_repaired = true
       @held.retain((key, _) => key.1 != repair.of)
     }
+    :payback(payback) => @charged.get_or_insert((payback.from, payback.to), 0) -= payback.amount
     :inspection | :end(_) => {}
   }
 }
@@ -259,6 +260,10 @@ fn Diary.allows_change(self, change: Change) -> Bool? {
       and acceptance.tenant != acceptance.from
       and @is_open(acceptance.of, acceptance.from)
     :repair(repair) => not @marks[repair.of].is_repaired and @allows_bill(repair)
+    :payback(payback) => @shares.has(payback.from)
+      and @shares.has(payback.to)
+      and payback.from != payback.to
+      and payback.amount <= @owes(payback.from, payback.to)
     :end(_) => panic("the end isn't generated")
   }
 }

@@ -48,6 +48,7 @@ pub type Change =
   | buyout(Buyout)
   | acceptance(Acceptance)
   | repair(Repair)
+  | payback(Payback)
   | end(End)
 
 pub Change is Json { tag = :member("type") }
@@ -180,6 +181,9 @@ pub data Acceptance is Json { tenant: Tenant, from: Tenant, of: DamageId }
 // The damage has been put right, so nobody is answerable for it any more. If a tenant paid for
 // that, give both the cost and who they are.
 pub data Repair is Json { of: DamageId, cost: Amount? = none, paid_by: Tenant? = none }
+
+// Cash that's paid toward a repair debt. Either person may have left.
+pub data Payback is Json { from: Tenant, to: Tenant, amount: Amount }
 
 // The tenancy is over. A deduction for anything else, such as cleaning, is noted as damage first.
 pub data End is Json { deductions: List<Deduction> = [] }

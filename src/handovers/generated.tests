@@ -5,7 +5,7 @@ import ./events {
   Acceptance, Buyout, Change, DamageNote, Event, Handover, MoveIn, MoveOut, Payment, Rent,
   RentChange, Repair, RoomSwap,
 }
-import ./helpers { day, mends, start }
+import ./helpers { day, mends, pays_back, start }
 import ./repairs { RepairDebt }
 import ./tenancy { Tenancy }
 import ./terms { DamageId, Money, Room, Tenant }
@@ -40,6 +40,8 @@ pub type Step =
   | repair(u8)
   | bill(damage: u8, Pence?, Person?)
   | paid_repair(damage: u8, Pence, payer: u8)  // of damage that's open, by someone who lives here
+  | pay_back(from: Person, to: Person, Pence)
+  | pay_back_part(debt: u8, Eighths)
 
 pub data Note { estimate: Pence, room: Place?, cause: u8?, found_late: DaysAgo }
 pub data Turn { step: Step, is_same_day: Bool, notes: (Note?, Note?) }
@@ -145,6 +147,12 @@ fn change_for(step: Step, house: Tenancy, today: Int, damage: List<DamageNote>) 
       try pick(noted.filter(id => not inspected.damage[id].is_repaired), which),
       Money.units(cost),
     )
+    :pay_back(from, to, amount) =>
+      pays_back(Tenant(from.tenant), Tenant(to.tenant), Money.units(amount))
+    :pay_back_part(which, eighths) => {
+      debt = try pick(house.repair_debts(), which)
+      pays_back(debt.debtor, debt.creditor, Money.units(debt.amount.units * eighths / 8))
+    }
   }
 }
 

@@ -1,5 +1,7 @@
 import time { Date }
-import ./events { Buyout, Change, Contribution, DamageNote, Event, Handover, Rent, Repair, Start }
+import ./events {
+  Buyout, Change, Contribution, DamageNote, Event, Handover, Payback, Rent, Repair, Start,
+}
 import ./tenancy { Tenancy }
 import ./terms { Amount, DamageId, Tenant }
 
@@ -42,6 +44,10 @@ pub fn pays(buyer: Tenant, seller: Tenant, amount: Amount) -> Change {
 
 pub fn mends(payer: Tenant, id: DamageId, cost: Amount) -> Change {
   :repair(Repair { of: id, cost, paid_by: payer })
+}
+
+pub fn pays_back(from: Tenant, to: Tenant, amount: Amount) -> Change {
+  :payback(Payback { from, to, amount })
 }
 
 pub fn house_after(events: [Event]) -> Tenancy {

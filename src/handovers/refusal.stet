@@ -26,6 +26,7 @@ pub type Refusal =
   | already_repaired(DamageId)
   | not_answerable(Tenant, DamageId)
   | incomplete_bill(DamageId)
+  | more_than_owed(debtor: Tenant, creditor: Tenant, owed: Amount)
 
 pub Refusal is Shown {
   fn text(self) -> Text {
@@ -53,6 +54,7 @@ pub Refusal is Shown {
       :already_repaired(id) => "{id} has already been repaired"
       :not_answerable(tenant, id) => "{tenant} isn't answerable for {id}"
       :incomplete_bill(id) => "the repair of {id} has to give both cost and paid_by, or neither"
+      :more_than_owed(debtor, creditor, owed) => "{debtor} owes {creditor} only {owed} for repairs"
     }
   }
 }

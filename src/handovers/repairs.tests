@@ -1,5 +1,7 @@
 import ./events { Acceptance, DamageNote, End, MoveIn, MoveOut, Repair, RoomSwap }
-import ./helpers { carpet, debts_of, house_after, mends, on, oven, pays, repair_debts_of, replaces }
+import ./helpers {
+  carpet, debts_of, house_after, mends, on, oven, pays, pays_back, repair_debts_of, replaces,
+}
 import ./terms { Money }
 
 test "a holdback pays for the repair, and any more is freed" {
@@ -180,4 +182,36 @@ test "a share that pays a repair debt is offset against a debt for a room" {
   ])
 
   expect debts_of(house) == ["Cat owes Ann 150.00", "Ann owes Bob 50.00", "nobody owes Bob 400.00"]
+}
+
+test "a payback lowers a repair debt and changes no share, even if both people have left" {
+  var house = house_after([
+    on(5, mends("Bob", "carpet", 50), [carpet]),
+    on(6, replaces("Eve", "Bob")),
+    on(7, replaces("Dev", "Ann")),
+  ])
+
+  before = copy house.deposit
+  house.record(on(8, pays_back("Ann", "Bob", 12.50)))
+  expect repair_debts_of(house) == ["Ann owes Bob 37.50"]
+  house.record(on(8, pays_back("Ann", "Bob", 37.50)))
+  expect repair_debts_of(house) == [] and house.deposit == before
+}
+
+test "a payback needs two known people, and a debt that's large enough" {
+  var house = house_after([on(5, mends("Bob", "carpet", 50), [carpet])])
+  expect house.record(on(6, pays_back("Gus", "Bob", 0))) fails :unknown_tenant("Gus")
+  expect house.record(on(6, pays_back("Ann", "Gus", 0))) fails :unknown_tenant("Gus")
+  expect house.record(on(6, pays_back("Ann", "Ann", 0))) fails :same_tenant("Ann")
+  expect house.record(on(6, pays_back("Ann", "Bob", 50.01))) fails :more_than_owed("Ann", "Bob", 50)
+  expect house.record(on(6, pays_back("Bob", "Ann", 1))) fails :more_than_owed("Bob", "Ann", 0)
+
+  house.record(on(7, :end(End {})))
+  expect house.record(on(8, pays_back("Ann", "Bob", 50))) fails :already_ended
+}
+
+test "a repair debt that a share has paid can't be paid back too" {
+  var house =
+    house_after([on(5, mends("Bob", "carpet", 50), [carpet]), on(6, replaces("Dev", "Ann"))])
+  expect house.record(on(7, pays_back("Ann", "Bob", 50))) fails :more_than_owed("Ann", "Bob", 0)
 }

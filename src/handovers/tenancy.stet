@@ -5,7 +5,8 @@ import time { Date }
 import ./damage { Damage, equal_part }
 import ./deposit { Deposit, Stake }
 import ./events {
-  Acceptance, Buyout, Change, DamageNote, Event, Handover, RentChange, Repair, Start, total_of,
+  Acceptance, Buyout, Change, DamageNote, Event, Handover, Payback, RentChange, Repair, Start,
+  total_of,
 }
 import ./household { Household }
 import ./refusal { Refusal }
@@ -154,6 +155,7 @@ fn Tenancy.apply(edit self, change: Change) {
     :buyout(buyout) => @buy_out(buyout)
     :acceptance(acceptance) => @accept(acceptance)
     :repair(repair) => @repair(repair)
+    :payback(payback) => @pay_back(payback)
     :end(end) => {
       @settlement = Settlement.new(@household.everyone, @deposit.shares(), @damage, end.deductions)
     }
@@ -404,6 +406,16 @@ fn Tenancy.share_bill(edit self, id: DamageId, payer: Tenant, cost: Amount) {
   }
 
   @paid_repairs.push(PaidRepair { damage: id, paid_by: payer, cost, borne_by })
+}
+
+fn Tenancy.pay_back(edit self, payback: Payback) {
+  Payback { from, to, amount } = payback
+  @household.check_known(from)
+  @household.check_known(to)
+  if from == to { fail Refusal.same_tenant(from) }
+  owed = @ledger.owed(from, to)
+  if amount > owed { fail Refusal.more_than_owed(from, to, owed) }
+  @ledger.reduce(from, to, amount)
 }
 
 // Has anyone who has left pay their repair debts to present tenants, from what they have for sale.
