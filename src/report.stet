@@ -1,8 +1,10 @@
 // Writes the library's answers for people to read.
 import printf
 import unicode { Align }
+import ./handovers/damage { Part }
 import ./handovers/events { Event, Handover }
 import ./handovers/quote { Quote }
+import ./handovers/repairs { RepairDebt }
 import ./handovers/settlement { Settlement }
 import ./handovers/tenancy { Debt, Tenancy }
 import ./handovers/terms { Money, Tenant }
@@ -13,7 +15,8 @@ pub fn of_tenancy(tenancy: Tenancy) -> Text {
     lines(["Protected deposit: {tenancy.deposit.protected}"]),
     shares_table(tenancy),
     damage_table(tenancy),
-    lines(tenancy.debts().map(debt => describe(debt))),
+    repairs_table(tenancy),
+    lines(tenancy.debts().map(debt => describe(debt)) + repair_debt_lines(tenancy)),
   ])
 }
 
@@ -70,11 +73,31 @@ fn shares_table(tenancy: Tenancy) -> Text {
 
 fn damage_table(tenancy: Tenancy) -> Text {
   rows = tenancy.damage.values().filter(damage => not damage.is_repaired).map(damage => {
-    parts = Set.of(damage.answerable).map(tenant => "{tenant} {damage.estimate_for(tenant)}")
-    ["{damage.id}", "{damage.happened}", "{damage.estimate}", parts.join(", ")]
+    parts = describe_parts(damage.parts_by_tenant(damage.estimate))
+    ["{damage.id}", "{damage.happened}", "{damage.estimate}", parts]
   })
 
   grid(["Damage", "Dated", "Estimate", "Answerable"], [:left, :left, :right], rows)
+}
+
+fn repairs_table(tenancy: Tenancy) -> Text {
+  rows = tenancy.paid_repairs.map(repair => {
+    ["{repair.damage}", "{repair.paid_by}", "{repair.cost}", describe_parts(repair.borne_by)]
+  })
+
+  grid(["Repair", "Paid by", "Cost", "Borne by"], [:left, :left, :right], rows)
+}
+
+fn describe_parts(parts: [Part]) -> Text {
+  parts.map(part => "{part.tenant} {part.amount}").join(", ")
+}
+
+fn repair_debt_lines(tenancy: Tenancy) -> List<Text> {
+  tenancy.repair_debts().map(debt => describe_repair_debt(debt))
+}
+
+fn describe_repair_debt(debt: RepairDebt) -> Text {
+  "{debt.debtor} owes {debt.creditor} {debt.amount} for repairs"
 }
 
 fn describe(debt: Debt) -> Text {
@@ -106,7 +129,8 @@ fn of_settlement(tenancy: Tenancy, settlement: Settlement) -> Text {
     ]),
     grid(["Tenant", "Share", "Kept", "Refund"], [:left, :right, :right, :right], refunds),
     grid(["Deduction", "Charged to", "Amount"], [:left, :left, :right], charges),
-    lines(owed + unpaid),
+    repairs_table(tenancy),
+    lines(owed + unpaid + repair_debt_lines(tenancy)),
   ])
 }
 
