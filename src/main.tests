@@ -664,3 +664,51 @@ test "a refused bill or payback says why" with scenarios {
     }
   })
 }
+
+test "a quote lists the repair debts that come off the price" with scenarios {
+  with_tool(() => {
+    flood = `{"date": "2026-05-01", "type": "inspection",`
+      + ` "damage": [{"id": "flood", "room": "garden", "estimate": 460}]}`
+    history = repairs_history(oven_and_fridge + [flood])
+    expect run_command("quote - --on 2026-05-01 --leaving Cat --arriving Eve", input: history)
+      == CommandResult {
+        stdout: """
+          Cat's share: 500.00
+
+          Damage  Cat's part  Off the price  Outcome
+          flood       460.00         460.00  held back from Cat
+
+          Eve owes Ann 30.00
+          Eve owes Bob 10.00
+          Cat owes Ann 0.00 for repairs (was 30.00)
+          Cat owes Bob 10.00 for repairs (was 20.00)
+
+          """,
+      }
+  })
+}
+
+test "a quote for a returning tenant lists what another leaver then pays them" with scenarios {
+  with_tool(() => {
+    history = repairs_history(
+      oven_and_fridge + [
+        `{"date": "2026-04-01", "type": "move_out", "tenant": "Ann"}`,
+        `{"date": "2026-04-02", "type": "handover", "leaving": "Bob", "arriving": "Dev"}`,
+      ]
+    )
+
+    arguments = "quote - --on 2026-05-01 --leaving Cat --arriving Ann"
+    expect run_command(arguments, input: history) == CommandResult {
+      stdout: """
+        Cat's share: 500.00
+
+        Ann owes Cat 470.00
+        Dev owes Ann 10.00 (was 0.00)
+        Dev owes Bob 390.00 (was 400.00)
+        Bob owes Ann 0.00 for repairs (was 10.00)
+        Cat owes Ann 0.00 for repairs (was 30.00)
+
+        """,
+    }
+  })
+}

@@ -39,6 +39,8 @@ pub fn of_quote(handover: Handover, quote: Quote) -> Text {
   }
 
   elsewhere = quote.elsewhere.map(change => "{describe(change.debt)} (was {change.was})")
+  repairs =
+    quote.repair_debts.map(change => "{describe_repair_debt(change.debt)} (was {change.was})")
   paragraphs([
     lines(["{leaving}'s share: {quote.share}"]),
     grid(
@@ -46,7 +48,7 @@ pub fn of_quote(handover: Handover, quote: Quote) -> Text {
       [:left, :right, :right],
       liabilities,
     ),
-    lines(owed + elsewhere),
+    lines(owed + elsewhere + repairs),
   ])
 }
 

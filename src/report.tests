@@ -33,6 +33,16 @@ test "a quote ends with the newcomer's debts, and then each other debt that chan
     }
   }
 
+  for debtor in after.household.everyone {
+    for creditor in after.household.everyone {
+      was = before.ledger.owed(debtor, creditor)
+      now = after.ledger.owed(debtor, creditor)
+      if now != was {
+        others.push("{debtor} owes {creditor} {now} for repairs (was {was})")
+      }
+    }
+  }
+
   if prices.is_empty() { prices.push("{handover.arriving} owes nothing") }
   printed = of_quote(handover, Quote.new(before, event.date, handover, event.damage))
   expect printed.split_text("\n\n").last() == (prices + others).join("\n") + "\n"

@@ -2,6 +2,7 @@
 import time { Date }
 import ./deposit { Stake }
 import ./events { DamageNote, Event, Handover }
+import ./repairs { RepairDebt }
 import ./tenancy { Debt, Tenancy, part_is_as_noted }
 import ./terms { Amount, DamageId, Room, Tenant }
 
@@ -9,11 +10,13 @@ pub data Quote {
   share: Amount,  // what the leaver has in the deposit before the handover
   owed: List<Debt>,  // what the newcomer owes the leaver, and anyone else with money in that room
   elsewhere: List<ChangedDebt> = [],  // in other rooms' parts, by room and then by seller
+  repair_debts: List<ChangedRepairDebt> = [],  // in the order of Tenancy.repair_debts
   liabilities: List<Liability>,
 }
 
 // A debt as the handover leaves it, which is for 0 if the handover clears it.
 pub data ChangedDebt { debt: Debt, was: Amount }
+pub data ChangedRepairDebt { debt: RepairDebt, was: Amount }
 
 // Damage that the leaver is answerable for.
 pub data Liability {
@@ -96,6 +99,7 @@ pub fn Quote.new(
     share: tenancy.deposit.share(handover.leaving),
     owed: agreed.debts().filter(debt => debt.buyer == handover.arriving),
     elsewhere: changed_debts(tenancy, agreed, tenancy.household.room_of(handover.leaving)),
+    repair_debts: changed_repair_debts(tenancy, agreed),
     liabilities,
   }
 }
@@ -152,4 +156,14 @@ fn changed_debts(before: Tenancy, after: Tenancy, handed_over: Room) -> List<Cha
     .filter(change => change.debt.room != handed_over and change.was != change.debt.amount)
   prove lists_changes(changes, before, after, handed_over)
   changes.sorted_by(change => (change.debt.room, change.debt.seller))
+}
+
+// A handover can lower a repair debt, but can't make one.
+fn changed_repair_debts(before: Tenancy, after: Tenancy) -> List<ChangedRepairDebt> {
+  before.repair_debts()
+    .map(debt => ChangedRepairDebt {
+      debt: RepairDebt { ..debt, amount: after.ledger.owed(debt.debtor, debt.creditor) },
+      was: debt.amount,
+    })
+    .filter(change => change.was != change.debt.amount)
 }
