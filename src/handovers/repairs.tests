@@ -1,7 +1,9 @@
-import ./events { Acceptance, DamageNote, End, MoveIn, MoveOut, Repair, RoomSwap }
+import ./events { Acceptance, DamageNote, End, Event, MoveIn, MoveOut, Repair, RoomSwap }
+import ./generated { Pence, Turns, play }
 import ./helpers {
   carpet, debts_of, house_after, mends, on, oven, pays, pays_back, repair_debts_of, replaces,
 }
+import ./tenancy { Tenancy }
 import ./terms { Money }
 
 test "a holdback pays for the repair, and any more is freed" {
@@ -214,4 +216,36 @@ test "a repair debt that a share has paid can't be paid back too" {
   var house =
     house_after([on(5, mends("Bob", "carpet", 50), [carpet]), on(6, replaces("Dev", "Ann"))])
   expect house.record(on(7, pays_back("Ann", "Bob", 50))) fails :more_than_owed("Ann", "Bob", 0)
+}
+
+// What the tenant would have if the tenancy ended with no deductions and every debt were paid.
+fn ends_with(house: Tenancy, tenant: Tenant) -> Money {
+  ended = house.after(Event { date: house.latest, change: :end(End {}) })
+  settlement = ended.settlement else panic("it has ended")
+  debts = ended.repair_debts()
+  settlement.refund(tenant)
+    + debts.filter(debt => debt.creditor == tenant).sum(debt => debt.amount)
+    - debts.filter(debt => debt.debtor == tenant).sum(debt => debt.amount)
+}
+
+test "a paid repair costs everyone just their own part, and spares what's held for other damage" (
+  turns: Turns,
+  which: u8,
+  pence: Pence,
+) {
+  (before, diary) = play(turns)
+  residents = before.household.now.residents.keys()
+  payer = residents[Int(which) % residents.size]
+  cost = Money.units(pence)
+  for id, mark in diary.marks.filter((_, mark) => not mark.is_repaired) {
+    after = before.after(Event { date: before.latest, change: mends(payer, id, cost) })
+    for tenant in before.household.everyone {
+      bill = if tenant == payer { cost } else { 0 }
+      expect ends_with(after, tenant) - bill
+        == ends_with(before, tenant) - mark.part_of(cost, tenant)
+      for other in diary.marks.keys().filter(other => other != id) {
+        expect after.deposit.held_back(tenant, other) >= before.deposit.held_back(tenant, other)
+      }
+    }
+  }
 }
