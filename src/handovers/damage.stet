@@ -143,8 +143,21 @@ pub fn Damage.parts(self, cost: Amount) -> List<Part> {
 // Divides the cost with one part for each person, though someone who accepted damage may bear
 // several.
 pub fn Damage.parts_by_tenant(self, cost: Amount) -> List<Part> {
+  claim result.sum(part => part.amount) == cost
+  claim every tenant: Tenant { total_for(result, tenant) == @part_of(cost, tenant) }
+
   var totals = Map<Tenant, Amount>()
-  for part in @parts(cost) { totals.get_or_insert(part.tenant, 0) += part.amount }
+  parts = @parts(cost)
+  for at, part in parts {
+    invariant totals.values().sum() == parts[..at].sum(done => done.amount)
+    invariant every tenant: Tenant {
+      totals.entry_list().sum(entry => only_if(entry.key == tenant, entry.value))
+        == total_for(parts[..at], tenant)
+    }
+
+    totals.get_or_insert(part.tenant, 0) += part.amount
+  }
+
   totals.map((tenant, amount) => Part { tenant, amount })
 }
 

@@ -47,6 +47,10 @@ pub spec fn Deposit.holds_back_no_more(self, other: Deposit) -> Bool {
   }
 }
 
+pub spec fn Deposit.has_nothing_free(self, owner: Tenant) -> Bool {
+  every room: Room { @balance(Stake { owner, room }) == 0 }
+}
+
 pub fn Deposit.share(self, tenant: Tenant) -> Amount {
   claim result == @owned_by(tenant)
 
@@ -76,6 +80,9 @@ pub fn Deposit.shares(self) -> Map<Tenant, Amount> {
 // Lists the tenant's stakes, in the order of their rooms' names.
 pub fn Deposit.stakes_of(self, owner: Tenant) -> List<Stake> {
   claim every stake in result { stake.owner == owner }
+  claim every stake: Stake {
+    stake.owner != owner or @balance(stake) == 0 or result.has(stake)
+  }
 
   @stakes.keys().filter(stake => stake.owner == owner).sorted_by(stake => stake.room)
 }
@@ -174,6 +181,19 @@ pub fn Deposit.sell(
   claim every tenant: Tenant {
     @owned_by(tenant) + only_if(tenant == seller, result)
       == (old self).owned_by(tenant) + only_if(tenant == buyer, result)
+  }
+
+  // It stops short only when the stakes run out, and only the buyer has more to sell afterward.
+  claim result == limit or seller == buyer or every stake in stakes { @balance(stake) == 0 }
+  claim every stake: Stake {
+    stake.owner == buyer or @balance(stake) <= (old self).balance(stake)
+  }
+
+  claim every owner: Tenant {
+    every id: DamageId {
+      @held_for(owner, id) == (old self).held_for(owner, id)
+        or stakes.any(stake => stake.is_holdback(owner, id))
+    }
   }
 
   var sold: Amount = 0
@@ -282,6 +302,12 @@ pub fn Deposit.repay(edit self, owner: Tenant, limit: Amount) -> Amount {
 // Has two stakes trade rooms as far as the smaller one goes, which cancels two opposite debts.
 pub fn Deposit.offset(edit self, first: Stake, second: Stake) {
   claim @has_same_shares(old self) and @has_same_holdbacks(old self)
+
+  claim every stake: Stake {
+    stake.owner == first.owner
+      or stake.owner == second.owner
+      or @balance(stake) == (old self).balance(stake)
+  }
 
   amount = @move(first, Stake { ..first, room: second.room }, @balance(second))
   _ = @move(second, Stake { ..second, room: first.room }, amount)

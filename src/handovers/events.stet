@@ -128,8 +128,21 @@ pub spec fn Change.paid_by(self, tenant: Tenant) -> Money {
     :buyout(buyout) => only_if(tenant == buyout.buyer, buyout.amount)
       - only_if(tenant == buyout.seller, buyout.amount)
     :rent_change(rents) => total_of(rents.top_ups, tenant) - total_of(rents.repayments, tenant)
+    :repair(repair) => only_if(repair.paid_by == tenant, repair.cost else 0)
+    :payback(payback) => only_if(tenant == payback.from, payback.amount)
+      - only_if(tenant == payback.to, payback.amount)
     else => 0
   }
+}
+
+pub spec fn Change.is_paid_repair(self) -> Bool {
+  self is :repair(repair) and repair.paid_by is not none
+}
+
+// The cash that the change pays toward that repair debt.
+pub spec fn Change.pays_back(self, debtor: Tenant, creditor: Tenant) -> Money {
+  :payback(payback) = self else return 0
+  only_if(payback.from == debtor and payback.to == creditor, payback.amount)
 }
 
 // The cash that goes into protection, less what comes out.

@@ -44,6 +44,7 @@ pub fn History.replay(self, until: Date? = none) -> Tenancy {
   claim if succeeds { is_in_date_order(@events) }
 
   claim if succeeds { shares_match(result, @start, events) }
+  claim if succeeds { repairs_match(result, events) }
   claim if succeeds { stays_match(result, @start, events) }
   claim if succeeds { damage_matches(result, @start, events) }
   claim if succeeds { end_matches(result, events) }
@@ -54,6 +55,7 @@ pub fn History.replay(self, until: Date? = none) -> Tenancy {
   var tenancy = Tenancy.new(@start)
   for at, event in @events {
     invariant shares_match(tenancy, @start, up_to(@events[..at], until))
+    invariant repairs_match(tenancy, up_to(@events[..at], until))
     invariant stays_match(tenancy, @start, up_to(@events[..at], until))
     invariant damage_matches(tenancy, @start, up_to(@events[..at], until))
     invariant end_matches(tenancy, up_to(@events[..at], until))
@@ -67,6 +69,7 @@ pub fn History.replay(self, until: Date? = none) -> Tenancy {
 
     prove up_to(@events[..at + 1], until) == done + [event]
     proof shares_still_match(was, tenancy, @start, done, event)
+    proof repairs_still_match(was, tenancy, done, event)
     proof stays_still_match(was, tenancy, @start, done, event)
     proof damage_still_matches(was, tenancy, @start, done, event)
   }

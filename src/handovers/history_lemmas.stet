@@ -6,6 +6,12 @@ proof fn shares_still_match(was: Tenancy, now: Tenancy, start: Start, done: [Eve
   claim shares_match(now, start, done + [event])
 }
 
+proof fn repairs_still_match(was: Tenancy, now: Tenancy, done: [Event], event: Event) {
+  require repairs_match(was, done), now.leavers_have_paid()
+  require now.lists_repair(was, event.change), now.repair_debts_follow(was, event.change)
+  claim repairs_match(now, done + [event])
+}
+
 proof fn stays_still_match(was: Tenancy, now: Tenancy, start: Start, done: [Event], event: Event) {
   require stays_match(was, start, done), was.household.now.began <= event.date
   require now.household.follows(was.household, event.date, event.change)

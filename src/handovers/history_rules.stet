@@ -23,17 +23,25 @@ pub spec fn has_accepted(events: [Event], tenant: Tenant, id: DamageId) -> Bool 
   events.any(event => event.change.accepts(tenant, id))
 }
 
-// Nobody's share is more than they've paid, less what they've received, unless they accepted
+// Nobody's credit is more than they've paid, less what they've received, unless they accepted
 // damage. Nor is it less, unless someone accepted theirs.
 pub spec fn shares_match(tenancy: Tenancy, start: Start, events: [Event]) -> Bool {
   tenancy.deposit.protected
       == start.contributions.sum(paid => paid.amount) + events.sum(event => event.change.paid_in())
     and every tenant: Tenant {
-      share = tenancy.deposit.owned_by(tenant)
+      credit = tenancy.credit(tenant)
       paid = start.paid_by(tenant) + events.sum(event => event.change.paid_by(tenant))
-      (share <= paid or events.any(event => event.change.gives_blame_to(tenant)))
-        and (share >= paid or events.any(event => event.change.takes_blame_from(tenant)))
+      (credit <= paid or events.any(event => event.change.gives_blame_to(tenant)))
+        and (credit >= paid or events.any(event => event.change.takes_blame_from(tenant)))
     }
+}
+
+// Each paid repair is listed once, and without any there are no repair debts, so that a person's
+// credit is just their share.
+pub spec fn repairs_match(tenancy: Tenancy, events: [Event]) -> Bool {
+  tenancy.paid_repairs.size == events.count(event => event.change.is_paid_repair())
+    and (not tenancy.paid_repairs.is_empty() or tenancy.ledger.debts.is_empty())
+    and tenancy.leavers_have_paid()
 }
 
 pub spec fn stays_match(tenancy: Tenancy, start: Start, events: [Event]) -> Bool {

@@ -50,6 +50,12 @@ pub fn Quote.new(
       and lists_changes(result.elsewhere, tenancy, recorded, room)
   }
 
+  // Each repair debt that changes is listed with its real amounts, and no other is.
+  claim if succeeds {
+    tenancy.after(event) returns recorded
+      and lists_repair_changes(result.repair_debts, tenancy, recorded)
+  }
+
   // No more comes off the price than the leaver's real part of an estimate.
   claim if succeeds {
     every liability in result.liabilities {
@@ -158,9 +164,33 @@ fn changed_debts(before: Tenancy, after: Tenancy, handed_over: Room) -> List<Cha
   changes.sorted_by(change => (change.debt.room, change.debt.seller))
 }
 
-// A handover can lower a repair debt, but can't make one.
+spec fn lists_repair_changes(
+  changes: [ChangedRepairDebt],
+  before: Tenancy,
+  after: Tenancy,
+) -> Bool {
+  every change: ChangedRepairDebt {
+    RepairDebt { debtor, creditor, amount } = change.debt
+    changes.has(change)
+      == (change.was == before.ledger.owed(debtor, creditor)
+        and amount == after.ledger.owed(debtor, creditor)
+        and amount != change.was)
+  }
+}
+
 fn changed_repair_debts(before: Tenancy, after: Tenancy) -> List<ChangedRepairDebt> {
-  before.repair_debts()
+  // A handover can lower a repair debt, but can't make one.
+  proved require after.repair_debts_follow(before, :inspection)
+  claim lists_repair_changes(result, before, after)
+
+  debts = before.repair_debts()
+  prove every change: ChangedRepairDebt {
+    change.was == 0
+      or change.was != before.ledger.owed(change.debt.debtor, change.debt.creditor)
+      or debts.has(RepairDebt { ..change.debt, amount: change.was })
+  }
+
+  debts
     .map(debt => ChangedRepairDebt {
       debt: RepairDebt { ..debt, amount: after.ledger.owed(debt.debtor, debt.creditor) },
       was: debt.amount,

@@ -2,7 +2,7 @@
 part tenancy_rules, tenancy_lemmas
 
 import time { Date }
-import ./damage { Damage, equal_part }
+import ./damage { Damage, equal_part, total_for }
 import ./deposit { Deposit, Stake }
 import ./events {
   Acceptance, Buyout, Change, DamageNote, Event, Handover, Payback, RentChange, Repair, Start,
@@ -59,6 +59,10 @@ pub fn Tenancy.new(start: Start) -> Tenancy {
     result.household.earlier.is_empty() and result.damage.is_empty() and result.settlement is none
   }
 
+  claim if succeeds {
+    result.paid_repairs.is_empty() and result.ledger.debts.is_empty()
+  }
+
   household = Household.new(
     start.date,
     start.rooms.map(listed => listed.room),
@@ -112,6 +116,9 @@ pub fn Tenancy.after(take self, event: Event) -> Tenancy {
       == (old self).deposit.held_for(acceptance.from, acceptance.of)
   }
 
+  claim if succeeds { result.lists_repair(old self, event.change) }
+  claim if succeeds { result.repair_debts_follow(old self, event.change) }
+  claim if succeeds { result.leavers_have_paid() }
   claim if succeeds { result.blames_fairly(old self, event) }
   claim if succeeds { result.settles_fairly(event.change) }
 
@@ -137,6 +144,10 @@ fn Tenancy.apply(edit self, change: Change) {
   }
 
   claim if succeeds { @no_former_tenant_gains(old self) }
+  claim if succeeds {
+    @lists_repair(old self, change) and @repair_debts_follow(old self, change)
+  }
+
   claim if succeeds and change is :acceptance(acceptance) {
     @gain(old self, acceptance.tenant) == (old @deposit).held_for(acceptance.from, acceptance.of)
   }
@@ -186,6 +197,11 @@ pub fn Tenancy.debts(self) -> List<Debt> {
 
 // Lists them by debtor and then by creditor, both in order of arrival. They outlast the end.
 pub fn Tenancy.repair_debts(self) -> List<RepairDebt> {
+  claim every debt: RepairDebt {
+    result.has(debt)
+      == (debt.amount > 0 and debt.amount == @ledger.owed(debt.debtor, debt.creditor))
+  }
+
   @ledger.debts
     .map(((debtor, creditor), amount) => RepairDebt { debtor, creditor, amount })
     .sorted_by(debt => (@household.place_of(debt.debtor), @household.place_of(debt.creditor)))
@@ -379,6 +395,7 @@ fn Tenancy.accept(edit self, acceptance: Acceptance) {
 
 fn Tenancy.repair(edit self, repair: Repair) {
   claim if succeeds { @damage_follows(old self, :repair(repair)) }
+  claim if succeeds { @shares_bill_fairly(old self, repair) }
 
   Repair { of: id, cost, paid_by } = repair
   match (cost, paid_by) {
@@ -396,10 +413,25 @@ fn Tenancy.repair(edit self, repair: Repair) {
 
 // Has everyone else pay the payer their part, from what's held back for the damage or as a debt.
 fn Tenancy.share_bill(edit self, id: DamageId, payer: Tenant, cost: Amount) {
+  claim if succeeds {
+    @shares_bill_fairly(old self, Repair { of: id, cost, paid_by: payer })
+  }
+
+  claim every owner: Tenant {
+    every other: DamageId {
+      other == id or @deposit.held_for(owner, other) == (old @deposit).held_for(owner, other)
+    }
+  }
+
   _ = @household.room_of(payer)
   damage = @damage.get(id) else fail Refusal.unknown_damage(id)
   borne_by = damage.parts_by_tenant(cost)
-  for part in borne_by {
+  for at, part in borne_by {
+    invariant every tenant: Tenant {
+      @gain(old self, tenant) + total_for(borne_by[..at], tenant)
+        == only_if(tenant == payer, borne_by[..at].sum(done => done.amount))
+    }
+
     if part.tenant == payer { continue }
     paid = @pass_share(part.tenant, payer, id, part.amount)
     @ledger.charge(part.tenant, payer, part.amount - paid)
@@ -420,20 +452,48 @@ fn Tenancy.pay_back(edit self, payback: Payback) {
 
 // Has anyone who has left pay their repair debts to present tenants, from what they have for sale.
 fn Tenancy.collect_repair_debts(edit self) {
-  if @ledger.debts.is_empty() { return }
+  claim @leavers_have_paid() and @repair_debts_follow(old self, :inspection)
+  claim @deposit.protected == old @deposit.protected and @deposit.has_same_holdbacks(old @deposit)
+  claim @no_former_tenant_gains(old self)
+  claim every tenant: Tenant { @gain(old self, tenant) == 0 }
+  claim if @settlement is not none { identical(self, old self) }
+
+  if @ledger.debts.is_empty() or @settlement is not none { return }
 
   // Most leavers have nothing to sell, and asking each of them would go through every stake.
   var sellers = Set<Tenant>()
   for stake, _ in @deposit.stakes {
+    invariant every done, _ in @deposit.stakes {
+      _rest.has(done)
+        or done.held_for is not none
+        or @household.has(done.owner)
+        or sellers.has(done.owner)
+    }
+
     if stake.held_for is none and not @household.has(stake.owner) { _ = sellers.add(stake.owner) }
+  }
+
+  prove every owner: Tenant {
+    @household.has(owner) or sellers.has(owner) or @deposit.has_nothing_free(owner)
   }
 
   var due = List<(Tenant, Tenant)>()
   for (debtor, creditor), _ in @ledger.debts {
+    invariant every done, _ in @ledger.debts {
+      _rest.has(done) or @has_paid(done.0, done.1) or due.has(done)
+    }
+
     if sellers.has(debtor) and @household.has(creditor) { due.push((debtor, creditor)) }
   }
 
-  for (debtor, creditor) in due.sorted_by(((_, creditor)) => @household.place_of(creditor)) {
+  due.sort_by(((_, creditor)) => @household.place_of(creditor))
+  for at, (debtor, creditor) in due {
+    invariant every pair in due { @collects(pair.0, pair.1) }
+    invariant @repair_debts_follow(old self, :inspection) and @no_former_tenant_gains(old self)
+    invariant every from: Tenant {
+      every to: Tenant { @has_paid(from, to) or due[at..].has((from, to)) }
+    }
+
     paid = @pass_share(debtor, creditor, none, @ledger.owed(debtor, creditor))
     @ledger.reduce(debtor, creditor, paid)
   }
@@ -448,6 +508,24 @@ fn Tenancy.pass_share(
   held_for: DamageId?,
   limit: Amount,
 ) -> Amount {
+  proved require from != to
+  claim result <= limit and @deposit.protected == old @deposit.protected
+  claim every tenant: Tenant {
+    @deposit.owned_by(tenant) + only_if(tenant == from, result)
+      == (old @deposit).owned_by(tenant) + only_if(tenant == to, result)
+  }
+
+  claim every owner: Tenant {
+    every id: DamageId {
+      id == held_for or @deposit.held_for(owner, id) == (old @deposit).held_for(owner, id)
+    }
+  }
+
+  claim result == limit or held_for is not none or @deposit.has_nothing_free(from)
+  claim every owner: Tenant {
+    owner == to or not (old @deposit).has_nothing_free(owner) or @deposit.has_nothing_free(owner)
+  }
+
   own_room = @household.now.residents.get(to)
   stakes = @deposit.stakes_of(from)
     .filter(stake => stake.held_for == held_for)
@@ -507,6 +585,9 @@ fn Tenancy.rank(self, held_for: DamageId?) -> Size {
 // Where two housemates owe each other, leaves only the difference.
 fn Tenancy.offset_debts(edit self) {
   claim @deposit.has_same_shares(old @deposit)
+  claim every stake: Stake {
+    @household.has(stake.owner) or @deposit.balance(stake) == (old @deposit).balance(stake)
+  }
 
   for debt in @debts() {
     buyer = debt.buyer else continue

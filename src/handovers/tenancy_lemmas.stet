@@ -12,7 +12,8 @@ proof fn blame_carries_through(was: Tenancy, noted: Tenancy, changed: Tenancy, e
 proof fn money_carries_through(was: Tenancy, noted: Tenancy, changed: Tenancy, event: Event) {
   require noted.keeps_damage(was, :inspection)
   require noted.notes_damage(was, event.damage, event.date, :inspection)
-  require noted.deposit.has_same_shares(was.deposit)
+  require noted.deposit.protected == was.deposit.protected
+  require every tenant: Tenant { noted.gain(was, tenant) == 0 }
   require changed.moves_money_fairly(noted, Event { date: event.date, change: event.change })
   claim changed.moves_money_fairly(was, event)
 

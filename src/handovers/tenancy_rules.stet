@@ -7,7 +7,16 @@ pub spec fn Tenancy.open_part(self, tenant: Tenant, id: DamageId) -> Money {
   only_if(not damage.is_repaired, damage.part_of(damage.estimate, tenant))
 }
 
-// Each share changes by just the cash that its owner pays or receives, unless damage is accepted.
+// What the tenant has to show for their cash: their share, plus their own parts of the paid repairs
+// and what they're owed for repairs, less what they owe for them.
+pub spec fn Tenancy.credit(self, tenant: Tenant) -> Money {
+  @deposit.owned_by(tenant)
+    + @paid_repairs.sum(repair => total_for(repair.borne_by, tenant))
+    + @ledger.balance(tenant)
+}
+
+// Each person's credit changes by just the cash that they pay or receive, unless damage is
+// accepted.
 pub spec fn Tenancy.moves_money_fairly(self, was: Tenancy, event: Event) -> Bool {
   @deposit.protected == was.deposit.protected + event.change.paid_in() and match event.change {
     :handover(handover) => @passes_at_most(
@@ -27,10 +36,11 @@ pub spec fn Tenancy.moves_money_fairly(self, was: Tenancy, event: Event) -> Bool
 }
 
 pub spec fn Tenancy.gain(self, was: Tenancy, tenant: Tenant) -> Money {
-  @deposit.owned_by(tenant) - was.deposit.owned_by(tenant)
+  @credit(tenant) - was.credit(tenant)
 }
 
-// Says that no more than `limit` went from one share to another, and that no other share changed.
+// Says that no more than `limit` went from one person to another, and that nobody else gained or
+// lost.
 spec fn Tenancy.passes_at_most(self, was: Tenancy, from: Tenant, to: Tenant, limit: Money) -> Bool {
   passed = @gain(was, to)
   0 <= passed <= limit and every tenant: Tenant {
@@ -47,7 +57,57 @@ pub spec fn Tenancy.part_once_noted(self, event: Event, tenant: Tenant, id: Dama
 }
 
 pub spec fn Tenancy.no_former_tenant_gains(self, was: Tenancy) -> Bool {
-  every tenant: Tenant { @household.has(tenant) or @gain(was, tenant) <= 0 }
+  every tenant: Tenant {
+    @household.has(tenant) or @deposit.owned_by(tenant) <= was.deposit.owned_by(tenant)
+  }
+}
+
+// A paid repair is listed once, with a payer who lives here and each person's equal part of its
+// cost.
+pub spec fn Tenancy.lists_repair(self, was: Tenancy, change: Change) -> Bool {
+  if not change.is_paid_repair() { return @paid_repairs == was.paid_repairs }
+  change is :repair(repair)
+    and @paid_repairs.last() is some(listed)
+    and @paid_repairs == was.paid_repairs + [listed]
+    and listed.damage == repair.of
+    and listed.paid_by == repair.paid_by
+    and listed.cost == repair.cost
+    and @household.has(listed.paid_by)
+    and @damage.get(repair.of) is some(damage)
+    and every tenant: Tenant {
+      total_for(listed.borne_by, tenant) == damage.part_of(listed.cost, tenant)
+    }
+}
+
+// Unless one of the two has just paid for a repair, a repair debt falls by just what's paid back.
+// The exception is a leaver's debt to a present tenant, which their share may pay more of.
+pub spec fn Tenancy.repair_debts_follow(self, was: Tenancy, change: Change) -> Bool {
+  every debtor: Tenant {
+    every creditor: Tenant {
+      left = was.ledger.owed(debtor, creditor) - change.pays_back(debtor, creditor)
+      (change is :repair(repair) and (repair.paid_by == debtor or repair.paid_by == creditor))
+        or @ledger.owed(debtor, creditor) == left
+        or (@collects(debtor, creditor) and @ledger.owed(debtor, creditor) < left)
+    }
+  }
+}
+
+spec fn Tenancy.collects(self, debtor: Tenant, creditor: Tenant) -> Bool {
+  not @household.has(debtor) and @household.has(creditor)
+}
+
+// Nobody who has left has anything for sale while they owe a present tenant for repairs. After the
+// end, nothing is for sale at all.
+pub spec fn Tenancy.leavers_have_paid(self) -> Bool {
+  @settlement is not none or every debtor: Tenant {
+    every creditor: Tenant { @has_paid(debtor, creditor) }
+  }
+}
+
+spec fn Tenancy.has_paid(self, debtor: Tenant, creditor: Tenant) -> Bool {
+  not @collects(debtor, creditor)
+    or @ledger.owed(debtor, creditor) == 0
+    or @deposit.has_nothing_free(debtor)
 }
 
 // The seller has that much in the room's part, none of it held back, and the buyer lives in the
@@ -121,4 +181,12 @@ pub spec fn Tenancy.settles_fairly(self, change: Change) -> Bool {
 
 spec fn Tenancy.damage_follows(self, was: Tenancy, change: Change) -> Bool {
   @keeps_damage(was, change) and every id, _ in @damage { was.damage.has(id) }
+}
+
+spec fn Tenancy.shares_bill_fairly(self, was: Tenancy, repair: Repair) -> Bool {
+  change = Change.repair(repair)
+  @moves_money_fairly(was, Event { date: @latest, change })
+    and @no_former_tenant_gains(was)
+    and @lists_repair(was, change)
+    and @repair_debts_follow(was, change)
 }
