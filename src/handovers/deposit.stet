@@ -11,6 +11,7 @@ pub type Deposit {
   pub readonly stakes: Map<Stake, Amount> = Map(),
 }
   claim @stakes.values().sum() == @protected
+  claim every _, amount in @stakes { amount > 0 }
 
 pub fn Deposit.empty() -> Deposit { Deposit {} }
 
@@ -49,6 +50,11 @@ pub spec fn Deposit.holds_back_no_more(self, other: Deposit) -> Bool {
 
 pub spec fn Deposit.has_nothing_free(self, owner: Tenant) -> Bool {
   every room: Room { @balance(Stake { owner, room }) == 0 }
+}
+
+// Says that if the owner had no free money, they still have none.
+pub spec fn Deposit.frees_nothing(self, was: Deposit, owner: Tenant) -> Bool {
+  not was.has_nothing_free(owner) or @has_nothing_free(owner)
 }
 
 pub fn Deposit.share(self, tenant: Tenant) -> Amount {
@@ -233,6 +239,8 @@ pub fn Deposit.hold_back(
     }
   }
 
+  claim every tenant: Tenant { @frees_nothing(old self, tenant) }
+
   var missing: Amount = max(wanted - @held_back(owner, damage), 0)
   for stake in sources {
     invariant @held_for(owner, damage) + missing <= max((old self).held_for(owner, damage), wanted)
@@ -269,6 +277,8 @@ pub fn Deposit.pass_on(edit self, from: Tenant, to: Tenant, damage: DamageId) {
       == (old self).owned_by(tenant) + only_if(tenant == to, amount)
   }
 
+  claim every tenant: Tenant { tenant == to or @frees_nothing(old self, tenant) }
+
   held =
     @stakes.entry_list().filter(entry => entry.key.owner == from and entry.key.held_for == damage)
   for at, entry in held {
@@ -290,6 +300,8 @@ pub fn Deposit.repay(edit self, owner: Tenant, limit: Amount) -> Amount {
   claim every tenant: Tenant {
     @owned_by(tenant) == (old self).owned_by(tenant) - only_if(tenant == owner, result)
   }
+
+  claim every tenant: Tenant { @frees_nothing(old self, tenant) }
 
   var repaid: Amount = 0
   for stake in @stakes_of(owner) {
@@ -316,6 +328,7 @@ pub fn Deposit.offset(edit self, first: Stake, second: Stake) {
 // Brings each room's part toward its target, by moving the `movable` stakes in that order.
 pub fn Deposit.divide(edit self, targets: Map<Room, Money>, movable: [Stake]) {
   claim @has_same_shares(old self) and @has_same_holdbacks(old self)
+  claim every tenant: Tenant { @frees_nothing(old self, tenant) }
 
   var missing = copy targets  // This is negative for a room that has too much.
   for stake, amount in @stakes { missing[stake.room] -= amount }

@@ -139,6 +139,12 @@ pub spec fn Change.is_paid_repair(self) -> Bool {
   self is :repair(repair) and repair.paid_by is not none
 }
 
+// Only these changes can leave a former tenant with something to pay a repair debt from, or with a
+// present tenant to pay.
+pub spec fn Change.is_move_or_repair(self) -> Bool {
+  self is :handover(_) | :move_out(_) | :move_in(_) | :repair(_)
+}
+
 // The cash that the change pays toward that repair debt.
 pub spec fn Change.pays_back(self, debtor: Tenant, creditor: Tenant) -> Money {
   :payback(payback) = self else return 0

@@ -119,6 +119,10 @@ pub fn Tenancy.after(take self, event: Event) -> Tenancy {
   claim if succeeds { result.lists_repair(old self, event.change) }
   claim if succeeds { result.repair_debts_follow(old self, event.change) }
   claim if succeeds { result.leavers_have_paid() }
+  claim if succeeds and (old self).leavers_have_paid() {
+    event.change.is_move_or_repair() or result.collects_nothing(old self, event.change)
+  }
+
   claim if succeeds { result.blames_fairly(old self, event) }
   claim if succeeds { result.settles_fairly(event.change) }
 
@@ -146,6 +150,10 @@ fn Tenancy.apply(edit self, change: Change) {
   claim if succeeds { @no_former_tenant_gains(old self) }
   claim if succeeds {
     @lists_repair(old self, change) and @repair_debts_follow(old self, change)
+  }
+
+  claim if succeeds and not change.is_move_or_repair() {
+    @frees_nothing_for_leavers(old self) and @collects_nothing(old self, change)
   }
 
   claim if succeeds and change is :acceptance(acceptance) {
@@ -252,6 +260,7 @@ fn Tenancy.hand_over(edit self, handover: Handover) {
 }
 
 fn Tenancy.change_rents(edit self, change: RentChange) {
+  claim @frees_nothing_for_leavers(old self)
   claim if succeeds { @no_former_tenant_gains(old self) }
   claim if succeeds {
     @moves_money_fairly(old self, Event { date: @latest, change: :rent_change(change) })
@@ -294,6 +303,7 @@ fn Tenancy.change_rents(edit self, change: RentChange) {
 }
 
 fn Tenancy.divide_by_rent(edit self) {
+  claim @frees_nothing_for_leavers(old self)
   claim @deposit.has_same_shares(old @deposit)
 
   parts = Money(@deposit.protected).split_by_weights(@rents.values().map(rent => rent.units))
@@ -312,6 +322,7 @@ fn Tenancy.divide_by_rent(edit self) {
 }
 
 fn Tenancy.buy_out(edit self, buyout: Buyout) {
+  claim @frees_nothing_for_leavers(old self)
   claim if succeeds { @household.has(buyout.buyer) }
   claim if succeeds {
     @moves_money_fairly(old self, Event { date: @latest, change: :buyout(buyout) })
@@ -334,6 +345,7 @@ fn Tenancy.buy_out(edit self, buyout: Buyout) {
 }
 
 fn Tenancy.note_all(edit self, notes: [DamageNote]) {
+  claim @frees_nothing_for_leavers(old self)
   claim if notes.is_empty() { identical(self, old self) }
   claim @deposit.has_same_shares(old @deposit)
   claim if succeeds { @keeps_damage(old self, :inspection) }
@@ -348,6 +360,7 @@ fn Tenancy.note_all(edit self, notes: [DamageNote]) {
 }
 
 fn Tenancy.note_damage(edit self, note: DamageNote) {
+  claim @frees_nothing_for_leavers(old self)
   claim if succeeds {
     not (old @damage).has(note.id)
       and every id: DamageId { id == note.id or @damage.get(id) == (old @damage).get(id) }
@@ -369,6 +382,7 @@ fn Tenancy.note_damage(edit self, note: DamageNote) {
 }
 
 fn Tenancy.accept(edit self, acceptance: Acceptance) {
+  claim @frees_nothing_for_leavers(old self)
   claim if succeeds { @damage_follows(old self, :acceptance(acceptance)) }
   claim if succeeds {
     @household.has(acceptance.tenant) and @deposit.protected == old @deposit.protected
@@ -456,13 +470,17 @@ fn Tenancy.collect_repair_debts(edit self) {
   claim @deposit.protected == old @deposit.protected and @deposit.has_same_holdbacks(old @deposit)
   claim @no_former_tenant_gains(old self)
   claim every tenant: Tenant { @gain(old self, tenant) == 0 }
-  claim if @settlement is not none { identical(self, old self) }
+  claim if (old self).leavers_have_paid() { identical(self, old self) }
 
   if @ledger.debts.is_empty() or @settlement is not none { return }
 
   // Most leavers have nothing to sell, and asking each of them would go through every stake.
   var sellers = Set<Tenant>()
   for stake, _ in @deposit.stakes {
+    invariant every seller in sellers {
+      not @household.has(seller) and not @deposit.has_nothing_free(seller)
+    }
+
     invariant every done, _ in @deposit.stakes {
       _rest.has(done)
         or done.held_for is not none
@@ -479,6 +497,7 @@ fn Tenancy.collect_repair_debts(edit self) {
 
   var due = List<(Tenant, Tenant)>()
   for (debtor, creditor), _ in @ledger.debts {
+    invariant due.is_empty() or not @leavers_have_paid()
     invariant every done, _ in @ledger.debts {
       _rest.has(done) or @has_paid(done.0, done.1) or due.has(done)
     }
@@ -488,6 +507,7 @@ fn Tenancy.collect_repair_debts(edit self) {
 
   due.sort_by(((_, creditor)) => @household.place_of(creditor))
   for at, (debtor, creditor) in due {
+    invariant at > 0 or identical(self, old self)
     invariant every pair in due { @collects(pair.0, pair.1) }
     invariant @repair_debts_follow(old self, :inspection) and @no_former_tenant_gains(old self)
     invariant every from: Tenant {
@@ -547,6 +567,7 @@ fn Tenancy.hold_back(edit self, tenant: Tenant) {
 // left, and then from what's held for the damage noted last. Money in the room that they left goes
 // first, since that's what lowers the newcomer's price.
 fn Tenancy.cover_in_order(edit self, tenant: Tenant) {
+  claim @frees_nothing_for_leavers(old self)
   claim @deposit.has_same_shares(old @deposit)
 
   has_left = not @household.has(tenant)

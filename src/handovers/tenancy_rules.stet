@@ -92,6 +92,21 @@ pub spec fn Tenancy.repair_debts_follow(self, was: Tenancy, change: Change) -> B
   }
 }
 
+// No share pays a repair debt, and a payback changes no share.
+pub spec fn Tenancy.collects_nothing(self, was: Tenancy, change: Change) -> Bool {
+  if change is :payback(_) {
+    @deposit.has_same_shares(was.deposit)
+  } else {
+    identical(@ledger, was.ledger)
+  }
+}
+
+spec fn Tenancy.frees_nothing_for_leavers(self, was: Tenancy) -> Bool {
+  every tenant: Tenant {
+    @household.has(tenant) or @deposit.frees_nothing(was.deposit, tenant)
+  }
+}
+
 spec fn Tenancy.collects(self, debtor: Tenant, creditor: Tenant) -> Bool {
   not @household.has(debtor) and @household.has(creditor)
 }
