@@ -8,6 +8,9 @@ liabilities pass along. At the end it divides the approved deductions and the re
   A share changes hands as it's paid for.
 - A leaver's part of each damage estimate comes off the price. It's held back in the leaver's name,
   or goes to the newcomer, with the liability, if the newcomer expressly accepts that damage.
+- If a tenant pays for a repair, the others who are answerable pay them their parts. What's held back
+  for that damage pays first, and the rest is a repair debt. A leaver pays theirs to present tenants
+  from what they have for sale, and any other waits to be paid back in cash.
 - At the end, each person's part of a deduction comes from their own share, and then from those who
   lived there at the time, whom they then owe. Anything left is owed straight to the landlord.
   Everyone pays all their own parts of one date's damage before they cover for a housemate.
@@ -38,7 +41,11 @@ That last line ends any report or quote whose `--on` leaves events out. If you d
 for a mistyped date.
 
 If the handover changes a debt in another room's part, that comes straight after what the newcomer
-owes, as in `Cat owes Dev 50.00 (was 0.00)`. A debt that it clears shows 0.00.
+owes, as in `Cat owes Dev 50.00 (was 0.00)`. A debt that it clears shows 0.00. Then comes each
+repair debt that it changes, as in `Bob owes Dev 0.00 for repairs (was 30.00)`.
+
+If there are any paid repairs, a report lists them in its last table, before or after the end. Repair
+debts follow all the other debts, as in `Ann owes Dev 40.00 for repairs`.
 
 It exits with 1 if the history or the handover is refused, 2 for a wrong argument or a file that
 can't be read, and 3 if output was lost.
@@ -56,7 +63,8 @@ in date order. Each event has a `date`, a `type` and that type's fields. Those i
 | `buyout` | `buyer`, `seller`, `amount`, [`waives_holdback`] | A private payment for a share |
 | `inspection` | | Only notes damage |
 | `acceptance` | `tenant`, `from`, `of` | The tenant takes on someone's part of some damage |
-| `repair` | `of` | The damage is put right, and its holdbacks go up for sale |
+| `repair` | `of`, [`cost` and `paid_by`] | The damage is put right. Its holdbacks go toward any cost, and the rest of them go up for sale |
+| `payback` | `from`, `to`, `amount` | Cash that's paid toward a repair debt |
 | `end` | [`deductions`] | The approved deductions, each as `of` and `amount` |
 
 Any event can list `damage`, each with an `id` and an `estimate`, and optionally a `room`, the tenants
@@ -100,7 +108,8 @@ test "Dev replaces Ann" {
 
 `record` fails with a `Refusal`. `Quote.new` tries a handover without recording it, `house.settlement`
 is set by the `end` event, and `History.read` reads the JSON above. If you `replay` a history up to
-some day, `left_out` lists the events after it.
+some day, `left_out` lists the events after it. `house.paid_repairs` and `house.repair_debts()` give
+what the report shows of repairs, and a quote's `repair_debts` are those that the handover changes.
 
 ## What's proved, and what's tested
 
@@ -109,10 +118,19 @@ Proved, for every history that's accepted, whether it's recorded or replayed:
 - The shares add up to the protected deposit, to the penny, and none is negative. The total is the
   contributions, plus top-ups, less repayments.
 - A share changes by exactly the cash that its owner pays or receives, whether they live there, have
-  left or have come back. The one exception is accepted damage, which moves money only from the giver
-  to the taker, and no more than the giver's part of the estimate. A former tenant's share never
-  grows, a refund is never more than the share, and nothing can be recorded after the end. So a share
-  that was bought out isn't paid again.
+  left or have come back, except for repairs and accepted damage. Accepted damage moves money only from
+  the giver to the taker, and no more than the giver's part of the estimate. A former tenant's share
+  never grows, a refund is never more than the share, and nothing can be recorded after the end. So a
+  share that was bought out isn't paid again.
+- A paid repair costs each person exactly their equal part of it, counting their share, their cash and
+  their repair debts together. It's listed once, with those parts, and its payer lives in the house.
+- Two people never owe each other for repairs at once. A repair debt changes only by a repair that one
+  of the two paid for, by a payback, or when a leaver's share pays a present tenant, which can happen
+  only at a repair or when someone arrives or leaves. Neither way of paying leaves anyone better or
+  worse off, and a payback changes no share. The end changes no repair debt.
+- Nobody who has left has anything for sale while they owe a present tenant for repairs.
+- Dividing a repair's cost takes nothing that's held back for another item, and a leaver's repair debts
+  are paid with no held-back money at all. That the whole event lowers no other holdback is only tested.
 - Each event leaves everyone in the room that it says, with one tenant to a room, and never changes
   who lived where on that day or an earlier one.
 - Noted damage is never lost, and keeps its date and estimate. It falls on those whom its note names,
@@ -133,7 +151,7 @@ Proved, for every history that's accepted, whether it's recorded or replayed:
 - A quote gives the leaver's real share, and their real part of each open estimate. It shows no more
   than that part as off the price, and its prices are the newcomer's debts once the handover is recorded.
 - A quote lists each debt in another room's part that its handover would change, with the real amounts
-  before and after, and no debt that it wouldn't change.
+  before and after, and no debt that it wouldn't change. The same goes for repair debts.
 - A history is in date order, so looking at an earlier day never skips an event from its middle.
   `left_out` has just the events that weren't replayed, and its first is the earliest.
 - A refused event changes nothing.
@@ -148,6 +166,8 @@ plain diary (diary.tests):
 - Enough is held back, and the damage noted first is covered first. A newcomer who accepts damage
   gets all that would have been held back, and a quote shows those same amounts.
 - What's held back really comes off the newcomer's price, before any other debt to the leaver.
+- A repair is paid from its holdback before any of it becomes a debt. A leaver with too little pays
+  people in the report's order, and from each one's own room first. Repair debts are listed in order.
 - Housemates' debts are offset, and the rooms' parts follow the rents.
 - Odd pennies fall on those who arrived first.
 - Older damage never lowers a newcomer's refund, even indirectly. Later damage doesn't change a
@@ -161,8 +181,8 @@ plain diary (diary.tests):
 - A quote prints its debts in the report's words and order, and both say what `--on` left out.
 
 Only examples test how much a resident may sell and from which room, whose money a rent change moves,
-which deductions are refused, that an empty name or id is refused, and the JSON and the rest of the
-printed reports. The scripts in test/ run the command on a very long history, a very long list of
-damage and a very long list of deductions.
+which room a holdback pays a repair from, which deductions are refused, that an empty name or id is
+refused, and the JSON and the rest of the printed reports. The scripts in test/ run the command on a
+very long history, and on very long lists of damage, of deductions and of paid repairs.
 Arithmetic and lookups that the compiler can't prove safe are checked at run time, and the proofs say
 nothing about a call that fails such a check.
