@@ -491,7 +491,8 @@ const oven_and_fridge: List<Text> = [
 ]
 
 const end_with_cleaning = `{"date": "2026-12-31", "type": "end",`
-  + ` "damage": [{"id": "cleaning", "estimate": 90}], "deductions": [{"of": "cleaning", "amount": 90}]}`
+  + ` "damage": [{"id": "cleaning", "estimate": 90}],`
+  + ` "deductions": [{"of": "cleaning", "amount": 90}]}`
 
 test "a report on a repair that cost less than was held back" with scenarios {
   with_tool(() => {

@@ -472,6 +472,7 @@ fn Tenancy.collect_repair_debts(edit self) {
   claim every tenant: Tenant { @gain(old self, tenant) == 0 }
   claim if (old self).leavers_have_paid() { identical(self, old self) }
 
+  // The end takes nothing from a refund for them.
   if @ledger.debts.is_empty() or @settlement is not none { return }
 
   // Most leavers have nothing to sell, and asking each of them would go through every stake.
@@ -542,9 +543,7 @@ fn Tenancy.pass_share(
   }
 
   claim result == limit or held_for is not none or @deposit.has_nothing_free(from)
-  claim every owner: Tenant {
-    owner == to or not (old @deposit).has_nothing_free(owner) or @deposit.has_nothing_free(owner)
-  }
+  claim every owner: Tenant { owner == to or @deposit.frees_nothing(old @deposit, owner) }
 
   own_room = @household.now.residents.get(to)
   stakes = @deposit.stakes_of(from)
