@@ -1,8 +1,10 @@
 # Notes
 
 ## Open questions about the spec
-1. Should a `payback` be allowed after the end? The end leaves repair debts standing, but nothing can
-   be recorded after it. For now a payback is refused then too, so the final report keeps the debt.
+1. Should a house bill fall on someone who didn't live here when the damage happened? The ticket says
+   everyone in the house, but SPEC.md and rules 2 and 5 forbid that unless they accepted the damage. For
+   now those rules win: that person bears none of it, and the other residents divide the whole cost.
+   If that leaves nobody, the house bill is refused.
 
 ## Rules that must always hold
 1. Our shares always add up to the protected deposit, to the penny.
@@ -23,6 +25,10 @@
     together. If I paid the bill, I'm due the rest of it once, and never twice.
 11. Nobody who has left has anything for sale while they owe a present tenant for repairs.
 12. Money that's held back for one item is never taken for the repair of another.
+13. The parts of a house bill add up to its cost, and no two of them differ by more than a penny.
+14. Once I've left, no part of a later house bill falls on me, unless I live here again by then.
+15. Nothing can be recorded after the end, not even a `payback`, since the final report is the record
+    of how things stood that day.
 
 ## Other rules
 - Damage falls on those whom its note names, or else on the room's occupant, or else on everyone in
@@ -71,7 +77,16 @@
   what's owed by date, newest first, and then in the order that the gaps were taken.
 - Repaired damage can't be deducted for or accepted.
 - A repair gives both its `cost` and who it was `paid_by`, or neither. The payer has to live in the
-  house. The cost is divided as a deduction would be, whatever the estimate was, and may be 0.00.
+  house. Unless it's a house bill, the cost is divided as a deduction would be, whatever the estimate
+  was. It may be 0.00.
+- A repair with `house_bill` needs a `cost`, and is refused in those words without one. It's divided
+  equally among those who live in the house when it's recorded, and who lived there when the damage
+  happened or have ever accepted part of it. Each bears one part, however many they were answerable for.
+- A house bill's odd pennies fall on those who arrived first, and its parts are listed in that order.
+  As for a shared area, someone who has moved back in counts from their return.
+- A payer who bears no part of a house bill is owed all of it. Paying isn't accepting the damage.
+- What's held back from a leaver for a house bill's damage is freed, as by a repair with no cost. Money
+  that has already gone to someone for accepting that damage stays theirs.
 - The payer bears their own part. Anyone else's is paid first from what's held back from them for that
   damage, even if they've moved back in. Any more is freed, and the rest is a repair debt to the payer.
 - Repair debts are between people, and don't go with a room. Two people have one balance, so their
