@@ -117,20 +117,23 @@ pub spec fn dealt_to(at: Int, count: Int, cost: Money) -> Money {
 }
 
 // Divides the cost equally. Any odd pennies fall on those who are listed first.
-pub fn Damage.parts(self, cost: Amount) -> List<Part> {
+fn divide(cost: Amount, bearers: [Tenant]) -> List<Part> {
+  require not bearers.is_empty()
   claim result.sum(part => part.amount) == cost
-  claim every part in result { @answerable.has(part.tenant) }
-  claim every tenant: Tenant { total_for(result, tenant) == @part_of(cost, tenant) }
+  claim every part in result { bearers.has(part.tenant) }
+  claim every tenant: Tenant {
+    total_for(result, tenant) == equal_part(bearers, cost, tenant)
+  }
 
-  count = @answerable.size
+  count = bearers.size
   each_pays = cost.units / count
   odd_pennies = cost.units % count
   var parts = List<Part>()
-  for at, tenant in @answerable {
+  for at, tenant in bearers {
     invariant parts.size == at
     invariant parts.sum(part => part.amount).units == at * each_pays + min(at, odd_pennies)
     invariant every done in 0..at {
-      parts[done].tenant == @answerable[done] and parts[done].amount == dealt_to(done, count, cost)
+      parts[done].tenant == bearers[done] and parts[done].amount == dealt_to(done, count, cost)
     }
 
     amount = Money.units(if at < odd_pennies { each_pays + 1 } else { each_pays })
@@ -138,6 +141,15 @@ pub fn Damage.parts(self, cost: Amount) -> List<Part> {
   }
 
   parts
+}
+
+// Divides the cost among those who are answerable.
+pub fn Damage.parts(self, cost: Amount) -> List<Part> {
+  claim result.sum(part => part.amount) == cost
+  claim every part in result { @answerable.has(part.tenant) }
+  claim every tenant: Tenant { total_for(result, tenant) == @part_of(cost, tenant) }
+
+  divide(cost, @answerable)
 }
 
 // Divides the cost with one part for each person, though someone who accepted damage may bear
