@@ -173,6 +173,15 @@ pub fn Damage.parts_by_tenant(self, cost: Amount) -> List<Part> {
   totals.map((tenant, amount) => Part { tenant, amount })
 }
 
+// Divides a house bill among the present tenants, whoever is answerable. It spares anyone who
+// didn't live here when the damage happened and hasn't accepted it, as every other charge does.
+pub fn Damage.house_parts(self, cost: Amount, present: Map<Tenant, Room>) -> List<Part> {
+  if @is_repaired { fail Refusal.already_repaired(@id) }
+  bearers = present.keys().filter(tenant => @residents.has(tenant) or @accepted_by.has(tenant))
+  if bearers.is_empty() { fail Refusal.nobody_to_bill(@id) }
+  divide(cost, bearers)
+}
+
 // Returns the tenant's part of the estimate.
 pub fn Damage.estimate_for(self, tenant: Tenant) -> Amount {
   claim result == @part_of(@estimate, tenant)

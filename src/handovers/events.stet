@@ -199,7 +199,13 @@ pub data Acceptance is Json { tenant: Tenant, from: Tenant, of: DamageId }
 
 // The damage has been put right, so nobody is answerable for it any more. If a tenant paid for
 // that, give both the cost and who they are.
-pub data Repair is Json { of: DamageId, cost: Amount? = none, paid_by: Tenant? = none }
+pub data Repair is Json {
+  of: DamageId,
+  cost: Amount? = none,
+  paid_by: Tenant? = none,
+  // divides the cost among those who live here, in place of those who were answerable
+  house_bill: Bool = false,
+}
 
 // Cash that's paid toward a repair debt. Either person may have left.
 pub data Payback is Json { from: Tenant, to: Tenant, amount: Amount }

@@ -46,6 +46,10 @@ pub fn mends(payer: Tenant, id: DamageId, cost: Amount) -> Change {
   :repair(Repair { of: id, cost, paid_by: payer })
 }
 
+pub fn bills_house(payer: Tenant, id: DamageId, cost: Amount) -> Change {
+  :repair(Repair { of: id, cost, paid_by: payer, house_bill: true })
+}
+
 pub fn pays_back(from: Tenant, to: Tenant, amount: Amount) -> Change {
   :payback(Payback { from, to, amount })
 }

@@ -27,6 +27,8 @@ pub type Refusal =
   | not_answerable(Tenant, DamageId)
   | incomplete_bill(DamageId)
   | more_than_owed(debtor: Tenant, creditor: Tenant, owed: Amount)
+  | house_bill_needs_cost(DamageId)
+  | nobody_to_bill(DamageId)
 
 pub Refusal is Shown {
   fn text(self) -> Text {
@@ -55,6 +57,9 @@ pub Refusal is Shown {
       :not_answerable(tenant, id) => "{tenant} isn't answerable for {id}"
       :incomplete_bill(id) => "the repair of {id} has to give both cost and paid_by, or neither"
       :more_than_owed(debtor, creditor, owed) => "{debtor} owes {creditor} only {owed} for repairs"
+      :house_bill_needs_cost(id) => "the repair of {id} is a house bill, so it needs a cost"
+      :nobody_to_bill(id) =>
+        "{id} can't be a house bill, since nobody here lived here when it happened or accepted it"
     }
   }
 }

@@ -3,7 +3,7 @@ import ./damage { Part }
 import ./refusal { Refusal }
 import ./terms { Amount, DamageId, Money, Tenant, only_if }
 
-// `borne_by` has one part for each person who was answerable.
+// `borne_by` has one part for each person who was answerable, or who shares a house bill.
 pub data PaidRepair { damage: DamageId, paid_by: Tenant, cost: Amount, borne_by: List<Part> }
 
 // This is between two people, so it doesn't go with a room.

@@ -411,9 +411,10 @@ fn Tenancy.repair(edit self, repair: Repair) {
   claim if succeeds { @damage_follows(old self, :repair(repair)) }
   claim if succeeds { @shares_bill_fairly(old self, repair) }
 
-  Repair { of: id, cost, paid_by } = repair
+  Repair { of: id, cost, paid_by, house_bill } = repair
+  if house_bill and cost is none { fail Refusal.house_bill_needs_cost(id) }
   match (cost, paid_by) {
-    (some(amount), some(payer)) => @share_bill(id, payer, amount)
+    (some(amount), some(payer)) => @share_bill(id, payer, amount, house_bill)
     (none, none) => {}
     else => fail Refusal.incomplete_bill(id)
   }
@@ -426,9 +427,9 @@ fn Tenancy.repair(edit self, repair: Repair) {
 }
 
 // Has everyone else pay the payer their part, from what's held back for the damage or as a debt.
-fn Tenancy.share_bill(edit self, id: DamageId, payer: Tenant, cost: Amount) {
+fn Tenancy.share_bill(edit self, id: DamageId, payer: Tenant, cost: Amount, house_bill: Bool) {
   claim if succeeds {
-    @shares_bill_fairly(old self, Repair { of: id, cost, paid_by: payer })
+    @shares_bill_fairly(old self, Repair { of: id, cost, paid_by: payer, house_bill })
   }
 
   claim every owner: Tenant {
@@ -439,7 +440,12 @@ fn Tenancy.share_bill(edit self, id: DamageId, payer: Tenant, cost: Amount) {
 
   _ = @household.room_of(payer)
   damage = @damage.get(id) else fail Refusal.unknown_damage(id)
-  borne_by = damage.parts_by_tenant(cost)
+  borne_by = if house_bill {
+    damage.house_parts(cost, @household.now.residents)
+  } else {
+    damage.parts_by_tenant(cost)
+  }
+
   for at, part in borne_by {
     invariant every tenant: Tenant {
       @gain(old self, tenant) + total_for(borne_by[..at], tenant)
