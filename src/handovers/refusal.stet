@@ -59,7 +59,7 @@ pub Refusal is Shown {
       :more_than_owed(debtor, creditor, owed) => "{debtor} owes {creditor} only {owed} for repairs"
       :house_bill_needs_cost(id) => "the repair of {id} is a house bill, so it needs a cost"
       :nobody_to_bill(id) =>
-        "{id} can't be a house bill, since nobody here lived here when it happened or accepted it"
+        "{id} can't be a house bill, as no present tenant lived here when it happened"
     }
   }
 }
