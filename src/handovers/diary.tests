@@ -149,7 +149,7 @@ fn Diary.change(edit self, change: Change, date: Date) {
     }
     :repair(repair) => {
       if repair.paid_by is some(payer) and repair.cost is some(cost) {
-        @share_bill(repair.of, payer, cost)
+        @share_bill(repair.of, payer, cost, repair.house_bill)
       }
 
       @marks[repair.of].is_repaired = true
@@ -187,9 +187,20 @@ fn Diary.accept(edit self, tenant: Tenant, from: Tenant, id: DamageId) {
   @credit(from, -amount)
 }
 
-fn Diary.share_bill(edit self, id: DamageId, payer: Tenant, cost: Money) {
+// Lists those who would share a house bill for the damage, in the order that they arrived.
+pub fn Diary.sharers(self, id: DamageId) -> List<Tenant> {
+  @stays.filter(stay => stay.until is none and @may_bear(stay.tenant, id)).map(stay => stay.tenant)
+}
+
+// Returns the damage with those who would bear a bill for it.
+pub fn Diary.billed(self, id: DamageId, house_bill: Bool) -> Mark {
+  if house_bill { Mark { ..@marks[id], bearers: @sharers(id) } } else { @marks[id] }
+}
+
+fn Diary.share_bill(edit self, id: DamageId, payer: Tenant, cost: Money, house_bill: Bool) {
+  billed = @billed(id, house_bill)
   for tenant in @shares.keys().filter(tenant => tenant != payer) {
-    part = @marks[id].part_of(cost, tenant)
+    part = billed.part_of(cost, tenant)
     @charged.get_or_insert((tenant, payer), 0) += part
     @pay_by_share(tenant, payer, min(part, @held_for(tenant, id)))
   }
@@ -275,6 +286,7 @@ fn Diary.is_open(self, id: DamageId, tenant: Tenant) -> Bool {
 }
 
 fn Diary.allows_bill(self, repair: Repair) -> Bool {
+  if repair.house_bill and (repair.cost is none or @sharers(repair.of).is_empty()) { return false }
   if repair.paid_by is some(payer) {
     @has(payer) and repair.cost is not none
   } else {

@@ -5,7 +5,7 @@ import ./events {
   Acceptance, Buyout, Change, DamageNote, Event, Handover, MoveIn, MoveOut, Payment, Rent,
   RentChange, Repair, RoomSwap,
 }
-import ./helpers { day, mends, pays_back, start }
+import ./helpers { bills_house, day, mends, pays_back, start }
 import ./repairs { RepairDebt }
 import ./tenancy { Tenancy }
 import ./terms { DamageId, Money, Room, Tenant }
@@ -38,8 +38,9 @@ pub type Step =
   | accept(tenant: u8, from: Person, damage: u8)
   | accept_part(tenant: u8, from: u8, damage: u8)  // from someone who is answerable
   | repair(u8)
-  | bill(damage: u8, Pence?, Person?)
+  | bill(damage: u8, Pence?, Person?, house_bill: Bool)
   | paid_repair(damage: u8, Pence, payer: u8)  // of damage that's open, by someone who lives here
+  | house_bill(damage: u8, Pence, payer: u8)   // likewise
   | pay_back(from: Person, to: Person, Pence)
   | pay_back_part(debt: u8, Eighths)
 
@@ -137,12 +138,18 @@ fn change_for(step: Step, house: Tenancy, today: Int, damage: List<DamageNote>) 
       })
     }
     :repair(which) => :repair(Repair { of: try pick(noted, which) })
-    :bill(which, cost, payer) => :repair(Repair {
+    :bill(which, cost, payer, house_bill) => :repair(Repair {
       of: try pick(noted, which),
       cost: cost.map(pence => Money.units(pence)),
       paid_by: payer.map(person => Tenant(person.tenant)),
+      house_bill,
     })
     :paid_repair(which, cost, payer) => mends(
+      try pick(residents, payer),
+      try pick(noted.filter(id => not inspected.damage[id].is_repaired), which),
+      Money.units(cost),
+    )
+    :house_bill(which, cost, payer) => bills_house(
       try pick(residents, payer),
       try pick(noted.filter(id => not inspected.damage[id].is_repaired), which),
       Money.units(cost),

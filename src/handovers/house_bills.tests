@@ -1,8 +1,10 @@
-import ./events { Acceptance, DamageNote, MoveIn, MoveOut, Repair, RoomSwap }
+import ./events { Acceptance, DamageNote, Event, MoveIn, MoveOut, Repair, RoomSwap }
+import ./generated { Pence, Turns, play }
 import ./helpers {
   bills_house, carpet, debts_of, house_after, mends, on, oven, pays, repair_debts_of, replaces,
 }
 import ./tenancy { Tenancy }
+import ./terms { Money }
 
 const hob = DamageNote { id: "hob", estimate: 120, caused_by: ["Bob"] }
 
@@ -135,4 +137,37 @@ test "a house bill needs a cost, a payer who lives here and damage that was note
   expect house.record(on(11, :repair(Repair { ..bare, cost: 90 }))) fails :incomplete_bill("hob")
   expect house.record(on(11, bills_house("Ann", "hob", 90))) fails :not_living_here("Ann")
   expect house.record(on(11, bills_house("Cat", "roof", 90))) fails :unknown_damage("roof")
+}
+
+test "a house bill is even and in order, and leaves a leaver as a repair with no cost would" (
+  turns: Turns,
+  which: u8,
+  pence: Pence,
+) {
+  (before, diary) = play(turns)
+  residents = before.household.now.residents.keys()
+  payer = residents[Int(which) % residents.size]
+  cost = Money.units(pence)
+  for id, _ in diary.marks.filter((_, mark) => not mark.is_repaired) {
+    bill = Event { date: before.latest, change: bills_house(payer, id, cost) }
+    if diary.sharers(id).is_empty() {
+      expect before.after(bill) fails :nobody_to_bill(_)
+      continue
+    }
+
+    after = before.after(bill)
+    parts = after.paid_repairs[before.paid_repairs.size].borne_by
+    expect parts.map(part => part.tenant) == diary.sharers(id)
+    expect parts.sum(part => part.amount) == cost
+    expect parts.map(part => part.amount).reversed().is_sorted()
+    expect parts.all(part => parts[0].amount - part.amount <= 0.01)
+
+    unpaid = before.after(Event { ..bill, change: :repair(Repair { of: id }) })
+    for tenant in before.household.everyone.filter(tenant => not residents.has(tenant)) {
+      expect after.deposit.stakes.filter((stake, _) => stake.owner == tenant)
+        == unpaid.deposit.stakes.filter((stake, _) => stake.owner == tenant)
+      expect after.repair_debts().filter(debt => debt.debtor == tenant)
+        == unpaid.repair_debts().filter(debt => debt.debtor == tenant)
+    }
+  }
 }

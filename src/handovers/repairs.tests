@@ -234,11 +234,15 @@ test "a paid repair costs everyone just their own part, and spares what's held f
   pence: Pence,
 ) {
   (before, diary) = play(turns)
+  house_bill = each(false, true)
   residents = before.household.now.residents.keys()
   payer = residents[Int(which) % residents.size]
   cost = Money.units(pence)
-  for id, mark in diary.marks.filter((_, mark) => not mark.is_repaired) {
-    after = before.after(Event { date: before.latest, change: mends(payer, id, cost) })
+  for id, _ in diary.marks.filter((_, mark) => not mark.is_repaired) {
+    mark = diary.billed(id, house_bill)
+    if mark.bearers.is_empty() { continue }  // That's refused, as house_bills.tests checks.
+    repair = Repair { of: id, cost, paid_by: payer, house_bill }
+    after = before.after(Event { date: before.latest, change: :repair(repair) })
     for tenant in before.household.everyone {
       bill = if tenant == payer { cost } else { 0 }
       expect ends_with(after, tenant) - bill
