@@ -116,11 +116,18 @@ pub spec fn dealt_to(at: Int, count: Int, cost: Money) -> Money {
   if count <= 0 { 0 } else { Money.units((cost.units + count - 1 - at) / count) }
 }
 
+// Says that the parts add up to the cost, and that no two of them differ by more than a penny.
+pub spec fn is_even_split(parts: [Part], cost: Money) -> Bool {
+  parts.sum(part => part.amount) == cost and every part in parts {
+    every other in parts { part.amount.units - other.amount.units <= 1 }
+  }
+}
+
 // Divides the cost equally. Any odd pennies fall on those who are listed first.
 fn divide(cost: Amount, bearers: [Tenant]) -> List<Part> {
   require not bearers.is_empty()
-  claim result.sum(part => part.amount) == cost
-  claim every part in result { bearers.has(part.tenant) }
+  claim is_even_split(result, cost)
+  claim result.map(part => part.tenant) == bearers
   claim every tenant: Tenant {
     total_for(result, tenant) == equal_part(bearers, cost, tenant)
   }
@@ -173,9 +180,36 @@ pub fn Damage.parts_by_tenant(self, cost: Amount) -> List<Part> {
   totals.map((tenant, amount) => Part { tenant, amount })
 }
 
+// Those of the present tenants who may be asked to share a house bill, in the same order.
+pub spec fn Damage.sharers(self, present: Map<Tenant, Room>) -> [Tenant] {
+  present.keys().filter(tenant => @residents.has(tenant) or @accepted_by.has(tenant))
+}
+
+// Says that each of them has one equal part, in that order, and that nobody else has any.
+pub spec fn Damage.splits_house_bill(
+  self,
+  parts: [Part],
+  cost: Money,
+  present: Map<Tenant, Room>,
+) -> Bool {
+  parts.map(part => part.tenant) == @sharers(present)
+    and is_even_split(parts, cost)
+    and every tenant: Tenant {
+      total_for(parts, tenant) == equal_part(@sharers(present), cost, tenant)
+    }
+}
+
 // Divides a house bill among the present tenants, whoever is answerable. It spares anyone who
 // didn't live here when the damage happened and hasn't accepted it, as every other charge does.
 pub fn Damage.house_parts(self, cost: Amount, present: Map<Tenant, Room>) -> List<Part> {
+  claim fails == (@is_repaired or @sharers(present).is_empty())
+  claim if succeeds { @splits_house_bill(result, cost, present) }
+  claim if succeeds {
+    every part in result {
+      present.has(part.tenant) and (@residents.has(part.tenant) or @accepted_by.has(part.tenant))
+    }
+  }
+
   if @is_repaired { fail Refusal.already_repaired(@id) }
   bearers = present.keys().filter(tenant => @residents.has(tenant) or @accepted_by.has(tenant))
   if bearers.is_empty() { fail Refusal.nobody_to_bill(@id) }

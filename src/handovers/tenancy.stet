@@ -117,6 +117,7 @@ pub fn Tenancy.after(take self, event: Event) -> Tenancy {
   }
 
   claim if succeeds { result.lists_repair(old self, event.change) }
+  claim if succeeds { result.house_bill_spares_outsiders(event.change) }
   claim if succeeds { result.repair_debts_follow(old self, event.change) }
   claim if succeeds { result.leavers_have_paid() }
   claim if succeeds and (old self).leavers_have_paid() {
@@ -152,6 +153,7 @@ fn Tenancy.apply(edit self, change: Change) {
     @lists_repair(old self, change) and @repair_debts_follow(old self, change)
   }
 
+  claim if succeeds { @house_bill_spares_outsiders(change) }
   claim if succeeds and not change.is_move_or_repair() {
     @frees_nothing_for_leavers(old self) and @collects_nothing(old self, change)
   }
@@ -446,6 +448,7 @@ fn Tenancy.share_bill(edit self, id: DamageId, payer: Tenant, cost: Amount, hous
     damage.parts_by_tenant(cost)
   }
 
+  prove borne_by.sum(part => part.amount) == cost
   for at, part in borne_by {
     invariant every tenant: Tenant {
       @gain(old self, tenant) + total_for(borne_by[..at], tenant)

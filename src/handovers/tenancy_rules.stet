@@ -74,8 +74,26 @@ pub spec fn Tenancy.lists_repair(self, was: Tenancy, change: Change) -> Bool {
     and listed.cost == repair.cost
     and @household.has(listed.paid_by)
     and @damage.get(repair.of) is some(damage)
-    and every tenant: Tenant {
-      total_for(listed.borne_by, tenant) == damage.part_of(listed.cost, tenant)
+    and if repair.house_bill {
+      damage.splits_house_bill(listed.borne_by, listed.cost, @household.now.residents)
+    } else {
+      every tenant: Tenant {
+        total_for(listed.borne_by, tenant) == damage.part_of(listed.cost, tenant)
+      }
+    }
+}
+
+// A house bill is always paid for. Nobody who has left bears any of it, and nor does anyone who
+// wasn't there for the damage and hasn't accepted it.
+pub spec fn Tenancy.house_bill_spares_outsiders(self, change: Change) -> Bool {
+  :repair(repair) = change else return true
+  if not repair.house_bill { return true }
+  change.is_paid_repair()
+    and @paid_repairs.last() is some(listed)
+    and @damage.get(repair.of) is some(damage)
+    and every part in listed.borne_by {
+      @household.has(part.tenant)
+        and (damage.residents.has(part.tenant) or damage.accepted_by.has(part.tenant))
     }
 }
 
@@ -203,5 +221,6 @@ spec fn Tenancy.shares_bill_fairly(self, was: Tenancy, repair: Repair) -> Bool {
   @moves_money_fairly(was, Event { date: @latest, change })
     and @no_former_tenant_gains(was)
     and @lists_repair(was, change)
+    and @house_bill_spares_outsiders(change)
     and @repair_debts_follow(was, change)
 }
