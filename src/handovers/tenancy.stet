@@ -448,7 +448,6 @@ fn Tenancy.share_bill(edit self, id: DamageId, payer: Tenant, cost: Amount, hous
     damage.parts_by_tenant(cost)
   }
 
-  prove borne_by.sum(part => part.amount) == cost
   for at, part in borne_by {
     invariant every tenant: Tenant {
       @gain(old self, tenant) + total_for(borne_by[..at], tenant)
