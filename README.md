@@ -11,6 +11,8 @@ liabilities pass along. At the end it divides the approved deductions and the re
 - If a tenant pays for a repair, the others who are answerable pay them their parts. What's held back
   for that damage pays first, and the rest is a repair debt. A leaver pays theirs to present tenants
   from what they have for sale, and any other waits to be paid back in cash.
+- A paid repair can be a house bill instead, which those who live in the house divide equally. A leaver
+  bears none of it. Nor does anyone who didn't live there when the damage happened, unless they accepted it.
 - At the end, each person's part of a deduction comes from their own share, and then from those who
   lived there at the time, whom they then owe. Anything left is owed straight to the landlord.
   Everyone pays all their own parts of one date's damage before they cover for a housemate.
@@ -63,8 +65,8 @@ in date order. Each event has a `date`, a `type` and that type's fields. Those i
 | `buyout` | `buyer`, `seller`, `amount`, [`waives_holdback`] | A private payment for a share |
 | `inspection` | | Only notes damage |
 | `acceptance` | `tenant`, `from`, `of` | The tenant takes on someone's part of some damage |
-| `repair` | `of`, [`cost` and `paid_by`] | The damage is put right. Its holdbacks go toward any cost, and the rest of them go up for sale |
-| `payback` | `from`, `to`, `amount` | Cash that's paid toward a repair debt |
+| `repair` | `of`, [`cost` and `paid_by`], [`house_bill`] | The damage is put right. Its holdbacks go toward their owners' parts of any cost, and the rest of them go up for sale. With `"house_bill": true`, which needs a cost, the house shares it |
+| `payback` | `from`, `to`, `amount` | Cash that's paid toward a repair debt, before the end |
 | `end` | [`deductions`] | The approved deductions, each as `of` and `amount` |
 
 Any event can list `damage`, each with an `id` and an `estimate`, and optionally a `room`, the tenants
@@ -110,6 +112,7 @@ test "Dev replaces Ann" {
 is set by the `end` event, and `History.read` reads the JSON above. If you `replay` a history up to
 some day, `left_out` lists the events after it. `house.paid_repairs` and `house.repair_debts()` give
 what the report shows of repairs, and a quote's `repair_debts` are those that the handover changes.
+For a house bill, record `Repair { of: "hob", cost: 90, paid_by: "Cat", house_bill: true }`.
 
 ## What's proved, and what's tested
 
@@ -124,6 +127,9 @@ Proved, for every history that's accepted, whether it's recorded or replayed:
   share that was bought out isn't paid again.
 - A paid repair costs each person exactly their equal part of it, counting their share, their cash and
   their repair debts together. It's listed once, with those parts, and its payer lives in the house.
+- A house bill has a cost and a payer. Its parts add up to that cost, and no two differ by more than a
+  penny. There's one for each present tenant who lived there when the damage happened or has accepted
+  it, and none for anyone else, so none for anyone who has left.
 - Two people never owe each other for repairs at once. A repair debt changes only by a repair that one
   of the two paid for, by a payback, or when a leaver's share pays a present tenant, which can happen
   only at a repair or when someone arrives or leaves. Neither way of paying leaves anyone better or
@@ -168,8 +174,9 @@ plain diary (diary.tests):
 - What's held back really comes off the newcomer's price, before any other debt to the leaver.
 - A repair is paid from its holdback before any of it becomes a debt. A leaver with too little pays
   people in the report's order, and from each one's own room first. Repair debts are listed in order.
+- A house bill leaves a leaver with the same money and repair debts as a repair with no cost would.
 - Housemates' debts are offset, and the rooms' parts follow the rents.
-- Odd pennies fall on those who arrived first.
+- Odd pennies fall on those who arrived first, and a house bill's parts are listed in that order.
 - Older damage never lowers a newcomer's refund, even indirectly. Later damage doesn't change a
   leaver's refund unless they cover for a housemate.
 - The ids of the damage and the order of the deductions never change a refund or an amount owed.
@@ -183,6 +190,6 @@ plain diary (diary.tests):
 Only examples test how much a resident may sell and from which room, whose money a rent change moves,
 which room a holdback pays a repair from, which deductions are refused, that an empty name or id is
 refused, and the JSON and the rest of the printed reports. The scripts in test/ run the command on a
-very long history, and on very long lists of damage, of deductions and of paid repairs.
+very long history, and on very long lists of damage, of deductions, of paid repairs and of house bills.
 Arithmetic and lookups that the compiler can't prove safe are checked at run time, and the proofs say
 nothing about a call that fails such a check.

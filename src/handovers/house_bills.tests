@@ -166,8 +166,8 @@ test "a house bill is even and in order, and leaves a leaver as a repair with no
     for tenant in before.household.everyone.filter(tenant => not residents.has(tenant)) {
       expect after.deposit.stakes.filter((stake, _) => stake.owner == tenant)
         == unpaid.deposit.stakes.filter((stake, _) => stake.owner == tenant)
-      expect after.repair_debts().filter(debt => debt.debtor == tenant)
-        == unpaid.repair_debts().filter(debt => debt.debtor == tenant)
+      expect after.repair_debts().filter(debt => [debt.debtor, debt.creditor].has(tenant))
+        == unpaid.repair_debts().filter(debt => [debt.debtor, debt.creditor].has(tenant))
     }
   }
 }
