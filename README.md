@@ -116,50 +116,55 @@ For a house bill, record `Repair { of: "hob", cost: 90, paid_by: "Cat", house_bi
 
 ## What's proved, and what's tested
 
-Proved, for every history that's accepted, whether it's recorded or replayed:
+These rules are proved for the library, as it records each event or makes a quote. The command also
+reads JSON, replays the events and prints the answer. Reading and printing are only tested, and so is
+that a replay gives just the same tenancy as recording each event.
 
 - The shares add up to the protected deposit, to the penny, and none is negative. The total is the
   contributions, plus top-ups, less repayments.
-- A share changes by exactly the cash that its owner pays or receives, whether they live there, have
-  left or have come back, except for repairs and accepted damage. Accepted damage moves money only from
-  the giver to the taker, and no more than the giver's part of the estimate. A former tenant's share
-  never grows, a refund is never more than the share, and nothing can be recorded after the end. So a
-  share that was bought out isn't paid again.
+- Apart from repairs and accepted damage, a share changes by exactly the cash that its owner pays or
+  receives, whether they live there, have left or have come back.
+- Accepting someone's damage moves money only from them to the person who accepts it, and no more than
+  their part of the estimate.
+- A share that was bought out isn't paid again: a former tenant's share never grows, a refund is never
+  more than the share, and nothing can be recorded after the end.
 - A paid repair costs each person exactly their equal part of it, counting their share, their cash and
   their repair debts together. It's listed once, with those parts, and its payer lives in the house.
 - A house bill has a cost and a payer. Its parts add up to that cost, and no two differ by more than a
   penny. There's one for each present tenant who lived there when the damage happened or has accepted
-  it, and none for anyone else, so none for anyone who has left.
-- Two people never owe each other for repairs at once. A repair debt changes only by a repair that one
-  of the two paid for, by a payback, or when a leaver's share pays a present tenant, which can happen
-  only at a repair or when someone arrives or leaves. Neither way of paying leaves anyone better or
-  worse off, and a payback changes no share. The end changes no repair debt.
+  it, and none for anyone else, so none for anyone who has left. That someone who accepted the damage
+  still has a part after passing it on is only tested.
+- Two people never owe each other for repairs at once. Their debt changes only when one of them pays
+  for a repair, or when it's paid off, by a payback or from a leaver's share. The end doesn't change it.
+- Paying off a repair debt leaves nobody better or worse off, and a payback changes no share. A leaver's
+  share pays only present tenants, and only at a repair or when someone arrives or leaves.
 - Nobody who has left has anything for sale while they owe a present tenant for repairs.
-- Dividing a repair's cost takes nothing that's held back for another item, and a leaver's repair debts
-  are paid with no held-back money at all. That the whole event lowers no other holdback is only tested.
+- A repair's cost is never taken from what's held back for another item, and a repair debt is never
+  taken from any holdback. That a repair doesn't free another item's holdback is only tested.
 - Each event leaves everyone in the room that it says, with one tenant to a room, and never changes
   who lived where on that day or an earlier one.
 - Noted damage is never lost, and keeps its date and estimate. It falls on those whom its note names,
-  or else on the room's occupant that day, or else on the whole house. Blame moves only by an
-  acceptance that names the damage, the giver and the taker, and only a repair closes it.
+  or else on whoever had the room as that day began, or else on the whole house. Blame moves only by an
+  acceptance that names the damage and both people, and only a repair closes it.
 - Nobody is charged for damage, or has any of their share kept for it, unless the events show that
   they lived there when it happened or that they accepted it.
-- Each person's refund, plus what housemates owe them, less what they owe, is their share less their
-  own equal part of each deduction. So damage from outside their stay can't change that sum.
+- At the end, each person is left with their share, less their own equal part of each deduction. That
+  counts their refund and what they owe or are owed for deductions, and leaves repair debts aside. The
+  refund alone may be less, if their share covers for a housemate who then owes them.
 - Nobody's share covers for a housemate if, for damage of the same date, someone covers for them or
   they owe the landlord.
 - The refunds and what the landlord keeps add up to the deposit. What the landlord keeps and what's
   owed to them directly add up to the approved deductions.
 - No more is held back than a person's part of the estimate, and nothing for repaired damage. An
   `acceptance` that notes no new damage moves exactly what was held back.
-- A listed debt is the seller's own money in that room, isn't held back, and is owed by the occupant.
-  Until the end, all such money is listed.
+- Each debt that's listed for a room is owed by its occupant, and is what the seller still owns of that
+  room's part, apart from what's held back. Until the end, no such debt is missing from the list.
 - A quote gives the leaver's real share, and their real part of each open estimate. It shows no more
   than that part as off the price, and its prices are the newcomer's debts once the handover is recorded.
 - A quote lists each debt in another room's part that its handover would change, with the real amounts
   before and after, and no debt that it wouldn't change. The same goes for repair debts.
-- A history is in date order, so looking at an earlier day never skips an event from its middle.
-  `left_out` has just the events that weren't replayed, and its first is the earliest.
+- A history is replayed only if it's in date order, so looking at an earlier day leaves out only its
+  end. `left_out` has just the events after that day, and its first is the earliest.
 - A refused event changes nothing.
 
 The claims are in src/handovers, mostly in tenancy_rules.stet and history_rules.stet. They would hold
@@ -177,8 +182,9 @@ plain diary (diary.tests):
 - A house bill leaves a leaver with the same money and repair debts as a repair with no cost would.
 - Housemates' debts are offset, and the rooms' parts follow the rents.
 - Odd pennies fall on those who arrived first, and a house bill's parts are listed in that order.
-- Older damage never lowers a newcomer's refund, even indirectly. Later damage doesn't change a
-  leaver's refund unless they cover for a housemate.
+- Older damage never lowers a newcomer's refund, even indirectly. That's tested only for what the end
+  deducts, and can fail if the damage had a paid repair or was accepted ([REVIEWS.md](REVIEWS.md)).
+- A deduction for later damage doesn't change a leaver's refund unless they cover for a housemate.
 - The ids of the damage and the order of the deductions never change a refund or an amount owed.
 - The newest date is paid first, housemates divide each gap as one sum, and what's owed to the landlord
   is for the damage noted last.
