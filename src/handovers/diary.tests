@@ -231,14 +231,23 @@ fn Diary.hold_back(edit self) {
   }
 }
 
-// Sets this much money against the tenant's part of each estimate, in the order they were noted.
+// Sets this much money against the tenant's part of each estimate, newest date first, and then in
+// the order they were noted.
 pub fn Diary.cover(edit self, tenant: Tenant, amount: Money) {
   var left = amount
-  for id, mark in @marks {
-    covered = min(left, mark.part_of(mark.estimate, tenant))
-    @held[(tenant, id)] = covered
-    left -= covered
+  for date in @newest_first() {
+    for id, mark in @marks {
+      if mark.happened != date { continue }
+      covered = min(left, mark.part_of(mark.estimate, tenant))
+      @held[(tenant, id)] = covered
+      left -= covered
+    }
   }
+}
+
+// Lists each date on which there was damage.
+fn Diary.newest_first(self) -> List<Date> {
+  Set.of(@marks.values().map(mark => mark.happened)).keys().sorted().reversed()
 }
 
 // Says whether a generated event has to be recorded or has to be refused. Returns none if that
@@ -323,7 +332,7 @@ pub data Ending {
 pub fn Diary.settle(self, deductions: [Deduction]) -> Ending {
   approved = Map.of(deductions, deduction => (deduction.of, Money(deduction.amount)))
   var ending = Ending { refunds: @shares }
-  for date in Set.of(@marks.values().map(mark => mark.happened)).keys().sorted().reversed() {
+  for date in @newest_first() {
     items =
       @marks.keys().filter(id => @marks[id].happened == date and (approved.get(id) else 0) > 0)
     ending.deducted.extend(items)

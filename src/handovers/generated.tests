@@ -185,6 +185,7 @@ pub fn play(turns: Turns) -> (Tenancy, Diary) {
       follow_waiver(house, edit diary, buyout)
     }
 
+    check_holdbacks(house, diary)
     check_shares(house, diary)
     check_damage(house, diary)
     check_rooms(house, diary, was, event)
@@ -202,6 +203,18 @@ fn follow_waiver(house: Tenancy, edit diary: Diary, buyout: Buyout) {
   still_held = house.damage.keys().sum(id => house.deposit.held_back(buyout.seller, id))
   expect 0 <= diary.all_held(buyout.seller) - still_held <= buyout.amount
   diary.cover(buyout.seller, still_held)
+}
+
+// Nothing is held back from a leaver for older damage while their part of newer damage isn't.
+fn check_holdbacks(house: Tenancy, diary: Diary) {
+  for stake, _ in house.deposit.stakes {
+    older = stake.held_for else continue
+    if diary.room_of(stake.owner) is not none { continue }
+    for id, mark in diary.marks {
+      if mark.happened <= diary.marks[older].happened { continue }
+      expect house.deposit.held_back(stake.owner, id) == mark.part_of(mark.estimate, stake.owner)
+    }
+  }
 }
 
 fn check_shares(house: Tenancy, diary: Diary) {

@@ -2,7 +2,7 @@
 import random
 import ./events { Deduction, End }
 import ./generated { Pence, Turns, play }
-import ./helpers { house_after, replaces }
+import ./helpers { house_after, mends, replaces }
 
 fn deductions_for(house: Tenancy, approved: [Pence]) -> List<Deduction> {
   open = house.damage.values().filter(damage => not damage.is_repaired)
@@ -128,6 +128,25 @@ test "a newcomer's refund is the same whatever is approved for older damage" (
     })
 
     expect settle(house, without_older.reversed()).refund(tenant) == settlement.refund(tenant)
+  }
+}
+
+test "repairing or accepting a leaver's damage takes nothing that their newer damage needs" (
+  turns: Turns,
+  pence: Pence,
+) {
+  (house, diary) = play(turns)
+  resident = house.household.now.residents.keys()[0]
+  for of, older in diary.marks.filter((_, mark) => not mark.is_repaired) {
+    newer = diary.marks.values().filter(mark => mark.happened > older.happened)
+    for leaver in older.bearers.filter(tenant => diary.room_of(tenant) is none) {
+      needed = newer.sum(mark => mark.part_of(mark.estimate, leaver))
+      accepts = Change.acceptance(Acceptance { tenant: resident, from: leaver, of })
+      for change in [accepts, mends(resident, of, Money.units(pence))] {
+        after = house.after(Event { date: house.latest, change })
+        expect after.deposit.share(leaver) >= min(house.deposit.share(leaver), needed)
+      }
+    }
   }
 }
 
