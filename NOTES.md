@@ -24,11 +24,15 @@
 10. A paid repair costs me exactly my own part of it, counting my share, my cash and repair debts
     together. If I paid the bill, I'm due the rest of it once, and never twice.
 11. Nobody who has left has anything for sale while they owe a present tenant for repairs.
-12. Money that's held back for one item is never taken for the repair of another.
+12. Money that's held back for one item is never taken for the repair of another. But if my newer
+    damage is noted after I've left, and I have nothing free, money moves to it from my older damage.
+    From then on it's that item's holdback, even for a repair in the same event.
 13. The parts of a house bill add up to its cost, and no two of them differ by more than a penny.
 14. Once I've left, no part of a later house bill falls on me, unless I live here again by then.
 15. Nothing can be recorded after the end, not even a `payback`, since the final report is the record
     of how things stood that day.
+16. Once I've left, nothing is held back from me for older damage while my part of newer damage isn't
+    fully held back.
 
 ## Other rules
 - Damage falls on those whom its note names, or else on the room's occupant, or else on everyone in
@@ -39,8 +43,10 @@
 - Damage belongs to those who lived there as its day began, so the day of a handover or a swap is the
   old occupant's. It's dated on the day it's noted unless `happened` is earlier.
 - A holdback isn't a cap: the approved deduction is divided, whatever the estimate was.
-- No more is held back than the leaver has left to sell, and the damage noted first is covered first.
+- No more is held back than the leaver has left to sell. The newest damage is covered first, by when it
+  happened, and one date's in the order noted. Money that moves to newer damage comes from the oldest.
   A newcomer who accepts damage gets only what would have been held back for it.
+- The tables of damage in a report and a quote are in the order noted, whichever is covered first.
 - A holdback comes off the price of the room that the leaver left, before anything else they're owed.
   The rest comes off what other rooms owe them, in order of the rooms' names, and a quote still calls
   it off the price. If the newcomer accepts that damage, those rooms' occupants owe it to the newcomer.
@@ -53,7 +59,7 @@
 - A buyout clears the buyer's own debt first. Any more pays on behalf of another room, whose occupant
   then owes the buyer. Rooms go in order of name. One for more than the seller has for sale is refused.
 - With `waives_holdback`, a buyout can buy held-back money too. The seller stays answerable, and
-  what's still held back covers the damage noted first.
+  what's still held back covers the newest damage first.
 - Two housemates' debts to each other are offset.
 - A room's part of the deposit starts as its first occupant's contribution, and stays with the room in
   a swap. It's divided afresh in proportion to rent at each rent change, even one that only tops up, so
@@ -61,8 +67,11 @@
   first tenant owes nothing.
 - A rent change never moves or repays held-back money, so a room's part may stay above its rent's share.
   The rooms that are listed last are then left below theirs.
-- Deductions are paid newest date first, so that old damage can't reach a newcomer by using up a
-  housemate's share. By then a holdback is just part of its owner's share. They may exceed the deposit.
+- Deductions are paid newest date first, so what the end deducts for damage from before I arrived never
+  lowers my refund, unless I accepted it. By then a holdback is just part of its owner's share. They may
+  exceed the deposit.
+- Older damage can still change my housemates' shares before the end, so I may cover more for one of
+  them, who then owes it to me.
 - One date's deductions are paid together. First everyone pays their own parts, as far as their share
   goes. Then each person's whole gap is covered as one sum by those who lived there, in proportion to
   what they have left. Gaps are taken in order of first arrival, as the report lists the tenants.
@@ -105,7 +114,8 @@
 - A quote starts with the leaver's share before the handover, so before it pays any repair debt. The
   repair debts that it changes follow its other debts, in the report's order.
 - The last tenant can't move out, except by a handover or the end. A former tenant can move back in.
-  Their holdbacks stay, but no more is held back until they leave again.
+  Their holdbacks stay, but no more is held back until they leave again. Noting newer damage moves none
+  of that money, but a waiver or leaving again sets it against their newest damage, from either stay.
 - A room has one tenant, so a couple lists theirs as two. Rooms are all listed at the start.
 - With `--on`, later events aren't replayed, so they get the history refused only if they can't be
   read or are out of date order.

@@ -7,7 +7,8 @@ liabilities pass along. At the end it divides the approved deductions and the re
 - Each room carries a part of the deposit, and its occupant owes whoever else still owns some of it.
   A share changes hands as it's paid for.
 - A leaver's part of each damage estimate comes off the price. It's held back in the leaver's name,
-  or goes to the newcomer, with the liability, if the newcomer expressly accepts that damage.
+  or goes to the newcomer, with the liability, if the newcomer expressly accepts that damage. If the
+  share won't cover it all, the newest damage is covered first.
 - If a tenant pays for a repair, the others who are answerable pay them their parts. What's held back
   for that damage pays first, and the rest is a repair debt. A leaver pays theirs to present tenants
   from what they have for sale, and any other waits to be paid back in cash.
@@ -16,6 +17,9 @@ liabilities pass along. At the end it divides the approved deductions and the re
 - At the end, each person's part of a deduction comes from their own share, and then from those who
   lived there at the time, whom they then owe. Anything left is owed straight to the landlord.
   Everyone pays all their own parts of one date's damage before they cover for a housemate.
+- What the end deducts for damage from before you arrived never lowers your refund, unless you accepted
+  it. But older damage can change your housemates' shares, so you may cover more for one of them, who
+  then owes it to you.
 
 [NOTES.md](NOTES.md) has the finer rules.
 
@@ -139,8 +143,9 @@ that a replay gives just the same tenancy as recording each event.
 - Paying off a repair debt leaves nobody better or worse off, and a payback changes no share. A leaver's
   share pays only present tenants, and only at a repair or when someone arrives or leaves.
 - Nobody who has left has anything for sale while they owe a present tenant for repairs.
-- A repair's cost is never taken from what's held back for another item, and a repair debt is never
-  taken from any holdback. That a repair doesn't free another item's holdback is only tested.
+- A repair's cost is never taken from what's held back for another item, once its event's own damage
+  has been noted, which can move a leaver's money from older damage. A repair debt is never taken from
+  any holdback. That a repair doesn't free another item's holdback is only tested.
 - Each event leaves everyone in the room that it says, with one tenant to a room, and never changes
   who lived where on that day or an earlier one.
 - Noted damage is never lost, and keeps its date and estimate. It falls on those whom its note names,
@@ -174,16 +179,16 @@ plain diary (diary.tests):
 
 - Fair events are accepted, and unfair ones refused. If what a newcomer accepts is refused, the reason
   is true.
-- Enough is held back, and the damage noted first is covered first. A newcomer who accepts damage
-  gets all that would have been held back, and a quote shows those same amounts.
+- Enough is held back, and the newest damage is covered first, and one date's in the order noted. A
+  newcomer who accepts damage gets all that would have been held back, and a quote shows those amounts.
+- Repairing or accepting a leaver's damage takes nothing that their newer damage needs.
 - What's held back really comes off the newcomer's price, before any other debt to the leaver.
 - A repair is paid from its holdback before any of it becomes a debt. A leaver with too little pays
   people in the report's order, and from each one's own room first. Repair debts are listed in order.
 - A house bill leaves a leaver with the same money and repair debts as a repair with no cost would.
 - Housemates' debts are offset, and the rooms' parts follow the rents.
 - Odd pennies fall on those who arrived first, and a house bill's parts are listed in that order.
-- Older damage never lowers a newcomer's refund, even indirectly. That's tested only for what the end
-  deducts, and can fail if the damage had a paid repair or was accepted ([REVIEWS.md](REVIEWS.md)).
+- What the end deducts for older damage never lowers a newcomer's refund, unless they accepted it.
 - A deduction for later damage doesn't change a leaver's refund unless they cover for a housemate.
 - The ids of the damage and the order of the deductions never change a refund or an amount owed.
 - The newest date is paid first, housemates divide each gap as one sum, and what's owed to the landlord

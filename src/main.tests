@@ -124,8 +124,9 @@ test "a quote for a leaver whose share doesn't cover their damage" with scenario
   with_tool(() => {
     history = example_text().replace(`"estimate": 25`, `"estimate": 900`)
     result = run_command("quote - --on 2026-09-30 --leaving Cat --arriving Eve", input: history)
-    expect result.stdout.lines().last_items(5) == [
-      "blind       900.00         370.00  held back from Cat",
+    expect result.stdout.lines().last_items(6) == [
+      "oven         30.00           0.00  held back from Cat",
+      "blind       900.00         400.00  held back from Cat",
       "",
       "Eve owes nothing",
       "",

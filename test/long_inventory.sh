@@ -5,6 +5,7 @@
 set -eu
 
 items=1500
+happened=2026-02-01
 
 # Usage: check SHARE EXPECTED EVENT...
 # Ann hands over to Dev with that share, and items of 1.00. The events follow once for each item,
@@ -18,7 +19,8 @@ check() {
     echo '"contributions": [{"tenant": "Ann", "room": "a", "amount": '"$share"'},'
     echo '{"tenant": "Bob", "room": "b", "amount": 1000}]}, "events": ['
     echo '{"date": "2026-02-01", "type": "handover", "leaving": "Ann", "arriving": "Dev", "damage": ['
-    seq $items | sed 's/.*/{"id": "mark&", "room": "a", "estimate": 1}/' | paste -sd, -
+    mark='{"id": "mark&", "room": "a", "estimate": 1, "happened": "'"$happened"'"}'
+    seq $items | sed "s/.*/$mark/" | paste -sd, -
     echo ']}'
     events=$(printf ',{"date": "2026-02-01", %s}' "$@" | tr '#' '&')
     seq $items | sed "s/.*/$events/"
@@ -53,3 +55,8 @@ check 1000 '1000.00 1000.00' "$found_late"
 check 1000 '1000.00 0.00' "$repair"
 check 1000 '400.00 400.00' "$buy"', "waives_holdback": true'
 check 1000 '1000.00 1000.00' "$move_in" "$move_out"
+
+# The items are older, so each one that's found late takes the money of one of them.
+happened=2026-01-15
+check 1000 '1000.00 1000.00' "$found_late"
+check 1000 '0.00 0.00' "$found_late" '"type": "acceptance", "tenant": "Bob", "from": "Ann", "of": "late#"'

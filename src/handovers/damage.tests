@@ -46,7 +46,7 @@ fn waives(buyer: Tenant, seller: Tenant, amount: Amount) -> Change {
   :buyout(Buyout { buyer, seller, amount, waives_holdback: true })
 }
 
-test "when part of a holdback is bought, the damage noted first stays covered" {
+test "when part of one date's holdbacks is bought, the damage noted first stays covered" {
   // The order of the deposit's stakes depends on whether the free money was all bought earlier.
   paid_earlier: Amount = each(0, 500)
   var house = house_after([
@@ -72,7 +72,7 @@ test "the damage noted first stays covered for a seller who has moved back in, t
   expect house.deposit.held_back("Ann", "door") == 0
 }
 
-test "someone who leaves a second time has the damage noted first covered first" {
+test "someone who leaves a second time has one date's damage covered as it was noted" {
   house = house_after([
     on(5, :inspection, [DamageNote { ..door, room: "box" }, window]),
     on(10, replaces("Dev", "Ann")),
@@ -85,6 +85,51 @@ test "someone who leaves a second time has the damage noted first covered first"
 
   expect house.deposit.held_back("Ann", "door") == 50
   expect house.deposit.held_back("Ann", "window") == 0
+}
+
+test "when part of a holdback is bought, the newest damage stays covered" {
+  house = house_after([
+    on(10, replaces("Dev", "Ann"), [DamageNote { ..window, happened: day(5) }, door]),
+    on(11, waives("Dev", "Ann", 540)),
+  ])
+
+  expect house.deposit.held_back("Ann", "door") == 50
+  expect house.deposit.held_back("Ann", "window") == 10
+}
+
+test "a leaver's newer damage takes what's free, and then what's held for their oldest" {
+  house = house_after([
+    on(10, replaces("Dev", "Ann"), [
+      DamageNote { ..window, happened: day(2) },
+      DamageNote { ..door, happened: day(4) },
+    ]),
+    on(10, pays("Dev", "Ann", 460)),
+    on(20, :inspection, [DamageNote { ..carpet, happened: day(6) }]),
+  ])
+
+  expect house.deposit.held_back("Ann", "carpet") == 80
+  expect house.deposit.held_back("Ann", "door") == 50
+  expect house.deposit.held_back("Ann", "window") == 10
+}
+
+test "a returning tenant's holdback moves to newer damage only by a waiver or when they leave" {
+  house = house_after([
+    on(10, replaces("Dev", "Ann"), [carpet]),
+    on(10, pays("Dev", "Ann", 520)),
+    on(20, replaces("Ann", "Bob")),
+    on(30, :inspection, [DamageNote { ..door, room: "box" }]),
+  ])
+
+  expect house.deposit.held_back("Ann", "door") == 0
+  expect house.deposit.held_back("Ann", "carpet") == 80
+
+  waived = house.after(on(40, waives("Dev", "Ann", 20)))
+  expect waived.deposit.held_back("Ann", "door") == 50
+  expect waived.deposit.held_back("Ann", "carpet") == 10
+
+  left = house.after(on(40, replaces("Eve", "Ann")))
+  expect left.deposit.held_back("Ann", "door") == 50
+  expect left.deposit.held_back("Ann", "carpet") == 30
 }
 
 test "damage noted on the day of arrival isn't the newcomer's, even if it's entered second" {

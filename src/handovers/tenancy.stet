@@ -570,23 +570,23 @@ fn Tenancy.hold_back(edit self, tenant: Tenant) {
   if not @household.has(tenant) { @cover_in_order(tenant) }
 }
 
-// Covers the damage that was noted first before any other, from the tenant's free money if they've
-// left, and then from what's held for the damage noted last. Money in the room that they left goes
-// first, since that's what lowers the newcomer's price.
+// Covers the newest damage before any other, from the tenant's free money if they've left, and then
+// from what's held for the oldest. Money in the room that they left goes first, since that's what
+// lowers the newcomer's price.
 fn Tenancy.cover_in_order(edit self, tenant: Tenant) {
   claim @frees_nothing_for_leavers(old self)
   claim @deposit.has_same_shares(old @deposit)
 
   has_left = not @household.has(tenant)
   last_room = @household.last_room(tenant)
-  for id, damage in @damage {
+  open = @newest_first(tenant)
+  for id in open {
     // The prover takes a long search to find this by itself.
     invariant every owner: Tenant {
       every item: DamageId { @deposit.held_for(owner, item) <= @open_part(owner, item) }
     }
 
-    if not damage.is_open_against(tenant) { continue }
-    wanted = damage.estimate_for(tenant)
+    wanted = @damage[id].estimate_for(tenant)
 
     // Most items are covered already, and asking room by room doesn't go through every stake.
     held = @household.rooms.keys()
@@ -594,20 +594,32 @@ fn Tenancy.cover_in_order(edit self, tenant: Tenant) {
     if held == wanted { continue }
 
     sources = @deposit.stakes_of(tenant)
-      .filter(
-        stake => @rank(stake.held_for) > @rank(id) and (has_left or stake.held_for is not none)
-      )
-      .sorted_by(stake => (-@rank(stake.held_for), stake.room != last_room))
+      .filter(stake => rank(open, stake.held_for) > rank(open, id))
+      .filter(stake => has_left or stake.held_for is not none)
+      .sorted_by(stake => (-rank(open, stake.held_for), stake.room != last_room))
 
-    if sources.is_empty() { return }  // Nor is there anything for later damage.
+    if sources.is_empty() { return }  // Nor is there anything for older damage.
     @deposit.hold_back(tenant, id, wanted, sources)
   }
 }
 
-// Ranks money by when the damage that it's held for was noted. Free money comes after all of that.
-fn Tenancy.rank(self, held_for: DamageId?) -> Size {
-  id = held_for else return @damage.size
-  @damage.position(id) else panic("money is held back only for damage that was noted")
+// Lists the tenant's open damage in the order that deductions are paid: the newest date first, and
+// then as it was noted. Otherwise an old item could take their share, and leave a newcomer covering
+// their part of something recent.
+fn Tenancy.newest_first(self, tenant: Tenant) -> Set<DamageId> {
+  var open = List<(Date, DamageId)>()
+  for id, damage in @damage {
+    if damage.is_open_against(tenant) { open.push((damage.happened, id)) }
+  }
+
+  open.sort_by(((happened, _)) => -happened.day_number())
+  Set.of(open.map(((_, id)) => id))
+}
+
+// Ranks money by the place of the damage that it's held for. Free money comes after all of that.
+fn rank(open: Set<DamageId>, held_for: DamageId?) -> Size {
+  id = held_for else return open.size
+  open.position(id) else panic("money is held back only for its owner's open damage")
 }
 
 // Where two housemates owe each other, leaves only the difference.
