@@ -1104,3 +1104,57 @@ test "older damage can change a housemate's share, and they owe the newcomer who
     }
   })
 }
+
+test "a quote shows the share that the leaver still has in an empty room" with scenarios {
+  with_tool(() => {
+    swap = `{"date": "2025-10-01", "type": "room_swap", "tenant": "Ann", "room": "den"}`
+    history =
+      repairs_history([swap]).replace(`"rent": 500}`, `"rent": 500}, {"room": "den", "rent": 450}`)
+    expect run_command("quote - --on 2026-01-01 --leaving Ann --arriving Dev", input: history)
+      == CommandResult {
+        stdout: """
+          Ann's share: 600.00
+
+          Dev owes nothing
+          The next tenant of attic will owe Ann 600.00
+
+          """,
+      }
+  })
+}
+
+fn new_rents(date: Str, attic: Int, box: Int, garden: Int) -> Text {
+  rents = [("attic", attic), ("box", box), ("garden", garden)].map(
+    ((room, rent)) => "\{\"room\": \"{room}\", \"rent\": {rent}\}"
+  )
+  `{"date": "` + date + `", "type": "rent_change", "rents": [` + rents.join(", ") + "]}"
+}
+
+test "a quote lists unchanged debts to the leaver after changed ones, and before repair debts"
+    with scenarios {
+  with_tool(() => {
+    history = repairs_history([
+      new_rents("2025-10-01", 400, 500, 600),
+      `{"date": "2025-11-01", "type": "repair", "of": "hob", "cost": 20, "paid_by": "Cat",`
+        + ` "damage": [{"id": "hob", "caused_by": ["Ann"], "estimate": 20}]}`,
+      `{"date": "2026-01-01", "type": "inspection",`
+        + ` "damage": [{"id": "flood", "room": "attic", "estimate": 400}]}`,
+    ])
+
+    expect run_command("quote - --on 2026-01-01 --leaving Ann --arriving Dev", input: history)
+      == CommandResult {
+        stdout: """
+          Ann's share: 600.00
+
+          Damage  Ann's part  Off the price  Outcome
+          flood       400.00         400.00  held back from Ann
+
+          Dev owes nothing
+          Cat owes Ann 80.00 (was 100.00)
+          Bob owes Ann 100.00
+          Ann owes Cat 0.00 for repairs (was 20.00)
+
+          """,
+      }
+  })
+}
