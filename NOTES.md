@@ -33,6 +33,8 @@
     of how things stood that day.
 16. Once I've left, nothing is held back from me for older damage while my part of newer damage isn't
     fully held back.
+17. A quote accounts for every penny of the leaver's share: it's owed to them, comes off the price, or
+    pays their repair debts.
 
 ## Other rules
 - Damage falls on those whom its note names, or else on the room's occupant, or else on everyone in

@@ -47,7 +47,8 @@ That last line ends any report or quote whose `--on` leaves events out. If you d
 for a mistyped date.
 
 If the handover changes a debt in another room's part, that comes straight after what the newcomer
-owes, as in `Cat owes Dev 50.00 (was 0.00)`. A debt that it clears shows 0.00. Then comes each
+owes, as in `Cat owes Dev 50.00 (was 0.00)`. A debt that it clears shows 0.00. Then comes each debt
+to the leaver in another room's part that it leaves unchanged, as a report would give it. Last is each
 repair debt that it changes, as in `Bob owes Dev 0.00 for repairs (was 30.00)`.
 
 If there are any paid repairs, a report lists them in its last table, before or after the end. Repair
@@ -116,6 +117,8 @@ test "Dev replaces Ann" {
 is set by the `end` event, and `History.read` reads the JSON above. If you `replay` a history up to
 some day, `left_out` lists the events after it. `house.paid_repairs` and `house.repair_debts()` give
 what the report shows of repairs, and a quote's `repair_debts` are those that the handover changes.
+What the leaver will be owed is in a quote's `owed` for their own room, and in `elsewhere` or
+`unchanged` for the others.
 For a house bill, record `Repair { of: "hob", cost: 90, paid_by: "Cat", house_bill: true }`.
 
 ## What's proved, and what's tested
@@ -168,6 +171,8 @@ that a replay gives just the same tenancy as recording each event.
   than that part as off the price, and its prices are the newcomer's debts once the handover is recorded.
 - A quote lists each debt in another room's part that its handover would change, with the real amounts
   before and after, and no debt that it wouldn't change. The same goes for repair debts.
+- Apart from those, a quote lists just the unchanged debts to the leaver in other rooms' parts. So it
+  shows every debt for a room that the leaver is owed once the handover is recorded.
 - A history is replayed only if it's in date order, so looking at an earlier day leaves out only its
   end. `left_out` has just the events after that day, and its first is the earliest.
 - A refused event changes nothing.
@@ -196,6 +201,7 @@ plain diary (diary.tests):
 - The landlord is left short only when everyone who lived there has run out.
 - The lists of charges and of who owes whom at the end, which the report prints, match the settlement
   and are in the right order.
+- A printed quote's lines add up to the leaver's whole share.
 - A quote prints its debts in the report's words and order, and both say what `--on` left out.
 
 Only examples test how much a resident may sell and from which room, whose money a rent change moves,

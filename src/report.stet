@@ -39,6 +39,7 @@ pub fn of_quote(handover: Handover, quote: Quote) -> Text {
   }
 
   elsewhere = quote.elsewhere.map(change => "{describe(change.debt)} (was {change.was})")
+  unchanged = quote.unchanged.map(debt => describe(debt))
   repairs =
     quote.repair_debts.map(change => "{describe_repair_debt(change.debt)} (was {change.was})")
   paragraphs([
@@ -48,7 +49,7 @@ pub fn of_quote(handover: Handover, quote: Quote) -> Text {
       [:left, :right, :right],
       liabilities,
     ),
-    lines(owed + elsewhere + repairs),
+    lines(owed + elsewhere + unchanged + repairs),
   ])
 }
 

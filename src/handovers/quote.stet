@@ -10,6 +10,7 @@ pub data Quote {
   share: Amount,  // what the leaver has in the deposit before the handover
   owed: List<Debt>,  // what the newcomer owes the leaver, and anyone else with money in that room
   elsewhere: List<ChangedDebt> = [],  // in other rooms' parts, by room and then by seller
+  unchanged: List<Debt> = [],  // the rest that the leaver is owed in those rooms, by room
   repair_debts: List<ChangedRepairDebt> = [],  // in the order of Tenancy.repair_debts
   liabilities: List<Liability>,
 }
@@ -48,6 +49,17 @@ pub fn Quote.new(
     tenancy.after(event) returns recorded
       and tenancy.household.now.residents.get(handover.leaving) is some(room)
       and lists_changes(result.elsewhere, tenancy, recorded, room)
+  }
+
+  // Each debt to the leaver that stays as it was in another room is listed, and no other is.
+  claim if succeeds {
+    tenancy.after(event) returns recorded and every debt: Debt {
+      result.unchanged.has(debt)
+        == (debt.seller == handover.leaving
+          and debt.buyer != handover.arriving
+          and debt.amount == tenancy.deposit.balance(debt.stake())
+          and recorded.debts().has(debt))
+    }
   }
 
   // Each repair debt that changes is listed with its real amounts, and no other is.
@@ -101,10 +113,14 @@ pub fn Quote.new(
     })
   }
 
+  debts = agreed.debts()
   Quote {
     share: tenancy.deposit.share(handover.leaving),
-    owed: agreed.debts().filter(debt => debt.buyer == handover.arriving),
+    owed: debts.filter(debt => debt.buyer == handover.arriving),
     elsewhere: changed_debts(tenancy, agreed, tenancy.household.room_of(handover.leaving)),
+    unchanged: debts
+      .filter(debt => debt.seller == handover.leaving and debt.buyer != handover.arriving)
+      .filter(debt => debt.amount == tenancy.deposit.balance(debt.stake())),
     repair_debts: changed_repair_debts(tenancy, agreed),
     liabilities,
   }

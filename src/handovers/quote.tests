@@ -32,6 +32,7 @@ test "damage comes off the newcomer's price, even if a housemate owes the leaver
   expect Quote.new(house, day(10), handover, [stain]) == Quote {
     share: 600,
     owed: [Debt { room: "cellar", seller: "Ann", buyer: "Dev", amount: 320 }],
+    unchanged: [Debt { room: "attic", seller: "Ann", buyer: "Cat", amount: 200 }],
     liabilities: [Liability { damage: "stain", estimate: 80, covered: 80, is_accepted: true }],
   }
 }
