@@ -1158,3 +1158,25 @@ test "a quote lists unchanged debts to the leaver after changed ones, and before
       }
   })
 }
+
+test "nobody owes anything once the rents are back as they began" with scenarios {
+  with_tool(() => {
+    history = repairs_history([
+      new_rents("2025-10-01", 700, 300, 500),
+      new_rents("2025-11-01", 600, 300, 600),
+      new_rents("2025-12-01", 600, 400, 500),
+    ])
+
+    expect run_command("report -", input: history) == CommandResult {
+      stdout: """
+        Protected deposit: 1500.00
+
+        Tenant  Room     Share  Held back
+        Ann     attic   600.00       0.00
+        Bob     box     400.00       0.00
+        Cat     garden  500.00       0.00
+
+        """,
+    }
+  })
+}
