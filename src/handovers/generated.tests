@@ -7,7 +7,7 @@ import ./events {
 }
 import ./helpers { bills_house, day, mends, pays_back, start }
 import ./repairs { RepairDebt }
-import ./tenancy { Tenancy }
+import ./tenancy { Debt, Tenancy }
 import ./terms { DamageId, Money, Room, Tenant }
 
 pub table Person | tenant: Str {
@@ -243,7 +243,7 @@ fn check_damage(house: Tenancy, diary: Diary) {
   }
 }
 
-fn part_of(deposit: Deposit, room: Room) -> Money {
+pub fn part_of(deposit: Deposit, room: Room) -> Money {
   deposit.stakes.entry_list().filter(entry => entry.key.room == room).sum(entry => entry.value)
 }
 
@@ -283,9 +283,13 @@ fn check_debts(house: Tenancy, diary: Diary) {
       )
   }
 
-  for debt in debts {
-    expect not debts.any(other => other.buyer == debt.seller and debt.buyer == other.seller)
-  }
+  expect leading_to_rings(debts) == []
+}
+
+// Returns the debts that are in a ring or lead to one, by dropping those whose seller owes nothing.
+pub fn leading_to_rings(debts: [Debt]) -> List<Debt> {
+  onward = debts.filter(debt => debts.any(next => next.buyer == debt.seller))
+  if onward.size == debts.size { onward } else { leading_to_rings(onward) }
 }
 
 fn check_repair_debts(house: Tenancy, diary: Diary) {

@@ -124,6 +124,7 @@ pub fn Tenancy.after(take self, event: Event) -> Tenancy {
     event.change.is_move_or_repair() or result.collects_nothing(old self, event.change)
   }
 
+  claim if succeeds { result.has_no_ring() }
   claim if succeeds { result.blames_fairly(old self, event) }
   claim if succeeds { result.settles_fairly(event.change) }
 
@@ -624,6 +625,7 @@ fn rank(open: Set<DamageId>, held_for: DamageId?) -> Size {
 
 // Where two housemates owe each other, leaves only the difference.
 fn Tenancy.offset_debts(edit self) {
+  claim @has_no_ring()
   claim @deposit.has_same_shares(old @deposit)
   claim every stake: Stake {
     @household.has(stake.owner) or @deposit.balance(stake) == (old @deposit).balance(stake)
