@@ -35,6 +35,7 @@
     fully held back.
 17. A quote accounts for every penny of the leaver's share: it's owed to them, comes off the price, or
     pays their repair debts.
+18. No ring of debts for rooms is ever left, and offsetting one changes no share and no room's part.
 
 ## Other rules
 - Damage falls on those whom its note names, or else on the room's occupant, or else on everyone in
@@ -62,7 +63,9 @@
   then owes the buyer. Rooms go in order of name. One for more than the seller has for sale is refused.
 - With `waives_holdback`, a buyout can buy held-back money too. The seller stays answerable, and
   what's still held back covers the newest damage first.
-- Two housemates' debts to each other are offset.
+- After each event, two housemates' debts to each other for rooms are offset, and then any longer ring,
+  by its smallest debt. Where those overlap, start from the first housemate's debt in the report's order
+  that leads to a ring, and go on by each person's first such debt. The ring that closes goes first.
 - A room's part of the deposit starts as its first occupant's contribution, and stays with the room in
   a swap. It's divided afresh in proportion to rent at each rent change, even one that only tops up, so
   a house that paid in equally then has debts. A room that starts empty has no part until then, so its
@@ -101,7 +104,8 @@
 - The payer bears their own part. Anyone else's is paid first from what's held back from them for that
   damage, even if they've moved back in. Any more is freed, and the rest is a repair debt to the payer.
 - Repair debts are between people, and don't go with a room. Two people have one balance, so their
-  repair debts to each other are offset, but never against a debt for a room or against a holdback.
+  repair debts to each other are offset, but never in a longer ring, against a debt for a room or
+  against a holdback.
 - After every event, anyone who has left pays their repair debts to present tenants from what they have
   for sale once their holdbacks are covered. People are paid in the order that the report lists them.
   Any other repair debt waits for a `payback`. Held-back money isn't for sale, though a buyer may still

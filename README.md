@@ -5,7 +5,8 @@ house replace one another. It works out what a newcomer owes, what's held back f
 liabilities pass along. At the end it divides the approved deductions and the rest of the deposit.
 
 - Each room carries a part of the deposit, and its occupant owes whoever else still owns some of it.
-  A share changes hands as it's paid for.
+  A share changes hands as it's paid for. If housemates' debts for rooms go round in a ring, they're
+  offset.
 - A leaver's part of each damage estimate comes off the price. It's held back in the leaver's name,
   or goes to the newcomer, with the liability, if the newcomer expressly accepts that damage. If the
   share won't cover it all, the newest damage is covered first.
@@ -191,7 +192,7 @@ plain diary (diary.tests):
 - A repair is paid from its holdback before any of it becomes a debt. A leaver with too little pays
   people in the report's order, and from each one's own room first. Repair debts are listed in order.
 - A house bill leaves a leaver with the same money and repair debts as a repair with no cost would.
-- Housemates' debts are offset, and the rooms' parts follow the rents.
+- No ring of debts for rooms is left, and the rooms' parts follow the rents.
 - Odd pennies fall on those who arrived first, and a house bill's parts are listed in that order.
 - What the end deducts for older damage never lowers a newcomer's refund, unless they accepted it.
 - A deduction for later damage doesn't change a leaver's refund unless they cover for a housemate.
@@ -207,6 +208,7 @@ plain diary (diary.tests):
 Only examples test how much a resident may sell and from which room, whose money a rent change moves,
 which room a holdback pays a repair from, which deductions are refused, that an empty name or id is
 refused, and the JSON and the rest of the printed reports. The scripts in test/ run the command on a
-very long history, and on very long lists of damage, of deductions, of paid repairs and of house bills.
+very long history, on very long lists of damage, of deductions, of paid repairs and of house bills, and
+on very long rings of debts.
 Arithmetic and lookups that the compiler can't prove safe are checked at run time, and the proofs say
 nothing about a call that fails such a check.

@@ -311,18 +311,20 @@ pub fn Deposit.repay(edit self, owner: Tenant, limit: Amount) -> Amount {
   repaid
 }
 
-// Has two stakes trade rooms as far as the smaller one goes, which cancels two opposite debts.
-pub fn Deposit.offset(edit self, first: Stake, second: Stake) {
+// Moves each stake to the next one's room, and the last to the first's, as far as the smallest
+// goes. If each one's owner lives in that room, this offsets a ring of debts.
+pub fn Deposit.offset(edit self, ring: [Stake]) {
   claim @has_same_shares(old self) and @has_same_holdbacks(old self)
 
   claim every stake: Stake {
-    stake.owner == first.owner
-      or stake.owner == second.owner
-      or @balance(stake) == (old self).balance(stake)
+    ring.any(link => link.owner == stake.owner) or @balance(stake) == (old self).balance(stake)
   }
 
-  amount = @move(first, Stake { ..first, room: second.room }, @balance(second))
-  _ = @move(second, Stake { ..second, room: first.room }, amount)
+  smallest = ring.map(stake => @balance(stake)).min() else return
+  for at, stake in ring {
+    next = ring.get(at + 1) else ring[0]
+    _ = @move(stake, Stake { ..stake, room: next.room }, smallest)
+  }
 }
 
 // Brings each room's part toward its target, by moving the `movable` stakes in that order.

@@ -45,6 +45,17 @@ test "the payer bears their own part, and two people's repair debts are offset" 
   expect repair_debts_of(house) == ["Bob owes Ann 6.66", "Cat owes Ann 40.00", "Cat owes Bob 33.33"]
 }
 
+test "repair debts in a ring of three aren't offset" {
+  house = house_after([
+    on(5, mends("Bob", "carpet", 50), [carpet]),
+    on(6, mends("Cat", "door", 50), [DamageNote { id: "door", estimate: 50, room: "box" }]),
+    on(7, mends("Ann", "damp", 50), [DamageNote { id: "damp", estimate: 50, room: "cellar" }]),
+  ])
+
+  expect repair_debts_of(house)
+    == ["Ann owes Bob 50.00", "Bob owes Cat 50.00", "Cat owes Ann 50.00"]
+}
+
 test "a repair debt isn't offset against a debt for a room" {
   house = house_after([
     on(5, :room_swap(RoomSwap { tenant: "Cat", room: "attic" }), [carpet]),

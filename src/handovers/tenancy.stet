@@ -11,6 +11,7 @@ import ./events {
 import ./household { Household }
 import ./refusal { Refusal }
 import ./repairs { PaidRepair, RepairDebt, RepairLedger }
+import ./rings { offset_rings }
 import ./settlement { Settlement, own_parts }
 import ./terms { Amount, DamageId, Money, Room, Tenant, only_if }
 
@@ -623,7 +624,8 @@ fn rank(open: Set<DamageId>, held_for: DamageId?) -> Size {
   open.position(id) else panic("money is held back only for its owner's open damage")
 }
 
-// Where two housemates owe each other, leaves only the difference.
+// Where two housemates owe each other, leaves only the difference. Then does the same for longer
+// rings.
 fn Tenancy.offset_debts(edit self) {
   claim @has_no_ring()
   claim @deposit.has_same_shares(old @deposit)
@@ -631,9 +633,13 @@ fn Tenancy.offset_debts(edit self) {
     @household.has(stake.owner) or @deposit.balance(stake) == (old @deposit).balance(stake)
   }
 
+  var owed = Map<Room, List<Stake>>()
   for debt in @debts() {
     buyer = debt.buyer else continue
     sellers_room = @household.now.residents.get(debt.seller) else continue
-    @deposit.offset(debt.stake(), Stake { owner: buyer, room: sellers_room })
+    @deposit.offset([debt.stake(), Stake { owner: buyer, room: sellers_room }])
+    owed.get_or_insert(debt.room, []).push(debt.stake())
   }
+
+  offset_rings(edit @deposit, @household.now.residents, owed)
 }
