@@ -168,6 +168,8 @@ that a replay gives just the same tenancy as recording each event.
   `acceptance` that notes no new damage moves exactly what was held back.
 - Each debt that's listed for a room is owed by its occupant, and is what the seller still owns of that
   room's part, apart from what's held back. Until the end, no such debt is missing from the list.
+- No ring of housemates' debts for rooms is left after an event, however many people are in it.
+  Offsetting changes no share, no holdback and no room's part.
 - A quote gives the leaver's real share, and their real part of each open estimate. It shows no more
   than that part as off the price, and its prices are the newcomer's debts once the handover is recorded.
 - A quote lists each debt in another room's part that its handover would change, with the real amounts
@@ -192,7 +194,8 @@ plain diary (diary.tests):
 - A repair is paid from its holdback before any of it becomes a debt. A leaver with too little pays
   people in the report's order, and from each one's own room first. Repair debts are listed in order.
 - A house bill leaves a leaver with the same money and repair debts as a repair with no cost would.
-- No ring of debts for rooms is left, and the rooms' parts follow the rents.
+- Pairs of debts are offset first, and then rings, in the order that NOTES.md gives.
+- The rooms' parts follow the rents.
 - Odd pennies fall on those who arrived first, and a house bill's parts are listed in that order.
 - What the end deducts for older damage never lowers a newcomer's refund, unless they accepted it.
 - A deduction for later damage doesn't change a leaver's refund unless they cover for a housemate.

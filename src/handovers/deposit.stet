@@ -27,6 +27,15 @@ pub spec fn Deposit.has_same_shares(self, other: Deposit) -> Bool {
     and every tenant: Tenant { @owned_by(tenant) == other.owned_by(tenant) }
 }
 
+// What the claims mean by a room's part.
+pub spec fn Deposit.part_of(self, room: Room) -> Money {
+  @stakes.entry_list().sum(entry => only_if(entry.key.room == room, entry.value))
+}
+
+pub spec fn Deposit.has_same_parts(self, other: Deposit) -> Bool {
+  every room: Room { @part_of(room) == other.part_of(room) }
+}
+
 // What the claims mean by a holdback.
 pub spec fn Deposit.held_for(self, owner: Tenant, damage: DamageId) -> Money {
   @stakes.entry_list().sum(entry => only_if(entry.key.is_holdback(owner, damage), entry.value))
@@ -119,6 +128,10 @@ fn Deposit.add(edit self, stake: Stake, amount: Amount) {
     }
   }
 
+  claim every room: Room {
+    @part_of(room) == (old self).part_of(room) + only_if(room == stake.room, amount)
+  }
+
   if amount == 0 { return }
   @protected += amount
   @stakes.get_or_insert(stake, 0) += amount
@@ -137,6 +150,10 @@ pub fn Deposit.pay_out(edit self, stake: Stake, limit: Amount) -> Amount {
       @held_for(owner, id)
         == (old self).held_for(owner, id) - only_if(stake.is_holdback(owner, id), result)
     }
+  }
+
+  claim every room: Room {
+    @part_of(room) == (old self).part_of(room) - only_if(room == stake.room, result)
   }
 
   balance = @balance(stake)
@@ -165,6 +182,11 @@ pub fn Deposit.move(edit self, from: Stake, to: Stake, limit: Amount) -> Amount 
       @held_for(owner, id) + only_if(from.is_holdback(owner, id), result)
         == (old self).held_for(owner, id) + only_if(to.is_holdback(owner, id), result)
     }
+  }
+
+  claim every room: Room {
+    @part_of(room) + only_if(room == from.room, result)
+      == (old self).part_of(room) + only_if(room == to.room, result)
   }
 
   amount = @pay_out(from, limit)
@@ -314,16 +336,39 @@ pub fn Deposit.repay(edit self, owner: Tenant, limit: Amount) -> Amount {
 // Moves each stake to the next one's room, and the last to the first's, as far as the smallest
 // goes. If each one's owner lives in that room, this offsets a ring of debts.
 pub fn Deposit.offset(edit self, ring: [Stake]) {
-  claim @has_same_shares(old self) and @has_same_holdbacks(old self)
-
-  claim every stake: Stake {
-    ring.any(link => link.owner == stake.owner) or @balance(stake) == (old self).balance(stake)
-  }
+  proved require has_distinct_rooms(ring)
+  claim @has_same_shares(old self) and @has_same_holdbacks(old self) and @has_same_parts(old self)
+  claim @rotates(old self, ring)
 
   smallest = ring.map(stake => @balance(stake)).min() else return
   for at, stake in ring {
+    invariant every rest in ring[at..] { @balance(rest) >= smallest }
+    invariant @rotates(old self, ring)
+    invariant every room: Room {
+      @part_of(room) + only_if(room == ring[0].room, smallest)
+        == (old self).part_of(room) + only_if(room == (ring.get(at) else ring[0]).room, smallest)
+    }
+
     next = ring.get(at + 1) else ring[0]
     _ = @move(stake, Stake { ..stake, room: next.room }, smallest)
+  }
+}
+
+pub spec fn has_distinct_rooms(stakes: [Stake]) -> Bool {
+  every later in 0..stakes.size {
+    every earlier in 0..later { stakes[earlier].room != stakes[later].room }
+  }
+}
+
+// Says that money has only left the ring's stakes, and only gone to each one's owner in the next
+// room.
+spec fn Deposit.rotates(self, was: Deposit, ring: [Stake]) -> Bool {
+  every stake: Stake {
+    @balance(stake) == was.balance(stake)
+      or (@balance(stake) < was.balance(stake) and ring.has(stake))
+      or any at in 0..ring.size {
+        stake.owner == ring[at].owner and stake.room == (ring.get(at + 1) else ring[0]).room
+      }
   }
 }
 

@@ -1,17 +1,74 @@
 // Offsets housemates' debts for rooms that go round in a ring.
-import ./deposit { Deposit, Stake }
+part rings_lemmas
+
+import ./deposit { Deposit, Stake, has_distinct_rooms }
 import ./terms { Room, Tenant }
 
+// The money is for sale in the part of a room that someone lives in, and its owner lives in
+// another.
+pub spec fn is_debt(deposit: Deposit, homes: Map<Tenant, Room>, stake: Stake) -> Bool {
+  stake.held_for is none
+    and deposit.balance(stake) > 0
+    and homes.has(stake.owner)
+    and homes.get(stake.owner) != stake.room
+    and any buyer: Tenant { homes.get(buyer) == stake.room }
+}
+
+// Each of these people owes another of them for a room, as the people in a ring of any length do.
+pub spec fn is_ring(deposit: Deposit, homes: Map<Tenant, Room>, people: [Tenant]) -> Bool {
+  every debtor in people {
+    homes.get(debtor) is some(room)
+      and any owner in people { is_debt(deposit, homes, Stake { owner, room }) }
+  }
+}
+
+// Says that no debt is new or larger, and that only the housemates' money has changed rooms.
+pub spec fn only_offsets(deposit: Deposit, was: Deposit, homes: Map<Tenant, Room>) -> Bool {
+  deposit.has_same_shares(was)
+    and deposit.has_same_holdbacks(was)
+    and deposit.has_same_parts(was)
+    and every stake: Stake {
+      deposit.balance(stake) == was.balance(stake)
+        or homes.get(stake.owner) == stake.room
+        or (homes.has(stake.owner) and deposit.balance(stake) < was.balance(stake))
+    }
+}
+
 // Offsets each ring by its smallest debt. `owed` has the stakes in each room's part that its
-// occupant has yet to buy from housemates. Where rings overlap, those that its order leads to first
-// go first.
+// occupant has yet to buy from housemates, and its order decides between rings that overlap.
 pub fn offset_rings(edit deposit: Deposit, homes: Map<Tenant, Room>, owed: Map<Room, List<Stake>>) {
+  proved require every room, stakes in owed {
+    every stake in stakes { stake.room == room and homes.has(stake.owner) }
+  }
+
+  proved require every stake: Stake {
+    not is_debt(deposit, homes, stake)
+      or (owed.get(stake.room) is some(stakes) and stakes.has(stake))
+  }
+
+  claim only_offsets(deposit, old deposit, homes)
+  claim every people: List<Tenant> { people.is_empty() or not is_ring(deposit, homes, people) }
+
   var cleared = Set<Room>()  // No debt for one of these rooms leads to a ring.
   for first, _ in owed {
-    // Each debt in the chain is owed to the buyer of the next, and the last to this room's
-    // occupant.
+    invariant only_offsets(deposit, old deposit, homes)
+    invariant are_in_no_ring(deposit, homes, cleared)
+    invariant every done, _ in owed { _rest.has(done) or cleared.has(done) }
+
     var chain = List<Stake>(), room = first
+    spec was_cleared = cleared
     loop {
+      invariant only_offsets(deposit, old deposit, homes)
+      invariant are_in_no_ring(deposit, homes, cleared)
+      invariant every done in was_cleared { cleared.has(done) }
+      invariant (chain.first()?.room else room) == first
+      invariant has_distinct_rooms(chain) and every link in chain { link.room != room }
+
+      // Each debt in the chain is owed to the buyer of the next, and the last to the room's.
+      invariant every at in 0..chain.size {
+        homes.get(chain[at].owner) == (chain.get(at + 1)?.room else room)
+      }
+
       onward = owed.get(room)?.first_where(stake => {
         deposit.balance(stake) > 0 and not cleared.has(homes[stake.owner])
       })
@@ -20,13 +77,37 @@ pub fn offset_rings(edit deposit: Deposit, homes: Map<Tenant, Room>, owed: Map<R
         chain.push(stake)
         room = homes[stake.owner]
         if chain.find_where(link => link.room == room) is some(at) {
+          spec before = deposit
           deposit.offset(chain.split_off(at))
+          prove only_offsets(deposit, before, homes)
+          proof offsets_make_no_ring(deposit, before, homes, cleared)
         }
       } else {
+        prove every stake in (owed.get(room) else []) {
+          deposit.balance(stake) == 0 or cleared.has(homes[stake.owner])
+        }
+
+        prove every owner: Tenant {
+          not is_debt(deposit, homes, Stake { owner, room })
+            or (owed.get(room) else []).has(Stake { owner, room })
+        }
+
+        spec before = cleared
         _ = cleared.add(room)
+        proof dead_end_is_in_no_ring(deposit, homes, before, cleared, room)
         dead_end = chain.pop() else break
         room = dead_end.room
       }
+    }
+  }
+
+  prove every stake: Stake {
+    not is_debt(deposit, homes, stake) or cleared.has(stake.room)
+  }
+
+  prove every people: List<Tenant> { people.is_empty() or not is_ring(deposit, homes, people) } by {
+    if not people.is_empty() and is_ring(deposit, homes, people) {
+      prove homes.get(people[0]) is some(room) and cleared.has(room)
     }
   }
 }

@@ -11,7 +11,7 @@ import ./events {
 import ./household { Household }
 import ./refusal { Refusal }
 import ./repairs { PaidRepair, RepairDebt, RepairLedger }
-import ./rings { offset_rings }
+import ./rings { is_ring, offset_rings, only_offsets }
 import ./settlement { Settlement, own_parts }
 import ./terms { Amount, DamageId, Money, Room, Tenant, only_if }
 
@@ -589,6 +589,7 @@ fn Tenancy.cover_in_order(edit self, tenant: Tenant) {
     }
 
     wanted = @damage[id].estimate_for(tenant)
+    prove wanted == @open_part(tenant, id)
 
     // Most items are covered already, and asking room by room doesn't go through every stake.
     held = @household.rooms.keys()
@@ -609,8 +610,16 @@ fn Tenancy.cover_in_order(edit self, tenant: Tenant) {
 // then as it was noted. Otherwise an old item could take their share, and leave a newcomer covering
 // their part of something recent.
 fn Tenancy.newest_first(self, tenant: Tenant) -> Set<DamageId> {
+  claim every id in result {
+    @damage.get(id) is some(damage) and damage.is_open_against(tenant)
+  }
+
   var open = List<(Date, DamageId)>()
   for id, damage in @damage {
+    invariant every item in open {
+      @damage.get(item.1) is some(listed) and listed.is_open_against(tenant)
+    }
+
     if damage.is_open_against(tenant) { open.push((damage.happened, id)) }
   }
 
@@ -628,13 +637,24 @@ fn rank(open: Set<DamageId>, held_for: DamageId?) -> Size {
 // rings.
 fn Tenancy.offset_debts(edit self) {
   claim @has_no_ring()
-  claim @deposit.has_same_shares(old @deposit)
-  claim every stake: Stake {
-    @household.has(stake.owner) or @deposit.balance(stake) == (old @deposit).balance(stake)
-  }
+  claim only_offsets(@deposit, old @deposit, @household.now.residents)
 
+  if @settlement is not none { return }
   var owed = Map<Room, List<Stake>>()
-  for debt in @debts() {
+  spec homes = @household.now.residents
+  debts = @debts()
+  for at, debt in debts {
+    invariant only_offsets(@deposit, old @deposit, homes)
+    invariant every room, stakes in owed {
+      every stake in stakes { stake.room == room and homes.has(stake.owner) }
+    }
+
+    invariant every done in debts[..at] {
+      done.buyer is none
+        or not homes.has(done.seller)
+        or (owed.get(done.room) is some(stakes) and stakes.has(done.stake()))
+    }
+
     buyer = debt.buyer else continue
     sellers_room = @household.now.residents.get(debt.seller) else continue
     @deposit.offset([debt.stake(), Stake { owner: buyer, room: sellers_room }])

@@ -158,25 +158,11 @@ pub spec fn Tenancy.is_for_sale(self, stake: Stake) -> Bool {
   stake.held_for is none and @household.now.residents.get(stake.owner) != stake.room
 }
 
-// The creditor lives here, and has money for sale in the part of the debtor's room.
-spec fn Tenancy.owes_housemate(self, debtor: Tenant, creditor: Tenant) -> Bool {
-  room = @household.now.residents.get(debtor) else return false
-  debtor != creditor
-    and @household.has(creditor)
-    and @deposit.balance(Stake { owner: creditor, room }) > 0
-}
-
-// Each of these people owes another of them for a room, as the people in a ring of any length do.
-spec fn Tenancy.is_ring(self, people: [Tenant]) -> Bool {
-  every debtor in people {
-    any creditor in people { @owes_housemate(debtor, creditor) }
-  }
-}
-
 // After the end, there are no debts for rooms at all.
 pub spec fn Tenancy.has_no_ring(self) -> Bool {
-  @settlement is not none
-    or every people: List<Tenant> { people.is_empty() or not @is_ring(people) }
+  @settlement is not none or every people: List<Tenant> {
+    people.is_empty() or not is_ring(@deposit, @household.now.residents, people)
+  }
 }
 
 // Damage is never lost or made up, and is tied for good to those who lived there when it happened.
