@@ -1,10 +1,7 @@
 # Notes
 
 ## Open questions about the spec
-1. Should a house bill fall on someone who didn't live here when the damage happened? The ticket says
-   everyone in the house, but SPEC.md and rules 2 and 5 forbid that unless they accepted the damage. For
-   now those rules win: that person bears none of it, and the other residents divide the whole cost.
-   If that leaves nobody, the house bill is refused.
+None.
 
 ## Rules that must always hold
 1. Our shares always add up to the protected deposit, to the penny.
@@ -96,6 +93,7 @@
 - A repair with `house_bill` needs a `cost`, and is refused in those words without one. It's divided
   equally among those who live in the house when it's recorded, and who lived there when the damage
   happened or have ever accepted part of it. Each bears one part, however many they were answerable for.
+  If that leaves nobody, the house bill is refused.
 - A house bill's odd pennies fall on those who arrived first, and its parts are listed in that order.
   As for a shared area, someone who has moved back in counts from their return.
 - A payer who bears no part of a house bill is owed all of it. Paying isn't accepting the damage.

@@ -83,6 +83,14 @@ that it was `caused_by` and the date that it `happened`. To note damage before a
 that they left. Nobody can tell when an empty room was damaged, so without it the damage falls on the
 rest of the house, or on the room's new occupant if it has one.
 
+**If people move out before the end, give `happened` for the check-out's damage too.** Otherwise it
+falls on whoever is left. If Ann and Bob move out the day before the end, Cat bears all of the cleaning,
+unless its note gives a day no later than the one that they left.
+
+**Damage that a newcomer causes on the day they move in has to be dated a day later,** by noting it on
+the next day or giving that as `happened`. The day of a handover is the leaver's, so a `caused_by` that
+names the newcomer is refused, and without one the room's damage falls on the leaver.
+
 ## The library
 
 It's the folder src/handovers, and does no input or output. From a file in src/:

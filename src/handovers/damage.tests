@@ -138,6 +138,15 @@ test "damage noted on the day of arrival isn't the newcomer's, even if it's ente
   expect debts_of(house) == ["Dev owes Ann 520.00"]
 }
 
+test "damage on the day of arrival can be put on the newcomer only by dating it a day later" {
+  house = house_after([on(10, replaces("Dev", "Ann"))])
+  by_dev = DamageNote { ..carpet, caused_by: ["Dev"] }
+  expect house.after(on(11, :inspection, [
+    DamageNote { ..by_dev, happened: day(10) },
+  ])) fails :lived_elsewhere("Dev", "carpet")
+  expect house.after(on(11, :inspection, [by_dev])).damage["carpet"].answerable == ["Dev"]
+}
+
 test "damage that's found late falls on those who lived there when it happened" {
   house = house_after([
     on(10, replaces("Dev", "Ann")),

@@ -1,5 +1,5 @@
-import ./events { Acceptance, Change, DamageNote, End, Event, Repair }
-import ./helpers { carpet, house_after, on, oven, pays, replaces, start }
+import ./events { Acceptance, Change, DamageNote, End, Event, MoveOut, Repair }
+import ./helpers { carpet, day, house_after, on, oven, pays, replaces, start }
 import ./tenancy { Tenancy }
 
 fn ends(approved: [(DamageId, Amount)]) -> Change {
@@ -115,6 +115,19 @@ test "a newcomer who accepted damage pays for it, even beyond the estimate" {
 test "an unpaid seller's money doesn't cover damage from after they left" {
   settlement = settled([on(10, replaces("Dev", "Ann")), on(99, ends([("carpet", 90)]), [carpet])])
   expect settlement.refunds_of_all() == [600, 450, 360, 0]
+}
+
+test "the last tenant bears the whole check-out, unless its note says when it happened" {
+  others_leave = [
+    on(98, :move_out(MoveOut { tenant: "Ann" })),
+    on(98, :move_out(MoveOut { tenant: "Bob" })),
+  ]
+
+  cleaning = DamageNote { id: "cleaning", estimate: 300 }
+  end = on(99, ends([("cleaning", 300)]), [cleaning])
+  expect settled(others_leave + [end]).refunds_of_all() == [600, 500, 100, 0]
+  dated = Event { ..end, damage: [DamageNote { ..cleaning, happened: day(98) }] }
+  expect settled(others_leave + [dated]).refunds_of_all() == [500, 400, 300, 0]
 }
 
 test "a buyout can't be paid once the seller has been refunded" {
