@@ -174,6 +174,8 @@ that a replay gives just the same tenancy as recording each event.
   owed to them directly add up to the approved deductions.
 - No more is held back than a person's part of the estimate, and nothing for repaired damage. An
   `acceptance` that notes no new damage moves exactly what was held back.
+- Once someone has left, nothing is held back from them for older damage while their part of newer
+  damage isn't fully held back.
 - Each debt that's listed for a room is owed by its occupant, and is what the seller still owns of that
   room's part, apart from what's held back. Until the end, no such debt is missing from the list.
 - No ring of housemates' debts for rooms is left after an event, however many people are in it.
@@ -195,8 +197,9 @@ plain diary (diary.tests):
 
 - Fair events are accepted, and unfair ones refused. If what a newcomer accepts is refused, the reason
   is true.
-- Enough is held back, and the newest damage is covered first, and one date's in the order noted. A
-  newcomer who accepts damage gets all that would have been held back, and a quote shows those amounts.
+- Enough is held back, and one date's damage is covered in the order noted. A newcomer who accepts
+  damage gets all that would have been held back, and a quote shows those same amounts.
+- After a waiver, the newest damage stays covered for someone who has moved back in, too.
 - Repairing or accepting a leaver's damage takes nothing that their newer damage needs.
 - What's held back really comes off the newcomer's price, before any other debt to the leaver.
 - A repair is paid from its holdback before any of it becomes a debt. A leaver with too little pays

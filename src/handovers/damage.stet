@@ -89,6 +89,12 @@ pub fn Damage.pass_on(edit self, from: Tenant, to: Tenant) {
     tenant == from or @part_of(@estimate, tenant) >= (old self).part_of(@estimate, tenant)
   }
 
+  claim every tenant: Tenant {
+    tenant == from
+      or tenant == to
+      or @part_of(@estimate, tenant) == (old self).part_of(@estimate, tenant)
+  }
+
   if @is_repaired { fail Refusal.already_repaired(@id) }
   if not @answerable.has(from) { fail Refusal.not_answerable(from, @id) }
   if from == to { fail Refusal.same_tenant(to) }

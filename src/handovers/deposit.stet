@@ -244,15 +244,15 @@ pub fn Deposit.held_back(self, owner: Tenant, damage: DamageId) -> Amount {
 }
 
 // Holds back money from these stakes of the owner's, in order, until `wanted` is held for the
-// damage or none is left.
+// damage or none is left. Returns how much is still missing.
 pub fn Deposit.hold_back(
   edit self,
   owner: Tenant,
   damage: DamageId,
   wanted: Amount,
   sources: [Stake],
-) {
-  require every stake in sources { stake.owner == owner }
+) -> Amount {
+  require every stake in sources { stake.owner == owner and stake.held_for != damage }
   claim @has_same_shares(old self)
   claim every tenant: Tenant {
     every id: DamageId {
@@ -262,19 +262,39 @@ pub fn Deposit.hold_back(
   }
 
   claim every tenant: Tenant { @frees_nothing(old self, tenant) }
+  claim @held_for(owner, damage) + result == max((old self).held_for(owner, damage), wanted)
+  claim result == 0 or every stake in sources { @balance(stake) == 0 }
+  claim every stake: Stake {
+    stake.held_for == damage or @balance(stake) <= (old self).balance(stake)
+  }
+
+  claim every tenant: Tenant {
+    every id: DamageId {
+      @held_for(tenant, id) == (old self).held_for(tenant, id)
+        or (tenant == owner and (id == damage or sources.any(stake => stake.held_for == id)))
+    }
+  }
 
   var missing: Amount = max(wanted - @held_back(owner, damage), 0)
-  for stake in sources {
-    invariant @held_for(owner, damage) + missing <= max((old self).held_for(owner, damage), wanted)
+  for at, stake in sources {
+    invariant @held_for(owner, damage) + missing == max((old self).held_for(owner, damage), wanted)
+    invariant missing == 0 or every done in sources[..at] { @balance(done) == 0 }
 
     missing -= @move(stake, Stake { ..stake, held_for: damage }, missing)
   }
+
+  missing
 }
 
 // Frees all that's held back for the damage.
 pub fn Deposit.release(edit self, damage: DamageId) {
   claim @has_same_shares(old self) and @holds_back_no_more(old self)
   claim every owner: Tenant { @held_for(owner, damage) == 0 }
+  claim every owner: Tenant {
+    every id: DamageId {
+      id == damage or @held_for(owner, id) == (old self).held_for(owner, id)
+    }
+  }
 
   held = @stakes.entry_list().filter(entry => entry.key.held_for == damage)
   for at, entry in held {
@@ -294,6 +314,12 @@ pub fn Deposit.pass_on(edit self, from: Tenant, to: Tenant, damage: DamageId) {
 
   claim @protected == old @protected and @holds_back_no_more(old self)
   claim @held_for(from, damage) == 0
+  claim every owner: Tenant {
+    every id: DamageId {
+      (owner == from and id == damage) or @held_for(owner, id) == (old self).held_for(owner, id)
+    }
+  }
+
   claim every tenant: Tenant {
     @owned_by(tenant) + only_if(tenant == from, amount)
       == (old self).owned_by(tenant) + only_if(tenant == to, amount)

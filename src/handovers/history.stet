@@ -47,6 +47,7 @@ pub fn History.replay(self, until: Date? = none) -> Tenancy {
   claim if succeeds { repairs_match(result, events) }
   claim if succeeds { stays_match(result, @start, events) }
   claim if succeeds { damage_matches(result, @start, events) }
+  claim if succeeds { result.leavers_cover_newest() }
   claim if succeeds { end_matches(result, events) }
   claim if succeeds { spares_outsiders(result, @start, events) }
 
@@ -58,6 +59,7 @@ pub fn History.replay(self, until: Date? = none) -> Tenancy {
     invariant repairs_match(tenancy, up_to(@events[..at], until))
     invariant stays_match(tenancy, @start, up_to(@events[..at], until))
     invariant damage_matches(tenancy, @start, up_to(@events[..at], until))
+    invariant tenancy.leavers_cover_newest()
     invariant end_matches(tenancy, up_to(@events[..at], until))
 
     if until is some(last_day) and event.date > last_day { continue }

@@ -125,6 +125,7 @@ pub fn Tenancy.after(take self, event: Event) -> Tenancy {
     event.change.is_move_or_repair() or result.collects_nothing(old self, event.change)
   }
 
+  claim if succeeds and (old self).leavers_cover_newest() { result.leavers_cover_newest() }
   claim if succeeds { result.has_no_ring() }
   claim if succeeds { result.blames_fairly(old self, event) }
   claim if succeeds { result.settles_fairly(event.change) }
@@ -144,6 +145,7 @@ pub fn Tenancy.after(take self, event: Event) -> Tenancy {
 
 fn Tenancy.apply(edit self, change: Change) {
   proved require @settlement is none
+  claim if succeeds and (old self).leavers_cover_newest() { @leavers_cover_newest() }
   claim if succeeds { @household.follows(old @household, @latest, change) }
   claim if succeeds { @damage_follows(old self, change) }
   claim if succeeds {
@@ -220,6 +222,7 @@ pub fn Tenancy.repair_debts(self) -> List<RepairDebt> {
 }
 
 fn Tenancy.hand_over(edit self, handover: Handover) {
+  claim if succeeds and (old self).leavers_cover_newest() { @leavers_cover_newest() }
   claim if succeeds {
     @household.follows(old @household, @latest, :handover(handover))
   }
@@ -242,6 +245,7 @@ fn Tenancy.hand_over(edit self, handover: Handover) {
   @hold_back(handover.leaving)
   var accepted = Set<DamageId>()
   for at, id in handover.accepts {
+    invariant @leavers_cover_newest() or not (old self).leavers_cover_newest()
     invariant @damage_follows(old self, :handover(Handover {
       ..handover,
       accepts: handover.accepts[..at],
@@ -264,6 +268,7 @@ fn Tenancy.hand_over(edit self, handover: Handover) {
 }
 
 fn Tenancy.change_rents(edit self, change: RentChange) {
+  claim if succeeds and (old self).leavers_cover_newest() { @leavers_cover_newest() }
   claim @frees_nothing_for_leavers(old self)
   claim if succeeds { @no_former_tenant_gains(old self) }
   claim if succeeds {
@@ -278,6 +283,7 @@ fn Tenancy.change_rents(edit self, change: RentChange) {
   }
 
   for at, paid in change.top_ups {
+    invariant @deposit.has_same_holdbacks(old @deposit)
     invariant @deposit.protected
       == old @deposit.protected + change.top_ups[..at].sum(done => done.amount)
     invariant every tenant: Tenant {
@@ -292,6 +298,7 @@ fn Tenancy.change_rents(edit self, change: RentChange) {
 
   spec topped_up = self
   for at, paid in change.repayments {
+    invariant @deposit.has_same_holdbacks(old @deposit)
     invariant @deposit.protected
       == topped_up.deposit.protected - change.repayments[..at].sum(done => done.amount)
     invariant every tenant: Tenant {
@@ -304,11 +311,12 @@ fn Tenancy.change_rents(edit self, change: RentChange) {
   }
 
   @divide_by_rent()
+  prove @deposit.has_same_holdbacks(old @deposit)
 }
 
 fn Tenancy.divide_by_rent(edit self) {
   claim @frees_nothing_for_leavers(old self)
-  claim @deposit.has_same_shares(old @deposit)
+  claim @deposit.has_same_shares(old @deposit) and @deposit.has_same_holdbacks(old @deposit)
 
   parts = Money(@deposit.protected).split_by_weights(@rents.values().map(rent => rent.units))
     else fail Refusal.no_rent
@@ -326,6 +334,7 @@ fn Tenancy.divide_by_rent(edit self) {
 }
 
 fn Tenancy.buy_out(edit self, buyout: Buyout) {
+  claim if succeeds and (old self).leavers_cover_newest() { @leavers_cover_newest() }
   claim @frees_nothing_for_leavers(old self)
   claim if succeeds { @household.has(buyout.buyer) }
   claim if succeeds {
@@ -349,6 +358,7 @@ fn Tenancy.buy_out(edit self, buyout: Buyout) {
 }
 
 fn Tenancy.note_all(edit self, notes: [DamageNote]) {
+  claim if succeeds and (old self).leavers_cover_newest() { @leavers_cover_newest() }
   claim @frees_nothing_for_leavers(old self)
   claim if notes.is_empty() { identical(self, old self) }
   claim @deposit.has_same_shares(old @deposit)
@@ -357,6 +367,7 @@ fn Tenancy.note_all(edit self, notes: [DamageNote]) {
 
   for at, note in notes {
     invariant @keeps_damage(old self, :inspection)
+    invariant @leavers_cover_newest() or not (old self).leavers_cover_newest()
     invariant @notes_damage(old self, notes[..at], @latest, :inspection)
 
     @note_damage(note)
@@ -364,6 +375,7 @@ fn Tenancy.note_all(edit self, notes: [DamageNote]) {
 }
 
 fn Tenancy.note_damage(edit self, note: DamageNote) {
+  claim if succeeds and (old self).leavers_cover_newest() { @leavers_cover_newest() }
   claim @frees_nothing_for_leavers(old self)
   claim if succeeds {
     not (old @damage).has(note.id)
@@ -382,10 +394,18 @@ fn Tenancy.note_damage(edit self, note: DamageNote) {
 
   damage = Damage.new(note, happened, @household.period_on(happened))
   @damage[note.id] = damage
-  for tenant in damage.answerable { @hold_back(tenant) }
+  prove every other: Tenant {
+    damage.answerable.has(other) or @covers_newest(other) or not (old self).covers_newest(other)
+  } by {
+    prove damage.answerable.has(other) or @opens_nothing(old self, other)
+    newest_stays_covered(old self, self, other)
+  }
+
+  @hold_back_from_each(damage.answerable)
 }
 
 fn Tenancy.accept(edit self, acceptance: Acceptance) {
+  claim if succeeds and (old self).leavers_cover_newest() { @leavers_cover_newest() }
   claim @frees_nothing_for_leavers(old self)
   claim if succeeds { @damage_follows(old self, :acceptance(acceptance)) }
   claim if succeeds {
@@ -409,9 +429,29 @@ fn Tenancy.accept(edit self, acceptance: Acceptance) {
   edit damage = @damage.get(id) else fail Refusal.unknown_damage(id)
   damage.pass_on(from, tenant)
   @deposit.pass_on(from, tenant, id)
+  prove every item: DamageId { item == id or @damage.get(item) == (old @damage).get(item) }
+  prove @damage.get(id)?.happened == (old @damage).get(id)?.happened
+  prove @open_part(from, id) == 0
+  prove every other: Tenant {
+    other == from or other == tenant or @open_part(other, id) == (old self).open_part(other, id)
+  }
+
+  prove every other: Tenant {
+    every item: DamageId {
+      item == id or @open_part(other, item) == (old self).open_part(other, item)
+    }
+  }
+
+  prove every other: Tenant {
+    other == tenant or @covers_newest(other) or not (old self).covers_newest(other)
+  } by {
+    prove other == tenant or @opens_nothing(old self, other)
+    newest_stays_covered(old self, self, other)
+  }
 }
 
 fn Tenancy.repair(edit self, repair: Repair) {
+  claim if succeeds and (old self).leavers_cover_newest() { @leavers_cover_newest() }
   claim if succeeds { @damage_follows(old self, :repair(repair)) }
   claim if succeeds { @shares_bill_fairly(old self, repair) }
 
@@ -427,7 +467,14 @@ fn Tenancy.repair(edit self, repair: Repair) {
   damage.repair()
   answerable = copy damage.answerable
   @deposit.release(id)
-  for tenant in answerable { @hold_back(tenant) }
+  prove every other: Tenant {
+    answerable.has(other) or @covers_newest(other) or not (old self).covers_newest(other)
+  } by {
+    prove answerable.has(other) or @opens_nothing(old self, other)
+    newest_stays_covered(old self, self, other)
+  }
+
+  @hold_back_from_each(answerable)
 }
 
 // Has everyone else pay the payer their part, from what's held back for the damage or as a debt.
@@ -567,70 +614,170 @@ fn Tenancy.pass_share(
 // This has to be called whenever someone leaves, and whenever a former tenant gets new damage or
 // has money freed.
 fn Tenancy.hold_back(edit self, tenant: Tenant) {
+  claim @household.has(tenant) or @covers_newest(tenant)
+  claim @keeps_others_holdbacks(old self, tenant)
   claim @deposit.has_same_shares(old @deposit)
 
   if not @household.has(tenant) { @cover_in_order(tenant) }
 }
 
-// Covers the newest damage before any other, from the tenant's free money if they've left, and then
-// from what's held for the oldest. Money in the room that they left goes first, since that's what
-// lowers the newcomer's price.
-fn Tenancy.cover_in_order(edit self, tenant: Tenant) {
-  claim @frees_nothing_for_leavers(old self)
-  claim @deposit.has_same_shares(old @deposit)
+fn Tenancy.hold_back_from_each(edit self, tenants: [Tenant]) {
+  claim @deposit.has_same_shares(old @deposit) and @frees_nothing_for_leavers(old self)
+  claim every tenant: Tenant {
+    @household.has(tenant)
+      or @covers_newest(tenant)
+      or not (tenants.has(tenant) or (old self).covers_newest(tenant))
+  }
 
-  has_left = not @household.has(tenant)
-  last_room = @household.last_room(tenant)
-  open = @newest_first(tenant)
-  for id in open {
-    // The prover takes a long search to find this by itself.
-    invariant every owner: Tenant {
-      every item: DamageId { @deposit.held_for(owner, item) <= @open_part(owner, item) }
+  for at, tenant in tenants {
+    invariant every other: Tenant {
+      @household.has(other)
+        or @covers_newest(other)
+        or not (tenants[..at].has(other) or (old self).covers_newest(other))
     }
 
-    wanted = @damage[id].estimate_for(tenant)
-    prove wanted == @open_part(tenant, id)
-
-    // Most items are covered already, and asking room by room doesn't go through every stake.
-    held = @household.rooms.keys()
-      .sum(room => @deposit.balance(Stake { owner: tenant, room, held_for: id }))
-    if held == wanted { continue }
-
-    sources = @deposit.stakes_of(tenant)
-      .filter(stake => rank(open, stake.held_for) > rank(open, id))
-      .filter(stake => has_left or stake.held_for is not none)
-      .sorted_by(stake => (-rank(open, stake.held_for), stake.room != last_room))
-
-    if sources.is_empty() { return }  // Nor is there anything for older damage.
-    @deposit.hold_back(tenant, id, wanted, sources)
+    @hold_back(tenant)
   }
 }
 
-// Lists the tenant's open damage in the order that deductions are paid: the newest date first, and
-// then as it was noted. Otherwise an old item could take their share, and leave a newcomer covering
-// their part of something recent.
-fn Tenancy.newest_first(self, tenant: Tenant) -> Set<DamageId> {
+// Covers the newest damage before any other, as deductions are paid. Otherwise an old item could
+// take the tenant's share, and leave a newcomer covering their part of something recent.
+fn Tenancy.cover_in_order(edit self, tenant: Tenant) {
+  claim @covers_newest(tenant) and @keeps_others_holdbacks(old self, tenant)
+  claim @frees_nothing_for_leavers(old self)
+  claim @deposit.has_same_shares(old @deposit)
+
+  last_room = @household.last_room(tenant)
+  prove every id, damage in @damage {
+    damage.is_open_against(tenant) or @open_part(tenant, id) == 0
+  }
+
+  open = @open_damage(tenant)
+  for at, id in reverse open {
+    invariant every done in open[at..] { @is_covered(tenant, done) }
+
+    if not @cover(tenant, id, last_room) {
+      prove every done in open[at + 1..] { @is_covered(tenant, done) }
+      prove every other, damage in @damage {
+        damage.happened <= @damage[id].happened or @is_covered(tenant, other)
+      }
+
+      prove every other, damage in @damage {
+        damage.happened >= @damage[id].happened or @deposit.held_for(tenant, other) == 0
+      }
+
+      return  // Nor is there anything for older damage.
+    }
+  }
+
+  prove every id, _ in @damage { @is_covered(tenant, id) }
+}
+
+// Lists what the tenant is answerable for, from the lowest priority to the highest.
+fn Tenancy.open_damage(self, tenant: Tenant) -> List<DamageId> {
   claim every id in result {
     @damage.get(id) is some(damage) and damage.is_open_against(tenant)
   }
 
-  var open = List<(Date, DamageId)>()
-  for id, damage in @damage {
-    invariant every item in open {
-      @damage.get(item.1) is some(listed) and listed.is_open_against(tenant)
+  claim every id, damage in @damage { result.has(id) or not damage.is_open_against(tenant) }
+  claim every later in 0..result.size {
+    every earlier in 0..later {
+      priority(@damage, result[earlier]) <= priority(@damage, result[later])
     }
-
-    if damage.is_open_against(tenant) { open.push((damage.happened, id)) }
   }
 
-  open.sort_by(((happened, _)) => -happened.day_number())
-  Set.of(open.map(((_, id)) => id))
+  var open = List<((Int, Int), DamageId)>()
+  for id, damage in @damage {
+    invariant every item in open {
+      @damage.get(item.1) is some(listed)
+        and listed.is_open_against(tenant)
+        and item.0 == priority(@damage, item.1)
+    }
+
+    invariant every done, listed in @damage {
+      _rest.has(done) or not listed.is_open_against(tenant) or open.any(item => item.1 == done)
+    }
+
+    if damage.is_open_against(tenant) { open.push((priority(@damage, id), id)) }
+  }
+
+  open.sort_by(item => item.0)
+  open.map(item => item.1)
 }
 
-// Ranks money by the place of the damage that it's held for. Free money comes after all of that.
-fn rank(open: Set<DamageId>, held_for: DamageId?) -> Size {
-  id = held_for else return open.size
-  open.position(id) else panic("money is held back only for its owner's open damage")
+// Covers one item from the tenant's free money if they've left, and then from what's held for
+// damage of the lowest priority. Money in the room that they left goes first, since that's what
+// lowers the newcomer's price. Returns whether there was enough.
+fn Tenancy.cover(edit self, tenant: Tenant, id: DamageId, last_room: Room?) -> Bool {
+  proved require @damage.get(id) is some(damage) and damage.is_open_against(tenant)
+  claim result == @is_covered(tenant, id)
+  claim every other, _ in @damage {
+    held = @deposit.held_for(tenant, other)
+    if priority(@damage, other) < priority(@damage, id) {
+      result or held == 0
+    } else {
+      held >= (old @deposit).held_for(tenant, other)
+    }
+  }
+
+  claim @keeps_others_holdbacks(old self, tenant) and @frees_nothing_for_leavers(old self)
+  claim @deposit.has_same_shares(old @deposit)
+
+  wanted = @damage[id].estimate_for(tenant)
+  prove wanted == @open_part(tenant, id)
+
+  // Most items are covered already, and asking room by room doesn't go through every stake.
+  held = @household.rooms.keys()
+    .sum(room => @deposit.balance(Stake { owner: tenant, room, held_for: id }))
+  proof rooms_hold_no_more(@deposit, @household.rooms.keys(), tenant, id)
+  if held == wanted { return true }
+
+  has_left = not @household.has(tenant)
+  sources = @deposit.stakes_of(tenant)
+    .filter(stake => priority(@damage, stake.held_for) < priority(@damage, id))
+    .filter(stake => has_left or stake.held_for is not none)
+    .sorted_by(stake => (priority(@damage, stake.held_for), stake.room != last_room))
+
+  spec before = @deposit
+  prove every stake in sources { priority(@damage, stake.held_for) < priority(@damage, id) }
+  missing = @deposit.hold_back(tenant, id, wanted, sources)
+  prove every other, _ in @damage {
+    priority(@damage, other) < priority(@damage, id)
+      or @deposit.held_for(tenant, other) >= before.held_for(tenant, other)
+  } by {
+    if priority(@damage, other) >= priority(@damage, id) {
+      prove every stake in sources { stake.held_for != other }
+    }
+  }
+
+  prove every other, _ in @damage {
+    missing == 0
+      or priority(@damage, other) >= priority(@damage, id)
+      or @deposit.held_for(tenant, other) == 0
+  } by {
+    if missing > 0 and priority(@damage, other) < priority(@damage, id) {
+      prove other != id
+      prove every stake: Stake {
+        not stake.is_holdback(tenant, other) or before.balance(stake) == 0 or sources.has(stake)
+      }
+
+      prove every stake: Stake {
+        not stake.is_holdback(tenant, other) or @deposit.balance(stake) == 0
+      }
+
+      prove every stake, _ in @deposit.stakes { not stake.is_holdback(tenant, other) }
+    }
+  }
+
+  missing == 0
+}
+
+// It's higher for newer damage, and within one date for what was noted first. Free money's is
+// lowest.
+fn priority(noted: Map<DamageId, Damage>, held_for: DamageId?) -> (Int, Int) {
+  id = held_for else return (Int.min_value(), 0)
+  noted_at = noted.position(id) else panic("money is held back only for damage that was noted")
+  (noted[id].happened.day_number(), -noted_at)
 }
 
 // Where two housemates owe each other, leaves only the difference. Then does the same for longer

@@ -43,3 +43,39 @@ pub proof fn part_is_as_noted(
     prove noted.damage.get(id) is some(damage) and damage.answerable == before.answerable
   }
 }
+
+// Adding up a holdback room by room counts nothing twice.
+proof fn rooms_hold_no_more(deposit: Deposit, rooms: [Room], owner: Tenant, id: DamageId) {
+  require rooms.all_distinct(room => room)
+
+  spec entries = deposit.stakes.entry_list()
+  claim rooms.sum(room => deposit.balance(Stake { owner, room, held_for: id }))
+    == deposit.stakes.entry_list().sum(
+      entry => only_if(entry.key.is_holdback(owner, id) and rooms.has(entry.key.room), entry.value)
+    )
+
+  if rooms.last() is some(room) {
+    rest = rooms[..rooms.size - 1]
+    rooms_hold_no_more(deposit, rest, owner, id)
+    stake = Stake { owner, room, held_for: id }
+    prove not rest.has(room)
+    prove deposit.balance(stake) == entries.sum(entry => only_if(entry.key == stake, entry.value))
+  }
+}
+
+// A tenant's newest damage stays covered, if all that's still open against them is as it was.
+proof fn newest_stays_covered(was: Tenancy, now: Tenancy, tenant: Tenant) {
+  claim if was.covers_newest(tenant) and now.opens_nothing(was, tenant) {
+    now.covers_newest(tenant)
+  }
+}
+
+spec fn Tenancy.opens_nothing(self, was: Tenancy, tenant: Tenant) -> Bool {
+  every id, damage in @damage {
+    @open_part(tenant, id) == 0
+      or (was.damage.get(id) is some(before)
+        and before.happened == damage.happened
+        and @open_part(tenant, id) == was.open_part(tenant, id)
+        and @deposit.held_for(tenant, id) == was.deposit.held_for(tenant, id))
+  }
+}

@@ -143,6 +143,34 @@ spec fn Tenancy.has_paid(self, debtor: Tenant, creditor: Tenant) -> Bool {
     or @deposit.has_nothing_free(debtor)
 }
 
+// Nothing is held back from anyone who has left for older damage, while their part of newer damage
+// isn't fully held back.
+pub spec fn Tenancy.leavers_cover_newest(self) -> Bool {
+  every tenant: Tenant { @household.has(tenant) or @covers_newest(tenant) }
+}
+
+spec fn Tenancy.covers_newest(self, tenant: Tenant) -> Bool {
+  every older, before in @damage {
+    every newer, later in @damage {
+      later.happened <= before.happened
+        or @deposit.held_for(tenant, older) == 0
+        or @is_covered(tenant, newer)
+    }
+  }
+}
+
+spec fn Tenancy.is_covered(self, tenant: Tenant, id: DamageId) -> Bool {
+  @deposit.held_for(tenant, id) == @open_part(tenant, id)
+}
+
+spec fn Tenancy.keeps_others_holdbacks(self, was: Tenancy, tenant: Tenant) -> Bool {
+  every other: Tenant {
+    every id: DamageId {
+      other == tenant or @deposit.held_for(other, id) == was.deposit.held_for(other, id)
+    }
+  }
+}
+
 // The seller has that much in the room's part, none of it held back, and the buyer lives in the
 // room.
 pub spec fn Tenancy.is_owed(self, debt: Debt) -> Bool {
