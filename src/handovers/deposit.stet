@@ -369,7 +369,6 @@ pub fn Deposit.offset(edit self, ring: [Stake]) {
   smallest = ring.map(stake => @balance(stake)).min() else return
   for at, stake in ring {
     invariant every rest in ring[at..] { @balance(rest) >= smallest }
-    invariant @rotates(old self, ring)
     invariant every room: Room {
       @part_of(room) + only_if(room == ring[0].room, smallest)
         == (old self).part_of(room) + only_if(room == (ring.get(at) else ring[0]).room, smallest)

@@ -58,8 +58,9 @@ pub fn offset_rings(edit deposit: Deposit, homes: Map<Tenant, Room>, owed: Map<R
     var chain = List<Stake>(), room = first
     spec was_cleared = cleared
     loop {
-      invariant only_offsets(deposit, old deposit, homes)
+      // This is what the search establishes, a room at a time.
       invariant are_in_no_ring(deposit, homes, cleared)
+      invariant only_offsets(deposit, old deposit, homes)
       invariant every done in was_cleared { cleared.has(done) }
       invariant (chain.first()?.room else room) == first
       invariant has_distinct_rooms(chain) and every link in chain { link.room != room }
@@ -79,14 +80,10 @@ pub fn offset_rings(edit deposit: Deposit, homes: Map<Tenant, Room>, owed: Map<R
         if chain.find_where(link => link.room == room) is some(at) {
           spec before = deposit
           deposit.offset(chain.split_off(at))
-          prove only_offsets(deposit, before, homes)
           proof offsets_make_no_ring(deposit, before, homes, cleared)
         }
       } else {
-        prove every stake in (owed.get(room) else []) {
-          deposit.balance(stake) == 0 or cleared.has(homes[stake.owner])
-        }
-
+        // No debt from here leads to a ring, so step back.
         prove every owner: Tenant {
           not is_debt(deposit, homes, Stake { owner, room })
             or (owed.get(room) else []).has(Stake { owner, room })
@@ -103,11 +100,5 @@ pub fn offset_rings(edit deposit: Deposit, homes: Map<Tenant, Room>, owed: Map<R
 
   prove every stake: Stake {
     not is_debt(deposit, homes, stake) or cleared.has(stake.room)
-  }
-
-  prove every people: List<Tenant> { people.is_empty() or not is_ring(deposit, homes, people) } by {
-    if not people.is_empty() and is_ring(deposit, homes, people) {
-      prove homes.get(people[0]) is some(room) and cleared.has(room)
-    }
   }
 }

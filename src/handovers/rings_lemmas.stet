@@ -16,10 +16,6 @@ proof fn offsets_make_no_ring(
 ) {
   require only_offsets(deposit, was, homes), are_in_no_ring(was, homes, rooms)
   claim are_in_no_ring(deposit, homes, rooms)
-
-  prove every people: List<Tenant> {
-    not is_ring(deposit, homes, people) or is_ring(was, homes, people)
-  }
 }
 
 proof fn dead_end_is_in_no_ring(

@@ -136,8 +136,10 @@ pub fn Tenancy.after(take self, event: Event) -> Tenancy {
   @note_all(event.damage)
   spec noted = self
   @apply(event.change)
+  spec applied = self
   @collect_repair_debts()
   @offset_debts()
+  proof newest_stays_covered(applied, self, [])
   proof blame_carries_through(old self, noted, self, event)
   proof money_carries_through(old self, noted, self, event)
   self
@@ -367,7 +369,6 @@ fn Tenancy.note_all(edit self, notes: [DamageNote]) {
 
   for at, note in notes {
     invariant @keeps_damage(old self, :inspection)
-    invariant @leavers_cover_newest() or not (old self).leavers_cover_newest()
     invariant @notes_damage(old self, notes[..at], @latest, :inspection)
 
     @note_damage(note)
@@ -394,13 +395,7 @@ fn Tenancy.note_damage(edit self, note: DamageNote) {
 
   damage = Damage.new(note, happened, @household.period_on(happened))
   @damage[note.id] = damage
-  prove every other: Tenant {
-    damage.answerable.has(other) or @covers_newest(other) or not (old self).covers_newest(other)
-  } by {
-    prove damage.answerable.has(other) or @opens_nothing(old self, other)
-    newest_stays_covered(old self, self, other)
-  }
-
+  proof newest_stays_covered(old self, self, damage.answerable)
   @hold_back_from_each(damage.answerable)
 }
 
@@ -429,25 +424,8 @@ fn Tenancy.accept(edit self, acceptance: Acceptance) {
   edit damage = @damage.get(id) else fail Refusal.unknown_damage(id)
   damage.pass_on(from, tenant)
   @deposit.pass_on(from, tenant, id)
-  prove every item: DamageId { item == id or @damage.get(item) == (old @damage).get(item) }
-  prove @damage.get(id)?.happened == (old @damage).get(id)?.happened
-  prove @open_part(from, id) == 0
-  prove every other: Tenant {
-    other == from or other == tenant or @open_part(other, id) == (old self).open_part(other, id)
-  }
-
-  prove every other: Tenant {
-    every item: DamageId {
-      item == id or @open_part(other, item) == (old self).open_part(other, item)
-    }
-  }
-
-  prove every other: Tenant {
-    other == tenant or @covers_newest(other) or not (old self).covers_newest(other)
-  } by {
-    prove other == tenant or @opens_nothing(old self, other)
-    newest_stays_covered(old self, self, other)
-  }
+  proof acceptance_opens_nothing(old self, self, acceptance)
+  proof newest_stays_covered(old self, self, [tenant])
 }
 
 fn Tenancy.repair(edit self, repair: Repair) {
@@ -467,13 +445,7 @@ fn Tenancy.repair(edit self, repair: Repair) {
   damage.repair()
   answerable = copy damage.answerable
   @deposit.release(id)
-  prove every other: Tenant {
-    answerable.has(other) or @covers_newest(other) or not (old self).covers_newest(other)
-  } by {
-    prove answerable.has(other) or @opens_nothing(old self, other)
-    newest_stays_covered(old self, self, other)
-  }
-
+  proof newest_stays_covered(old self, self, answerable)
   @hold_back_from_each(answerable)
 }
 
@@ -648,43 +620,23 @@ fn Tenancy.cover_in_order(edit self, tenant: Tenant) {
   claim @deposit.has_same_shares(old @deposit)
 
   last_room = @household.last_room(tenant)
-  prove every id, damage in @damage {
-    damage.is_open_against(tenant) or @open_part(tenant, id) == 0
-  }
-
   open = @open_damage(tenant)
   for at, id in reverse open {
     invariant every done in open[at..] { @is_covered(tenant, done) }
 
     if not @cover(tenant, id, last_room) {
-      prove every done in open[at + 1..] { @is_covered(tenant, done) }
-      prove every other, damage in @damage {
-        damage.happened <= @damage[id].happened or @is_covered(tenant, other)
-      }
-
-      prove every other, damage in @damage {
-        damage.happened >= @damage[id].happened or @deposit.held_for(tenant, other) == 0
-      }
-
+      proof covered_down_to(self, tenant, open, at)
       return  // Nor is there anything for older damage.
     }
   }
 
+  proof only_open_damage_needs_cover(self, tenant)
   prove every id, _ in @damage { @is_covered(tenant, id) }
 }
 
 // Lists what the tenant is answerable for, from the lowest priority to the highest.
 fn Tenancy.open_damage(self, tenant: Tenant) -> List<DamageId> {
-  claim every id in result {
-    @damage.get(id) is some(damage) and damage.is_open_against(tenant)
-  }
-
-  claim every id, damage in @damage { result.has(id) or not damage.is_open_against(tenant) }
-  claim every later in 0..result.size {
-    every earlier in 0..later {
-      priority(@damage, result[earlier]) <= priority(@damage, result[later])
-    }
-  }
+  claim @lists_open_damage(result, tenant)
 
   var open = List<((Int, Int), DamageId)>()
   for id, damage in @damage {
@@ -738,12 +690,11 @@ fn Tenancy.cover(edit self, tenant: Tenant, id: DamageId, last_room: Room?) -> B
     .filter(stake => has_left or stake.held_for is not none)
     .sorted_by(stake => (priority(@damage, stake.held_for), stake.room != last_room))
 
-  spec before = @deposit
   prove every stake in sources { priority(@damage, stake.held_for) < priority(@damage, id) }
   missing = @deposit.hold_back(tenant, id, wanted, sources)
   prove every other, _ in @damage {
     priority(@damage, other) < priority(@damage, id)
-      or @deposit.held_for(tenant, other) >= before.held_for(tenant, other)
+      or @deposit.held_for(tenant, other) >= (old @deposit).held_for(tenant, other)
   } by {
     if priority(@damage, other) >= priority(@damage, id) {
       prove every stake in sources { stake.held_for != other }
@@ -758,14 +709,12 @@ fn Tenancy.cover(edit self, tenant: Tenant, id: DamageId, last_room: Room?) -> B
     if missing > 0 and priority(@damage, other) < priority(@damage, id) {
       prove other != id
       prove every stake: Stake {
-        not stake.is_holdback(tenant, other) or before.balance(stake) == 0 or sources.has(stake)
+        not stake.is_holdback(tenant, other)
+          or (old @deposit).balance(stake) == 0
+          or sources.has(stake)
       }
 
-      prove every stake: Stake {
-        not stake.is_holdback(tenant, other) or @deposit.balance(stake) == 0
-      }
-
-      prove every stake, _ in @deposit.stakes { not stake.is_holdback(tenant, other) }
+      holdback_is_used_up(old @deposit, @deposit, sources, tenant, other)
     }
   }
 

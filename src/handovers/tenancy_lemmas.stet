@@ -64,9 +64,10 @@ proof fn rooms_hold_no_more(deposit: Deposit, rooms: [Room], owner: Tenant, id: 
 }
 
 // A tenant's newest damage stays covered, if all that's still open against them is as it was.
-proof fn newest_stays_covered(was: Tenancy, now: Tenancy, tenant: Tenant) {
-  claim if was.covers_newest(tenant) and now.opens_nothing(was, tenant) {
-    now.covers_newest(tenant)
+proof fn newest_stays_covered(was: Tenancy, now: Tenancy, apart_from: [Tenant]) {
+  require every tenant: Tenant { apart_from.has(tenant) or now.opens_nothing(was, tenant) }
+  claim every tenant: Tenant {
+    apart_from.has(tenant) or now.covers_newest(tenant) or not was.covers_newest(tenant)
   }
 }
 
@@ -78,4 +79,84 @@ spec fn Tenancy.opens_nothing(self, was: Tenancy, tenant: Tenant) -> Bool {
         and @open_part(tenant, id) == was.open_part(tenant, id)
         and @deposit.held_for(tenant, id) == was.deposit.held_for(tenant, id))
   }
+}
+
+proof fn acceptance_opens_nothing(was: Tenancy, now: Tenancy, acceptance: Acceptance) {
+  require every id: DamageId {
+    id == acceptance.of or now.damage.get(id) == was.damage.get(id)
+  }
+
+  require now.damage.get(acceptance.of)?.happened == was.damage.get(acceptance.of)?.happened
+  require now.open_part(acceptance.from, acceptance.of) == 0
+  require every tenant: Tenant {
+    tenant == acceptance.from
+      or tenant == acceptance.tenant
+      or now.open_part(tenant, acceptance.of) == was.open_part(tenant, acceptance.of)
+  }
+
+  require every tenant: Tenant {
+    every id: DamageId {
+      (tenant == acceptance.from and id == acceptance.of)
+        or now.deposit.held_for(tenant, id) == was.deposit.held_for(tenant, id)
+    }
+  }
+
+  claim every tenant: Tenant {
+    tenant == acceptance.tenant or now.opens_nothing(was, tenant)
+  }
+
+  prove every tenant: Tenant {
+    every id: DamageId {
+      id == acceptance.of or now.open_part(tenant, id) == was.open_part(tenant, id)
+    }
+  }
+}
+
+proof fn only_open_damage_needs_cover(tenancy: Tenancy, tenant: Tenant) {
+  claim every id, damage in tenancy.damage {
+    damage.is_open_against(tenant) or tenancy.open_part(tenant, id) == 0
+  }
+}
+
+// The items above this one are covered, and nothing is held back for those below it.
+proof fn covered_down_to(tenancy: Tenancy, tenant: Tenant, open: [DamageId], at: Size) {
+  require at < open.size, tenancy.lists_open_damage(open, tenant)
+  require every done in open[at + 1..] { tenancy.is_covered(tenant, done) }
+  require every id, _ in tenancy.damage {
+    priority(tenancy.damage, id) >= priority(tenancy.damage, open[at])
+      or tenancy.deposit.held_for(tenant, id) == 0
+  }
+
+  claim tenancy.covers_newest(tenant)
+
+  only_open_damage_needs_cover(tenancy, tenant)
+  day = tenancy.damage[open[at]].happened
+  prove every id, damage in tenancy.damage {
+    damage.happened <= day or tenancy.is_covered(tenant, id)
+  }
+
+  prove every id, damage in tenancy.damage {
+    damage.happened >= day or tenancy.deposit.held_for(tenant, id) == 0
+  }
+}
+
+proof fn holdback_is_used_up(
+  was: Deposit,
+  now: Deposit,
+  used: [Stake],
+  owner: Tenant,
+  id: DamageId,
+) {
+  require every stake: Stake {
+    not stake.is_holdback(owner, id) or was.balance(stake) == 0 or used.has(stake)
+  }
+
+  require every stake: Stake {
+    stake.held_for != id or now.balance(stake) <= was.balance(stake)
+  }
+
+  require every stake in used { now.balance(stake) == 0 }
+  claim now.held_for(owner, id) == 0
+
+  prove every stake, _ in now.stakes { not stake.is_holdback(owner, id) }
 }

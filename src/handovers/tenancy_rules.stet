@@ -163,6 +163,18 @@ spec fn Tenancy.is_covered(self, tenant: Tenant, id: DamageId) -> Bool {
   @deposit.held_for(tenant, id) == @open_part(tenant, id)
 }
 
+spec fn Tenancy.lists_open_damage(self, ids: [DamageId], tenant: Tenant) -> Bool {
+  (every id in ids {
+    @damage.get(id) is some(damage) and damage.is_open_against(tenant)
+  })
+    and (every id, damage in @damage { ids.has(id) or not damage.is_open_against(tenant) })
+    and every later in 0..ids.size {
+      every earlier in 0..later {
+        priority(@damage, ids[earlier]) <= priority(@damage, ids[later])
+      }
+    }
+}
+
 spec fn Tenancy.keeps_others_holdbacks(self, was: Tenancy, tenant: Tenant) -> Bool {
   every other: Tenant {
     every id: DamageId {
