@@ -137,6 +137,9 @@ pub fn Tenancy.after(take self, event: Event) -> Tenancy {
   spec noted = self
   @apply(event.change)
   spec applied = self
+
+  // The prover takes a long search to find this by itself.
+  prove noted.leavers_cover_newest() or not (old self).leavers_cover_newest()
   @collect_repair_debts()
   @offset_debts()
   proof newest_stays_covered(applied, self, [])

@@ -104,12 +104,6 @@ proof fn acceptance_opens_nothing(was: Tenancy, now: Tenancy, acceptance: Accept
   claim every tenant: Tenant {
     tenant == acceptance.tenant or now.opens_nothing(was, tenant)
   }
-
-  prove every tenant: Tenant {
-    every id: DamageId {
-      id == acceptance.of or now.open_part(tenant, id) == was.open_part(tenant, id)
-    }
-  }
 }
 
 proof fn only_open_damage_needs_cover(tenancy: Tenancy, tenant: Tenant) {
@@ -157,6 +151,4 @@ proof fn holdback_is_used_up(
 
   require every stake in used { now.balance(stake) == 0 }
   claim now.held_for(owner, id) == 0
-
-  prove every stake, _ in now.stakes { not stake.is_holdback(owner, id) }
 }
