@@ -1,7 +1,9 @@
 # Notes
 
 ## Open questions about the spec
-None.
+1. After a waiver, should what's still held back from someone who has moved back in cover damage from
+   their new stay? For now it does, since the newest damage is covered first and no more is held back in
+   all. The other reading keeps it for the damage that it was held for, as when there's no waiver.
 
 ## Rules that must always hold
 1. Our shares always add up to the protected deposit, to the penny.

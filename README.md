@@ -127,8 +127,8 @@ is set by the `end` event, and `History.read` reads the JSON above. If you `repl
 some day, `left_out` lists the events after it. `house.paid_repairs` and `house.repair_debts()` give
 what the report shows of repairs, and a quote's `repair_debts` are those that the handover changes.
 What the leaver will be owed is in a quote's `owed` for their own room, and in `elsewhere` or
-`unchanged` for the others.
-For a house bill, record `Repair { of: "hob", cost: 90, paid_by: "Cat", house_bill: true }`.
+`unchanged` for the others. For a house bill, record
+`Repair { of: "hob", cost: 90, paid_by: "Cat", house_bill: true }`.
 
 ## What's proved, and what's tested
 
@@ -184,16 +184,16 @@ that a replay gives just the same tenancy as recording each event.
   than that part as off the price, and its prices are the newcomer's debts once the handover is recorded.
 - A quote lists each debt in another room's part that its handover would change, with the real amounts
   before and after, and no debt that it wouldn't change. The same goes for repair debts.
-- Apart from those, a quote lists just the unchanged debts to the leaver in other rooms' parts. So it
-  shows every debt for a room that the leaver is owed once the handover is recorded.
+- A quote also lists each debt to the leaver in another room's part that its handover would leave
+  unchanged. So it has every debt for a room that the leaver is owed once the handover is recorded.
 - A history is replayed only if it's in date order, so looking at an earlier day leaves out only its
   end. `left_out` has just the events after that day, and its first is the earliest.
 - A refused event changes nothing.
 
 The claims are in src/handovers, mostly in tenancy_rules.stet and history_rules.stet. They would hold
-if every event were refused, if too little were held back, or if deductions were paid in another
-order. So these are only tested, on generated histories that are compared after each event with a
-plain diary (diary.tests):
+if every event were refused, if too little were held back, or if deductions were paid or rings offset
+in another order. So these are only tested, on generated histories that are compared after each event
+with a plain diary (diary.tests):
 
 - Fair events are accepted, and unfair ones refused. If what a newcomer accepts is refused, the reason
   is true.
