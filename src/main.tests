@@ -4,7 +4,8 @@ const example: [u8] = embed "../examples/elm-road.json"
 
 fn example_text() -> Text { example.utf8() else panic("the example is text") }
 
-fn with_tool(scene: fn()) {
+// Runs the scene on a machine that has the command, and the example as house.json.
+pub fn with_tool(scene: fn()) {
   scenarios.run(main, autostart: false, files: [("house.json", example_text())], scene)
 }
 
@@ -185,179 +186,8 @@ fn history_of(events: [Text]) -> Text {
   `{"start": ` + start + `, "events": [` + events.join(", ") + "]}"
 }
 
-// The end notes and approves some damage to Bob's room, and then 300.00 for Ann's carpet.
-fn carpet_and(id: Str, amount: Int) -> Text {
-  end = `{"date": "2026-08-31", "type": "end", "damage": [`
-    + `{"id": "ID", "room": "box", "estimate": AMOUNT},`
-    + `{"id": "carpet", "room": "attic", "estimate": 300}],`
-    + `"deductions": [{"of": "ID", "amount": AMOUNT}, {"of": "carpet", "amount": 300}]}`
-  history_of([end.replace("ID", id).replace("AMOUNT", "{amount}")])
-}
-
-test "renaming damage doesn't change a refund" with scenarios {
-  with_tool(() => {
-    id = each("bedroom wall", "wall by door")
-    expect run_command("report -", input: carpet_and(id, 600)) == CommandResult {
-      stdout: """
-        Protected deposit: 1500.00
-        Kept by the landlord: 900.00
-
-        Tenant   Share    Kept  Refund
-        Ann     600.00  342.86  257.14
-        Bob     500.00  500.00    0.00
-        Cat     400.00   57.14  342.86
-
-        Deduction     Charged to  Amount
-        {id}  Bob         600.00
-        carpet        Ann         300.00
-
-        Bob owes Ann 42.86
-        Bob owes Cat 57.14
-
-        """,
-    }
-  })
-}
-
-test "someone whose share covers their own damage doesn't owe the landlord" with scenarios {
-  with_tool(() => {
-    expect run_command("report -", input: carpet_and("bedroom wall", 1400)) == CommandResult {
-      stdout: """
-        Protected deposit: 1500.00
-        Kept by the landlord: 1500.00
-
-        Tenant   Share    Kept  Refund
-        Ann     600.00  600.00    0.00
-        Bob     500.00  500.00    0.00
-        Cat     400.00  400.00    0.00
-
-        Deduction     Charged to   Amount
-        bedroom wall  Bob         1400.00
-        carpet        Ann          300.00
-
-        Bob owes Ann 300.00
-        Bob owes Cat 400.00
-        Bob owes the landlord 200.00 for bedroom wall
-
-        """,
-    }
-  })
-}
-
-test "gaps are covered in the tenants' order, and what's unpaid is the damage noted last"
-    with scenarios {
-  with_tool(() => {
-    end = `{"date": "2026-08-31", "type": "end", "damage": [`
-      + `{"id": "window", "room": "box", "estimate": 450},`
-      + `{"id": "carpet", "room": "attic", "estimate": 900},`
-      + `{"id": "door", "room": "box", "estimate": 350}], "deductions": [`
-      + `{"of": "carpet", "amount": 900}, {"of": "door", "amount": 350},`
-      + `{"of": "window", "amount": 450}]}`
-    expect run_command("report -", input: history_of([end])) == CommandResult {
-      stdout: """
-        Protected deposit: 1500.00
-        Kept by the landlord: 1500.00
-
-        Tenant   Share    Kept  Refund
-        Ann     600.00  600.00    0.00
-        Bob     500.00  500.00    0.00
-        Cat     400.00  400.00    0.00
-
-        Deduction  Charged to  Amount
-        window     Bob         450.00
-        carpet     Ann         900.00
-        door       Bob         350.00
-
-        Ann owes Cat 300.00
-        Bob owes Cat 100.00
-        Bob owes the landlord 200.00 for door
-
-        """,
-    }
-  })
-}
-
-const dev_replaces_ann =
-  `{"date": "2026-02-01", "type": "handover",` + ` "leaving": "Ann", "arriving": "Dev"}`
-
 fn dev_pays_ann(date: Str) -> Text {
   `{"date": "` + date + `", "type": "buyout", "buyer": "Dev", "seller": "Ann", "amount": 600}`
-}
-
-test "a quote says that it left out a buyout whose year was mistyped" with scenarios {
-  with_tool(() => {
-    history = history_of([dev_replaces_ann, dev_pays_ann("2062-02-03")])
-    expect run_command("quote - --on 2026-06-30 --leaving Dev --arriving Eve", input: history)
-      == CommandResult {
-        stdout: """
-          Dev's share: 0.00
-
-          Eve owes Ann 600.00
-
-          Later events left out: 1, starting 2062-02-03
-
-          """,
-      }
-  })
-}
-
-test "a report on an earlier day says how many events it left out" with scenarios {
-  with_tool(() => {
-    end = `{"date": "2026-08-31", "type": "end"}`
-    history = history_of([dev_replaces_ann, dev_pays_ann("2026-02-03"), end])
-    expect run_command("report - --on 2026-02-01", input: history) == CommandResult {
-      stdout: """
-        Protected deposit: 1500.00
-
-        Tenant  Room     Share  Held back
-        Ann     (left)  600.00       0.00
-        Bob     box     500.00       0.00
-        Cat     garden  400.00       0.00
-        Dev     attic     0.00       0.00
-
-        Dev owes Ann 600.00
-
-        Later events left out: 2, starting 2026-02-03
-
-        """,
-    }
-  })
-}
-
-type Year = Int where 2026 <= it <= 2030
-
-test "an answer is that of the events up to its day, and then owns up to all the others" (
-  years: List<Year>,
-  last_year: Year,
-  has_end: Bool,
-  is_quote: Bool,
-) with scenarios {
-  dates = years.sorted().map(year => "{year}-06-30")
-  var events = List<Text>()
-  for at, date in dates {
-    event = if has_end and at == dates.size - 1 {
-      `{"date": "DATE", "type": "end"}`
-    } else {
-      `{"date": "DATE", "type": "inspection", "damage": [{"id": "mark #", "estimate": 3}]}`
-    }
-
-    events.push(event.replace("DATE", date).replace("#", "{at}"))
-  }
-
-  command = if is_quote { "quote - --leaving Ann --arriving Dev" } else { "report -" }
-  arguments = "{command} --on {last_year}-06-30"
-  kept = years.count(year => year <= last_year)
-  with_tool(() => {
-    var expected = run_command(arguments, input: history_of(events[..kept]))
-    expect expected.exit_code
-      == if is_quote and has_end and kept > 0 and kept == dates.size { 1 } else { 0 }
-    expect not expected.stdout.contains("left out")
-    if dates.get(kept) is some(first) {
-      expected.stdout.add("\nLater events left out: {dates.size - kept}, starting {first}\n")
-    }
-
-    expect run_command(arguments, input: history_of(events)) == expected
-  })
 }
 
 // Ann has 400.00 in the garden room's part, and Cat owes her 200.00 for the attic.
