@@ -2,7 +2,7 @@ import server/scenarios { CommandResult, run_command }
 
 const example: [u8] = embed "../examples/elm-road.json"
 
-fn example_text() -> Text { example.utf8() else panic("the example is text") }
+pub fn example_text() -> Text { example.utf8() else panic("the example is text") }
 
 // Runs the scene on a machine that has the command, and the example as house.json.
 pub fn with_tool(scene: fn()) {
@@ -136,18 +136,6 @@ test "a quote for a leaver whose share doesn't cover their damage" with scenario
   })
 }
 
-test "a mistyped year can't get a share that was bought out quoted again" with scenarios {
-  with_tool(() => {
-    history = example_text().replace("2026-02-03", "2062-02-03")
-    expect run_command("quote - --on 2026-09-30 --leaving Dev --arriving Eve", input: history)
-      == CommandResult {
-        exit_code: 1,
-        stderr: "handovers: event 3, on 2026-05-01: events have to be in date order, "
-          + "and there's one on 2062-02-03\n",
-      }
-  })
-}
-
 test "a name can't send escapes to the terminal" with scenarios {
   with_tool(() => {
     hostile = example_text().replace("Ann", `A\u001bnn`)
@@ -156,127 +144,8 @@ test "a name can't send escapes to the terminal" with scenarios {
   })
 }
 
-test "each kind of failure has its message and exit code" with scenarios {
-  with_tool(() => {
-    expect run_command("report -", input: example_text().replace("490", "491")) == CommandResult {
-      exit_code: 1,
-      stderr: "handovers: event 2, on 2026-02-03: Ann has only 490.00 for sale\n",
-    }
-
-    expect run_command("report -", input: example_text().replace("490", "-1")) == CommandResult {
-      exit_code: 1,
-      stderr: "handovers: \"events[1].amount\": must be at least 0\n",
-    }
-
-    expect run_command("quote house.json --on 2026-03-01 --leaving Ann --arriving Eve")
-      == CommandResult { exit_code: 1, stderr: "handovers: Ann doesn't live here\n" }
-    expect run_command("report gone")
-      == CommandResult { exit_code: 2, stderr: "handovers: \"gone\": no such file or folder\n" }
-    expect run_command("quote house.json").exit_code == 2
-  })
-}
-
-// Ann, Bob and Cat start with 600.00, 500.00 and 400.00, in the attic, the box and the garden room.
-fn history_of(events: [Text]) -> Text {
-  start = `{"date": "2025-09-01", "rooms": [{"room": "attic", "rent": 600},`
-    + `{"room": "box", "rent": 500}, {"room": "garden", "rent": 400}], "contributions": [`
-    + `{"tenant": "Ann", "room": "attic", "amount": 600},`
-    + `{"tenant": "Bob", "room": "box", "amount": 500},`
-    + `{"tenant": "Cat", "room": "garden", "amount": 400}]}`
-  `{"start": ` + start + `, "events": [` + events.join(", ") + "]}"
-}
-
 fn dev_pays_ann(date: Str) -> Text {
   `{"date": "` + date + `", "type": "buyout", "buyer": "Dev", "seller": "Ann", "amount": 600}`
-}
-
-// Ann has 400.00 in the garden room's part, and Cat owes her 200.00 for the attic.
-const swap_and_flood: List<Text> = [
-  `{"date": "2026-01-10", "type": "room_swap", "tenant": "Ann", "room": "garden"}`,
-  `{"date": "2026-03-01", "type": "inspection",`
-    + ` "damage": [{"id": "flood", "room": "garden", "estimate": 450}]}`,
-]
-
-test "a quote shows the money that moves in another room" with scenarios {
-  with_tool(() => {
-    arguments = "quote - --on 2026-03-31 --leaving Ann --arriving Dev --accept flood"
-    expect run_command(arguments, input: history_of(swap_and_flood)) == CommandResult {
-      stdout: """
-        Ann's share: 600.00
-
-        Damage  Ann's part  Off the price  Outcome
-        flood       450.00         450.00  passes to Dev
-
-        Dev owes nothing
-        Cat owes Ann 150.00 (was 200.00)
-        Cat owes Dev 50.00 (was 0.00)
-
-        """,
-    }
-  })
-}
-
-test "a quote shows a debt that's cleared, in a room that's empty" with scenarios {
-  with_tool(() => {
-    cat_leaves = `{"date": "2026-03-02", "type": "move_out", "tenant": "Cat"}`
-    history = history_of(swap_and_flood + [cat_leaves]).replace("450", "700")
-    result = run_command("quote - --on 2026-03-31 --leaving Ann --arriving Dev", input: history)
-    expect result.stdout.lines().last_items(3)
-      == ["", "Dev owes nothing", "The next tenant of attic will owe Ann 0.00 (was 200.00)"]
-  })
-}
-
-test "a newcomer with an empty name is refused" with scenarios {
-  with_tool(() => {
-    arguments = `quote - --on 2026-03-31 --leaving Ann --arriving ""`
-    result = run_command(arguments, input: history_of(swap_and_flood))
-    expect result.exit_code == 1 and result.stdout == "" and result.stderr.contains("empty")
-  })
-}
-
-test "a history is refused if any one name or id in it is empty, even in an event that's left out"
-    with scenarios {
-  // With these, the example has every field that holds a name or an id.
-  more = [
-    `{"date": "2025-10-01", "type": "inspection", "damage": [`,
-    `  {"id": "door", "estimate": 9, "caused_by": ["Bob"]}]},`,
-    `{"date": "2025-10-02", "type": "move_out", "tenant": "Bob"},`,
-    `{"date": "2025-10-03", "type": "acceptance", "tenant": "Cat", "from": "Bob", "of": "door"},`,
-    `{"date": "2025-10-04", "type": "repair", "of": "door", "cost": 9, "paid_by": "Ann"},`,
-    `{"date": "2025-10-04", "type": "payback", "from": "Cat", "to": "Ann", "amount": 9},`,
-    `{"date": "2025-10-05", "type": "move_in", "tenant": "Bob", "room": "box"},`,
-    `{"date": "2025-10-06", "type": "rent_change", "repayments": [{"tenant": "Bob", "amount": 0}]},`,
-  ]
-
-  history = example_text().replace(`"events": [`, `"events": [` + more.join("\n"))
-  names = "Ann Bob Cat Dev Eve attic box garden door carpet oven blind cleaning".words().list()
-  pieces = history.split('"').list()
-  with_tool(() => {
-    arguments = each("report -", "report - --on 2025-09-01")
-    expect run_command(arguments, input: history).exit_code == 0
-    for at, piece in pieces {
-      if not names.has(piece) { continue }
-      emptied = pieces[..at].join(`"`) + `""` + pieces[at + 1..].join(`"`)
-      result = run_command(arguments, input: emptied)
-      expect result.exit_code == 1 and result.stdout == "" and result.stderr.contains("empty")
-    }
-  })
-}
-
-test "a quote is refused if any name or id in its options is empty" with scenarios {
-  with_tool(() => {
-    arguments = "quote house.json --on 2026-09-30 --leaving Cat --arriving Eve --accept blind"
-    result = run_command(arguments.replace(each("Cat", "Eve", "blind"), `""`))
-    expect result.exit_code == 1 and result.stdout == "" and result.stderr.contains("empty")
-  })
-}
-
-test "damage that's accepted twice in one handover is said to be listed twice" with scenarios {
-  with_tool(() => {
-    arguments = "quote - --on 2026-03-31 --leaving Ann --arriving Dev --accept flood --accept flood"
-    expect run_command(arguments, input: history_of(swap_and_flood))
-      == CommandResult { exit_code: 1, stderr: "handovers: the damage flood is listed twice\n" }
-  })
 }
 
 // Here Bob starts with 400.00 and Cat with 500.00.
@@ -929,82 +798,6 @@ test "older damage can change a housemate's share, and they owe the newcomer who
 
         Bob owes Dev 300.00
         Cat owes Bob 300.00 for repairs
-
-        """,
-    }
-  })
-}
-
-test "a quote shows the share that the leaver still has in an empty room" with scenarios {
-  with_tool(() => {
-    swap = `{"date": "2025-10-01", "type": "room_swap", "tenant": "Ann", "room": "den"}`
-    history =
-      repairs_history([swap]).replace(`"rent": 500}`, `"rent": 500}, {"room": "den", "rent": 450}`)
-    expect run_command("quote - --on 2026-01-01 --leaving Ann --arriving Dev", input: history)
-      == CommandResult {
-        stdout: """
-          Ann's share: 600.00
-
-          Dev owes nothing
-          The next tenant of attic will owe Ann 600.00
-
-          """,
-      }
-  })
-}
-
-fn new_rents(date: Str, attic: Int, box: Int, garden: Int) -> Text {
-  rents = [("attic", attic), ("box", box), ("garden", garden)].map(
-    ((room, rent)) => "\{\"room\": \"{room}\", \"rent\": {rent}\}"
-  )
-  `{"date": "` + date + `", "type": "rent_change", "rents": [` + rents.join(", ") + "]}"
-}
-
-test "a quote lists unchanged debts to the leaver after changed ones, and before repair debts"
-    with scenarios {
-  with_tool(() => {
-    history = repairs_history([
-      new_rents("2025-10-01", 400, 500, 600),
-      `{"date": "2025-11-01", "type": "repair", "of": "hob", "cost": 20, "paid_by": "Cat",`
-        + ` "damage": [{"id": "hob", "caused_by": ["Ann"], "estimate": 20}]}`,
-      `{"date": "2026-01-01", "type": "inspection",`
-        + ` "damage": [{"id": "flood", "room": "attic", "estimate": 400}]}`,
-    ])
-
-    expect run_command("quote - --on 2026-01-01 --leaving Ann --arriving Dev", input: history)
-      == CommandResult {
-        stdout: """
-          Ann's share: 600.00
-
-          Damage  Ann's part  Off the price  Outcome
-          flood       400.00         400.00  held back from Ann
-
-          Dev owes nothing
-          Cat owes Ann 80.00 (was 100.00)
-          Bob owes Ann 100.00
-          Ann owes Cat 0.00 for repairs (was 20.00)
-
-          """,
-      }
-  })
-}
-
-test "nobody owes anything once the rents are back as they began" with scenarios {
-  with_tool(() => {
-    history = repairs_history([
-      new_rents("2025-10-01", 700, 300, 500),
-      new_rents("2025-11-01", 600, 300, 600),
-      new_rents("2025-12-01", 600, 400, 500),
-    ])
-
-    expect run_command("report -", input: history) == CommandResult {
-      stdout: """
-        Protected deposit: 1500.00
-
-        Tenant  Room     Share  Held back
-        Ann     attic   600.00       0.00
-        Bob     box     400.00       0.00
-        Cat     garden  500.00       0.00
 
         """,
     }

@@ -5,15 +5,15 @@ import json
 import ../handovers/terms { Money }
 
 // A room as the tenancy starts. Its tenant, if it has one, contributes as much as its rent.
-pub data FirstRoom { room: Str, rent: Money, tenant: Str? = none }
+pub data FirstRoom { room: Text, rent: Money, tenant: Text? = none }
 
-pub const usual_house = [
+pub const usual_house: List<FirstRoom> = [
   FirstRoom { room: "attic", rent: 600, tenant: "Ann" },
   FirstRoom { room: "box", rent: 400, tenant: "Bob" },
   FirstRoom { room: "garden", rent: 500, tenant: "Cat" },
 ]
 
-pub const house_with_dearer_box = [
+pub const house_with_dearer_box: List<FirstRoom> = [
   FirstRoom { room: "attic", rent: 600, tenant: "Ann" },
   FirstRoom { room: "box", rent: 500, tenant: "Bob" },
   FirstRoom { room: "garden", rent: 400, tenant: "Cat" },
@@ -71,8 +71,8 @@ pub fn move_in(date: Str, tenant: Str, room: Str) -> Text {
   event(date, "move_in", [], [text("tenant", tenant), text("room", room)])
 }
 
-pub fn room_swap(date: Str, tenant: Str, room: Str) -> Text {
-  event(date, "room_swap", [], [text("tenant", tenant), text("room", room)])
+pub fn room_swap(date: Str, tenant: Str, room: Str, damage: [Text] = []) -> Text {
+  event(date, "room_swap", damage, [text("tenant", tenant), text("room", room)])
 }
 
 pub fn rent_change(

@@ -1,0 +1,115 @@
+// Debts for rooms after swaps and rent changes, as quotes and reports give them.
+import server/scenarios { CommandResult, run_command }
+import ../main { with_tool }
+import ./histories {
+  FirstRoom, history_of, house_with_dearer_box, inspection, move_out, note, rent_change, repair,
+  room_swap, usual_house,
+}
+
+test "a quote shows the money that moves in another room" with scenarios {
+  with_tool(() => {
+    // After the swap, Cat owes Ann 200.00 for the attic.
+    history = history_of(house_with_dearer_box, [
+      room_swap("2026-01-10", tenant: "Ann", room: "garden"),
+      inspection("2026-03-01", [note("flood", 450, room: "garden")]),
+    ])
+
+    arguments = "quote - --on 2026-03-31 --leaving Ann --arriving Dev --accept flood"
+    expect run_command(arguments, input: history) == CommandResult {
+      stdout: """
+        Ann's share: 600.00
+
+        Damage  Ann's part  Off the price  Outcome
+        flood       450.00         450.00  passes to Dev
+
+        Dev owes nothing
+        Cat owes Ann 150.00 (was 200.00)
+        Cat owes Dev 50.00 (was 0.00)
+
+        """,
+    }
+  })
+}
+
+test "a quote shows a debt that's cleared, in a room that's empty" with scenarios {
+  with_tool(() => {
+    history = history_of(house_with_dearer_box, [
+      room_swap("2026-01-10", tenant: "Ann", room: "garden"),
+      inspection("2026-03-01", [note("flood", 700, room: "garden")]),
+      move_out("2026-03-02", tenant: "Cat"),
+    ])
+
+    result = run_command("quote - --on 2026-03-31 --leaving Ann --arriving Dev", input: history)
+    expect result.stdout.lines().last_items(3)
+      == ["", "Dev owes nothing", "The next tenant of attic will owe Ann 0.00 (was 200.00)"]
+  })
+}
+
+test "a quote shows the share that the leaver still has in an empty room" with scenarios {
+  with_tool(() => {
+    house = usual_house + [FirstRoom { room: "den", rent: 450 }]
+    history = history_of(house, [room_swap("2025-10-01", tenant: "Ann", room: "den")])
+
+    expect run_command("quote - --on 2026-01-01 --leaving Ann --arriving Dev", input: history)
+      == CommandResult {
+        stdout: """
+          Ann's share: 600.00
+
+          Dev owes nothing
+          The next tenant of attic will owe Ann 600.00
+
+          """,
+      }
+  })
+}
+
+test "a quote lists unchanged debts to the leaver after changed ones, and before repair debts"
+    with scenarios {
+  with_tool(() => {
+    history = history_of(usual_house, [
+      rent_change("2025-10-01", rents: [("attic", 400), ("box", 500), ("garden", 600)]),
+      repair("2025-11-01", of: "hob", cost: 20, paid_by: "Cat", damage: [
+        note("hob", 20, caused_by: ["Ann"]),
+      ]),
+      inspection("2026-01-01", [note("flood", 400, room: "attic")]),
+    ])
+
+    expect run_command("quote - --on 2026-01-01 --leaving Ann --arriving Dev", input: history)
+      == CommandResult {
+        stdout: """
+          Ann's share: 600.00
+
+          Damage  Ann's part  Off the price  Outcome
+          flood       400.00         400.00  held back from Ann
+
+          Dev owes nothing
+          Cat owes Ann 80.00 (was 100.00)
+          Bob owes Ann 100.00
+          Ann owes Cat 0.00 for repairs (was 20.00)
+
+          """,
+      }
+  })
+}
+
+test "nobody owes anything once the rents are back as they began" with scenarios {
+  with_tool(() => {
+    history = history_of(usual_house, [
+      rent_change("2025-10-01", rents: [("attic", 700), ("box", 300), ("garden", 500)]),
+      rent_change("2025-11-01", rents: [("attic", 600), ("box", 300), ("garden", 600)]),
+      rent_change("2025-12-01", rents: [("attic", 600), ("box", 400), ("garden", 500)]),
+    ])
+
+    expect run_command("report -", input: history) == CommandResult {
+      stdout: """
+        Protected deposit: 1500.00
+
+        Tenant  Room     Share  Held back
+        Ann     attic   600.00       0.00
+        Bob     box     400.00       0.00
+        Cat     garden  500.00       0.00
+
+        """,
+    }
+  })
+}
