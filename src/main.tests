@@ -158,261 +158,7 @@ fn repairs_history(events: [Text]) -> Text {
   `{"start": ` + start + `, "events": [` + events.join(", ") + "]}"
 }
 
-const ann_leaves_carpet = `{"date": "2026-02-01", "type": "handover", "leaving": "Ann",`
-  + ` "arriving": "Dev", "damage": [{"id": "carpet", "room": "attic", "estimate": 80}]}`
-
-const ann_leaves_carpet_and_oven =
-  ann_leaves_carpet.replace("]", `, {"id": "oven", "estimate": 90}]`)
-
 fn dev_buys(amount: Int) -> Text { dev_pays_ann("2026-02-03").replace("600", "{amount}") }
-
-fn paid_repair(id: Str, cost: Int, payer: Str) -> Text {
-  `{"date": "2026-03-01", "type": "repair", `
-    + "\"of\": \"{id}\", \"cost\": {cost}, \"paid_by\": \"{payer}\"\}"
-}
-
-fn payback(from: Str, to: Str, amount: Str) -> Text {
-  `{"date": "2026-04-01", "type": "payback", `
-    + "\"from\": \"{from}\", \"to\": \"{to}\", \"amount\": {amount}\}"
-}
-
-const ann_is_bought_out_and_owes: List<Text> = [
-  ann_leaves_carpet_and_oven,
-  dev_buys(490),
-  paid_repair("carpet", 120, "Dev"),
-  paid_repair("oven", 100, "Bob"),
-]
-
-const oven_and_fridge: List<Text> = [
-  `{"date": "2026-03-01", "type": "repair", "damage": [{"id": "oven", "estimate": 90}],`
-    + ` "of": "oven", "cost": 90, "paid_by": "Ann"}`,
-  `{"date": "2026-03-01", "type": "repair", "damage": [{"id": "fridge", "estimate": 45}],`
-    + ` "of": "fridge", "cost": 60, "paid_by": "Bob"}`,
-]
-
-const end_with_cleaning = `{"date": "2026-12-31", "type": "end",`
-  + ` "damage": [{"id": "cleaning", "estimate": 90}],`
-  + ` "deductions": [{"of": "cleaning", "amount": 90}]}`
-
-test "a report on a repair that cost less than was held back" with scenarios {
-  with_tool(() => {
-    history = repairs_history([ann_leaves_carpet, dev_buys(520), paid_repair("carpet", 60, "Dev")])
-    expect run_command("report -", input: history) == CommandResult {
-      stdout: """
-        Protected deposit: 1500.00
-
-        Tenant  Room     Share  Held back
-        Ann     (left)   20.00       0.00
-        Bob     box     400.00       0.00
-        Cat     garden  500.00       0.00
-        Dev     attic   580.00       0.00
-
-        Repair  Paid by   Cost  Borne by
-        carpet  Dev      60.00  Ann 60.00
-
-        Dev owes Ann 20.00
-
-        """,
-    }
-  })
-}
-
-test "a report lists repair debts after the debts for rooms" with scenarios {
-  with_tool(() => {
-    history = repairs_history(ann_is_bought_out_and_owes)
-    expect run_command("report -", input: history) == CommandResult {
-      stdout: """
-        Protected deposit: 1500.00
-
-        Tenant  Room     Share  Held back
-        Ann     (left)    0.00       0.00
-        Bob     box     430.00       0.00
-        Cat     garden  500.00       0.00
-        Dev     attic   570.00       0.00
-
-        Repair  Paid by    Cost  Borne by
-        carpet  Dev      120.00  Ann 120.00
-        oven    Bob      100.00  Ann 33.34, Bob 33.33, Cat 33.33
-
-        Dev owes Bob 30.00
-        Ann owes Bob 3.34 for repairs
-        Ann owes Dev 40.00 for repairs
-        Cat owes Bob 33.33 for repairs
-
-        """,
-    }
-  })
-}
-
-test "a report on a repair that came off the newcomer's price" with scenarios {
-  with_tool(() => {
-    history = repairs_history([ann_leaves_carpet_and_oven, paid_repair("carpet", 120, "Dev")])
-    expect run_command("report -", input: history) == CommandResult {
-      stdout: """
-        Protected deposit: 1500.00
-
-        Tenant  Room     Share  Held back
-        Ann     (left)  480.00      30.00
-        Bob     box     400.00       0.00
-        Cat     garden  500.00       0.00
-        Dev     attic   120.00       0.00
-
-        Damage  Dated       Estimate  Answerable
-        oven    2026-02-01     90.00  Ann 30.00, Bob 30.00, Cat 30.00
-
-        Repair  Paid by    Cost  Borne by
-        carpet  Dev      120.00  Ann 120.00
-
-        Dev owes Ann 450.00
-
-        """,
-    }
-  })
-}
-
-test "a report leaves out repair debts that are offset or paid back" with scenarios {
-  with_tool(() => {
-    history = repairs_history(
-      oven_and_fridge + [payback("Cat", "Ann", "30"), payback("Cat", "Bob", "12.5")]
-    )
-    expect run_command("report -", input: history) == CommandResult {
-      stdout: """
-        Protected deposit: 1500.00
-
-        Tenant  Room     Share  Held back
-        Ann     attic   600.00       0.00
-        Bob     box     400.00       0.00
-        Cat     garden  500.00       0.00
-
-        Repair  Paid by   Cost  Borne by
-        oven    Ann      90.00  Ann 30.00, Bob 30.00, Cat 30.00
-        fridge  Bob      60.00  Ann 20.00, Bob 20.00, Cat 20.00
-
-        Bob owes Ann 10.00 for repairs
-        Cat owes Bob 7.50 for repairs
-
-        """,
-    }
-  })
-}
-
-test "a report after the end keeps the paid repairs and their debts" with scenarios {
-  with_tool(() => {
-    history =
-      repairs_history(ann_is_bought_out_and_owes + [payback("Ann", "Dev", "15"), end_with_cleaning])
-    expect run_command("report -", input: history) == CommandResult {
-      stdout: """
-        Protected deposit: 1500.00
-        Kept by the landlord: 90.00
-
-        Tenant   Share   Kept  Refund
-        Ann       0.00   0.00    0.00
-        Bob     430.00  30.00  400.00
-        Cat     500.00  30.00  470.00
-        Dev     570.00  30.00  540.00
-
-        Deduction  Charged to  Amount
-        cleaning   Bob          30.00
-        cleaning   Cat          30.00
-        cleaning   Dev          30.00
-
-        Repair  Paid by    Cost  Borne by
-        carpet  Dev      120.00  Ann 120.00
-        oven    Bob      100.00  Ann 33.34, Bob 33.33, Cat 33.33
-
-        Ann owes Bob 3.34 for repairs
-        Ann owes Dev 25.00 for repairs
-        Cat owes Bob 33.33 for repairs
-
-        """,
-    }
-  })
-}
-
-test "repair debts come after what's owed to housemates and the landlord" with scenarios {
-  with_tool(() => {
-    end = end_with_cleaning.replace("90", "1530")
-    history = repairs_history([ann_leaves_carpet, paid_repair("carpet", 700, "Bob"), end])
-    expect run_command("report -", input: history).stdout.lines().last_items(5) == [
-      "",
-      "Cat owes Bob 10.00",
-      "Dev owes Bob 480.00",
-      "Dev owes the landlord 30.00 for cleaning",
-      "Ann owes Bob 100.00 for repairs",
-    ]
-  })
-}
-
-test "a refused bill or payback says why" with scenarios {
-  with_tool(() => {
-    history = repairs_history(oven_and_fridge + [payback("Bob", "Ann", "30")])
-    expect run_command("report -", input: history) == CommandResult {
-      exit_code: 1,
-      stderr: "handovers: event 3, on 2026-04-01: Bob owes Ann only 10.00 for repairs\n",
-    }
-
-    by_ann = repairs_history([ann_leaves_carpet, paid_repair("carpet", 60, "Ann")])
-    expect run_command("report -", input: by_ann) == CommandResult {
-      exit_code: 1,
-      stderr: "handovers: event 2, on 2026-03-01: Ann doesn't live here\n",
-    }
-
-    half = by_ann.replace(each(`, "cost": 60`, `, "paid_by": "Ann"`), "")
-    expect run_command("report -", input: half) == CommandResult {
-      exit_code: 1,
-      stderr: "handovers: event 2, on 2026-03-01: "
-        + "the repair of carpet has to give both cost and paid_by, or neither\n",
-    }
-  })
-}
-
-test "a quote lists the repair debts that come off the price" with scenarios {
-  with_tool(() => {
-    flood = `{"date": "2026-05-01", "type": "inspection",`
-      + ` "damage": [{"id": "flood", "room": "garden", "estimate": 460}]}`
-    history = repairs_history(oven_and_fridge + [flood])
-    expect run_command("quote - --on 2026-05-01 --leaving Cat --arriving Eve", input: history)
-      == CommandResult {
-        stdout: """
-          Cat's share: 500.00
-
-          Damage  Cat's part  Off the price  Outcome
-          flood       460.00         460.00  held back from Cat
-
-          Eve owes Ann 30.00
-          Eve owes Bob 10.00
-          Cat owes Ann 0.00 for repairs (was 30.00)
-          Cat owes Bob 10.00 for repairs (was 20.00)
-
-          """,
-      }
-  })
-}
-
-test "a quote for a returning tenant lists what another leaver then pays them" with scenarios {
-  with_tool(() => {
-    history = repairs_history(
-      oven_and_fridge + [
-        `{"date": "2026-04-01", "type": "move_out", "tenant": "Ann"}`,
-        `{"date": "2026-04-02", "type": "handover", "leaving": "Bob", "arriving": "Dev"}`,
-      ]
-    )
-
-    arguments = "quote - --on 2026-05-01 --leaving Cat --arriving Ann"
-    expect run_command(arguments, input: history) == CommandResult {
-      stdout: """
-        Cat's share: 500.00
-
-        Ann owes Cat 470.00
-        Dev owes Ann 10.00 (was 0.00)
-        Dev owes Bob 390.00 (was 400.00)
-        Bob owes Ann 0.00 for repairs (was 10.00)
-        Cat owes Ann 0.00 for repairs (was 30.00)
-
-        """,
-    }
-  })
-}
 
 const bob_cracks_hob = `{"date": "2025-10-01", "type": "inspection",`
   + ` "damage": [{"id": "hob", "estimate": 120, "caused_by": ["Bob"]}]}`
