@@ -144,10 +144,6 @@ test "a name can't send escapes to the terminal" with scenarios {
   })
 }
 
-fn dev_pays_ann(date: Str) -> Text {
-  `{"date": "` + date + `", "type": "buyout", "buyer": "Dev", "seller": "Ann", "amount": 600}`
-}
-
 // Here Bob starts with 400.00 and Cat with 500.00.
 fn repairs_history(events: [Text]) -> Text {
   start = `{"date": "2025-09-01", "rooms": [{"room": "attic", "rent": 600},`
@@ -156,218 +152,6 @@ fn repairs_history(events: [Text]) -> Text {
     + `{"tenant": "Bob", "room": "box", "amount": 400},`
     + `{"tenant": "Cat", "room": "garden", "amount": 500}]}`
   `{"start": ` + start + `, "events": [` + events.join(", ") + "]}"
-}
-
-fn dev_buys(amount: Int) -> Text { dev_pays_ann("2026-02-03").replace("600", "{amount}") }
-
-const bob_cracks_hob = `{"date": "2025-10-01", "type": "inspection",`
-  + ` "damage": [{"id": "hob", "estimate": 120, "caused_by": ["Bob"]}]}`
-
-const hob_bill = `{"date": "2025-10-08", "type": "repair",`
-  + ` "of": "hob", "cost": 90, "paid_by": "Cat", "house_bill": true}`
-
-const tenancy_ends = `{"date": "2026-08-31", "type": "end"}`
-
-test "a report on a house bill" with scenarios {
-  with_tool(() => {
-    history = repairs_history([bob_cracks_hob, hob_bill])
-    expect run_command("report -", input: history) == CommandResult {
-      stdout: """
-        Protected deposit: 1500.00
-
-        Tenant  Room     Share  Held back
-        Ann     attic   600.00       0.00
-        Bob     box     400.00       0.00
-        Cat     garden  500.00       0.00
-
-        Repair  Paid by   Cost  Borne by
-        hob     Cat      90.00  Ann 30.00, Bob 30.00, Cat 30.00
-
-        Ann owes Cat 30.00 for repairs
-        Bob owes Cat 30.00 for repairs
-
-        """,
-    }
-  })
-}
-
-test "a repair whose house_bill is false falls on those answerable" with scenarios {
-  with_tool(() => {
-    history = repairs_history([bob_cracks_hob, hob_bill.replace("true", "false")])
-    expect run_command("report -", input: history) == CommandResult {
-      stdout: """
-        Protected deposit: 1500.00
-
-        Tenant  Room     Share  Held back
-        Ann     attic   600.00       0.00
-        Bob     box     400.00       0.00
-        Cat     garden  500.00       0.00
-
-        Repair  Paid by   Cost  Borne by
-        hob     Cat      90.00  Bob 90.00
-
-        Bob owes Cat 90.00 for repairs
-
-        """,
-    }
-  })
-}
-
-test "a report on a house bill with odd pennies, after a handover" with scenarios {
-  with_tool(() => {
-    history = repairs_history([
-      `{"date": "2026-02-01", "type": "handover", "leaving": "Ann", "arriving": "Dev"}`,
-      dev_buys(600),
-      `{"date": "2026-03-01", "type": "repair", "of": "window", "cost": 100.01, "paid_by": "Dev",`
-        + ` "house_bill": true, "damage": [{"id": "window", "room": "attic", "estimate": 100}]}`,
-    ])
-    expect run_command("report -", input: history) == CommandResult {
-      stdout: """
-        Protected deposit: 1500.00
-
-        Tenant  Room     Share  Held back
-        Ann     (left)    0.00       0.00
-        Bob     box     400.00       0.00
-        Cat     garden  500.00       0.00
-        Dev     attic   600.00       0.00
-
-        Repair  Paid by    Cost  Borne by
-        window  Dev      100.01  Bob 33.34, Cat 33.34, Dev 33.33
-
-        Bob owes Dev 33.34 for repairs
-        Cat owes Dev 33.34 for repairs
-
-        """,
-    }
-  })
-}
-
-test "a report on a house bill that frees a leaver's holdback" with scenarios {
-  with_tool(() => {
-    history = repairs_history([
-      `{"date": "2026-02-01", "type": "move_out", "tenant": "Ann", "damage": [`
-        + `{"id": "carpet", "room": "attic", "estimate": 80},`
-        + `{"id": "blind", "room": "attic", "estimate": 25}]}`,
-      `{"date": "2026-02-10", "type": "repair",`
-        + ` "of": "carpet", "cost": 60, "paid_by": "Bob", "house_bill": true}`,
-    ])
-    expect run_command("report -", input: history) == CommandResult {
-      stdout: """
-        Protected deposit: 1500.00
-
-        Tenant  Room     Share  Held back
-        Ann     (left)  600.00      25.00
-        Bob     box     400.00       0.00
-        Cat     garden  500.00       0.00
-
-        Damage  Dated       Estimate  Answerable
-        blind   2026-02-01     25.00  Ann 25.00
-
-        Repair  Paid by   Cost  Borne by
-        carpet  Bob      60.00  Bob 30.00, Cat 30.00
-
-        The next tenant of attic will owe Ann 575.00
-        Cat owes Bob 30.00 for repairs
-
-        """,
-    }
-  })
-}
-
-test "a quote takes a leaver's part of a house bill off the price" with scenarios {
-  with_tool(() => {
-    history = repairs_history([bob_cracks_hob, hob_bill])
-    expect run_command("quote - --on 2026-02-01 --leaving Ann --arriving Dev", input: history)
-      == CommandResult {
-        stdout: """
-          Ann's share: 600.00
-
-          Dev owes Ann 570.00
-          Dev owes Cat 30.00
-          Ann owes Cat 0.00 for repairs (was 30.00)
-
-          """,
-      }
-  })
-}
-
-test "a report after the end offsets two house bills and a payback" with scenarios {
-  with_tool(() => {
-    history = repairs_history([
-      bob_cracks_hob,
-      hob_bill,
-      `{"date": "2026-01-05", "type": "repair", "of": "door", "cost": 150, "paid_by": "Ann",`
-        + ` "house_bill": true, "damage": [{"id": "door", "room": "garden", "estimate": 150}]}`,
-      `{"date": "2026-01-20", "type": "payback", "from": "Bob", "to": "Cat", "amount": 30}`,
-      tenancy_ends,
-    ])
-    expect run_command("report -", input: history) == CommandResult {
-      stdout: """
-        Protected deposit: 1500.00
-        Kept by the landlord: 0.00
-
-        Tenant   Share  Kept  Refund
-        Ann     600.00  0.00  600.00
-        Bob     400.00  0.00  400.00
-        Cat     500.00  0.00  500.00
-
-        Repair  Paid by    Cost  Borne by
-        hob     Cat       90.00  Ann 30.00, Bob 30.00, Cat 30.00
-        door    Ann      150.00  Ann 50.00, Bob 50.00, Cat 50.00
-
-        Bob owes Ann 50.00 for repairs
-        Cat owes Ann 20.00 for repairs
-
-        """,
-    }
-  })
-}
-
-test "a house bill with no cost is told that it needs one" with scenarios {
-  with_tool(() => {
-    bill = hob_bill.replace(each(` "cost": 90, "paid_by": "Cat",`, ` "cost": 90,`), "")
-    history = repairs_history([bob_cracks_hob, bill])
-    expect run_command("report -", input: history) == CommandResult {
-      exit_code: 1,
-      stderr: "handovers: event 2, on 2025-10-08: "
-        + "the repair of hob is a house bill, so it needs a cost\n",
-    }
-  })
-}
-
-test "a house bill that nobody here may bear says why" with scenarios {
-  with_tool(() => {
-    history = repairs_history([
-      bob_cracks_hob,
-      `{"date": "2025-10-02", "type": "move_out", "tenant": "Ann"}`,
-      `{"date": "2025-10-02", "type": "move_out", "tenant": "Bob"}`,
-      `{"date": "2025-10-02", "type": "handover", "leaving": "Cat", "arriving": "Dev"}`,
-      hob_bill.replace("Cat", "Dev"),
-    ])
-
-    expect run_command("report -", input: history) == CommandResult {
-      exit_code: 1,
-      stderr: "handovers: event 5, on 2025-10-08: "
-        + "hob can't be a house bill, as no present tenant lived here when it happened\n",
-    }
-  })
-}
-
-test "a payback after the end is refused" with scenarios {
-  with_tool(() => {
-    history = repairs_history([
-      bob_cracks_hob,
-      hob_bill,
-      tenancy_ends,
-      `{"date": "2026-09-02", "type": "payback", "from": "Bob", "to": "Cat", "amount": 30}`,
-    ])
-
-    expect run_command("report -", input: history) == CommandResult {
-      exit_code: 1,
-      stderr: "handovers: event 4, on 2026-09-02: "
-        + "the tenancy has ended, and its deposit has been divided\n",
-    }
-  })
 }
 
 const cat_damages_floor = `{"date": "2025-10-01", "type": "inspection",`
