@@ -1,3 +1,4 @@
+// Runs the command on the example. Its other tests are in command_tests/, by subject.
 import server/scenarios { CommandResult, run_command }
 
 const example: [u8] = embed "../examples/elm-road.json"
@@ -64,14 +65,6 @@ test "a report on a tenancy that has ended" with scenarios {
 
         """,
     }
-
-    dearer = example_text().replace(`"amount": 120`, `"amount": 1000`)
-    expect run_command("report -", input: dearer).stdout.lines().last_items(4) == [
-      "",
-      "Ann owes Bob 446.66",
-      "Ann owes Cat 80.00",
-      "Ann owes the landlord 393.34 for carpet",
-    ]
   })
 }
 
@@ -92,32 +85,6 @@ test "a quote" with scenarios {
 
         """,
     }
-  })
-}
-
-// Replaces the example's last event, which is the end.
-fn example_ending_in(events: Str) -> Text {
-  "{example_text().cut_text(`{"date": "2026-12-31"`).0}{events}]\}"
-}
-
-test "a report leaves out repaired damage, adds up accepted parts and shows an empty room"
-    with scenarios {
-  with_tool(() => {
-    history = example_ending_in(
-      `{"date": "2026-11-01", "type": "repair", "of": "blind"},`
-        + `{"date": "2026-11-01", "type": "acceptance", "tenant": "Dev", "from": "Cat", "of": "oven"},`
-        + `{"date": "2026-11-02", "type": "move_out", "tenant": "Eve"}`
-    )
-
-    expect run_command("report -", input: history).stdout.lines().last_items(7) == [
-      "Damage  Dated       Estimate  Answerable",
-      "carpet  2026-02-01     80.00  Ann 80.00",
-      "oven    2026-02-01     90.00  Dev 60.00, Bob 30.00",
-      "",
-      "The next tenant of box will owe Cat 70.00",
-      "The next tenant of box will owe Dev 30.00",
-      "The next tenant of box will owe Eve 300.00",
-    ]
   })
 }
 

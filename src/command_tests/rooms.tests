@@ -2,8 +2,8 @@
 import server/scenarios { CommandResult, run_command }
 import ../main { with_tool }
 import ./histories {
-  FirstRoom, history_of, house_with_dearer_box, inspection, move_out, note, rent_change, repair,
-  room_swap, usual_house,
+  FirstRoom, acceptance, buyout, handover, history_of, house_with_dearer_box, inspection, move_out,
+  note, rent_change, repair, room_swap, usual_house,
 }
 
 test "a quote shows the money that moves in another room" with scenarios {
@@ -111,5 +111,38 @@ test "nobody owes anything once the rents are back as they began" with scenarios
 
         """,
     }
+  })
+}
+
+test "a report leaves out repaired damage, adds up accepted parts and shows an empty room"
+    with scenarios {
+  with_tool(() => {
+    history = history_of(usual_house, [
+      handover("2026-02-01", leaving: "Ann", arriving: "Dev", accepts: ["oven"], damage: [
+        note("carpet", 80, room: "attic"),
+        note("oven", 90),
+      ]),
+      buyout("2026-02-03", buyer: "Dev", seller: "Ann", amount: 490),
+      room_swap("2026-05-01", tenant: "Bob", room: "garden", damage: [
+        note("blind", 25, room: "garden"),
+      ]),
+      buyout("2026-05-02", buyer: "Bob", seller: "Cat", amount: 100),
+      rent_change("2026-09-01", rents: [("attic", 650)], top_ups: [("Dev", 50)]),
+      handover("2026-10-01", leaving: "Cat", arriving: "Eve"),
+      buyout("2026-10-01", buyer: "Eve", seller: "Cat", amount: 300),
+      repair("2026-11-01", of: "blind"),
+      acceptance("2026-11-01", tenant: "Dev", from: "Cat", of: "oven"),
+      move_out("2026-11-02", tenant: "Eve"),
+    ])
+
+    expect run_command("report -", input: history).stdout.lines().last_items(7) == [
+      "Damage  Dated       Estimate  Answerable",
+      "carpet  2026-02-01     80.00  Ann 80.00",
+      "oven    2026-02-01     90.00  Dev 60.00, Bob 30.00",
+      "",
+      "The next tenant of box will owe Cat 70.00",
+      "The next tenant of box will owe Dev 30.00",
+      "The next tenant of box will owe Eve 300.00",
+    ]
   })
 }

@@ -1,7 +1,10 @@
 // Reports on a tenancy that has ended.
 import server/scenarios { CommandResult, run_command }
 import ../main { with_tool }
-import ./histories { end, history_of, house_with_dearer_box, note }
+import ./histories {
+  buyout, end, handover, history_of, house_with_dearer_box, note, rent_change, room_swap,
+  usual_house,
+}
 
 test "renaming damage doesn't change a refund" with scenarios {
   with_tool(() => {
@@ -105,5 +108,36 @@ test "gaps are covered in the tenants' order, and what's unpaid is the damage no
 
         """,
     }
+  })
+}
+
+test "what a leaver's old housemates can't cover is owed to the landlord" with scenarios {
+  with_tool(() => {
+    history = history_of(usual_house, [
+      handover("2026-02-01", leaving: "Ann", arriving: "Dev", accepts: ["oven"], damage: [
+        note("carpet", 80, room: "attic"),
+        note("oven", 90),
+      ]),
+      buyout("2026-02-03", buyer: "Dev", seller: "Ann", amount: 490),
+      room_swap("2026-05-01", tenant: "Bob", room: "garden", damage: [
+        note("blind", 25, room: "garden"),
+      ]),
+      buyout("2026-05-02", buyer: "Bob", seller: "Cat", amount: 100),
+      rent_change("2026-09-01", rents: [("attic", 650)], top_ups: [("Dev", 50)]),
+      handover("2026-10-01", leaving: "Cat", arriving: "Eve"),
+      buyout("2026-10-01", buyer: "Eve", seller: "Cat", amount: 300),
+      end("2026-12-31", damage: [note("cleaning", 100)], deductions: [
+        ("carpet", 1000),
+        ("oven", 60),
+        ("cleaning", 100),
+      ]),
+    ])
+
+    expect run_command("report -", input: history).stdout.lines().last_items(4) == [
+      "",
+      "Ann owes Bob 446.66",
+      "Ann owes Cat 80.00",
+      "Ann owes the landlord 393.34 for carpet",
+    ]
   })
 }
