@@ -83,3 +83,19 @@ test "an answer is that of the events up to its day, and then owns up to all the
     expect run_command(arguments, input: history_of(usual_house, events)) == expected
   })
 }
+
+test "a report on an earlier day is refused if the events are out of date order" with scenarios {
+  with_tool(() => {
+    history = history_of(usual_house, [
+      handover("2026-02-01", leaving: "Ann", arriving: "Dev"),
+      buyout("2062-02-03", buyer: "Dev", seller: "Ann", amount: 600),
+      inspection("2026-05-01"),
+    ])
+
+    expect run_command("report - --on 2026-06-30", input: history) == CommandResult {
+      exit_code: 1,
+      stderr: "handovers: event 3, on 2026-05-01: events have to be in date order, "
+        + "and there's one on 2062-02-03\n",
+    }
+  })
+}

@@ -219,3 +219,41 @@ test "older damage can change a housemate's share, and they owe the newcomer who
     }
   })
 }
+
+test "after a waiver, a returning tenant's holdback covers damage from their new stay"
+    with scenarios {
+  with_tool(() => {
+    history = history_of(usual_house, [
+      handover("2026-02-01", leaving: "Ann", arriving: "Dev", damage: [
+        note("carpet", 80, room: "attic"),
+      ]),
+      buyout("2026-02-03", buyer: "Dev", seller: "Ann", amount: 520),
+      handover("2026-04-01", leaving: "Bob", arriving: "Ann"),
+      inspection("2026-05-01", [note("door", 50, room: "box")]),
+      buyout("2026-05-02", buyer: "Dev", seller: "Ann", amount: 20, waives_holdback: true),
+      repair("2026-05-09", of: "door", cost: 50, paid_by: "Cat"),
+    ])
+
+    expect run_command("report -", input: history) == CommandResult {
+      stdout: """
+        Protected deposit: 1500.00
+
+        Tenant  Room     Share  Held back
+        Ann     box      10.00      10.00
+        Bob     (left)  400.00       0.00
+        Cat     garden  550.00       0.00
+        Dev     attic   540.00       0.00
+
+        Damage  Dated       Estimate  Answerable
+        carpet  2026-02-01     80.00  Ann 80.00
+
+        Repair  Paid by   Cost  Borne by
+        door    Cat      50.00  Ann 50.00
+
+        Dev owes Cat 50.00
+        Ann owes Bob 400.00
+
+        """,
+    }
+  })
+}

@@ -229,3 +229,33 @@ test "a payback after the end is refused" with scenarios {
     }
   })
 }
+
+test "a newcomer who pays a house bill for older damage is owed all of it" with scenarios {
+  with_tool(() => {
+    history = history_of(usual_house, [
+      inspection("2025-10-01", [note("hob", 120, caused_by: ["Bob"])]),
+      handover("2026-02-01", leaving: "Ann", arriving: "Dev"),
+      buyout("2026-02-03", buyer: "Dev", seller: "Ann", amount: 600),
+      repair("2026-03-01", of: "hob", cost: 90.01, paid_by: "Dev", house_bill: true),
+    ])
+
+    expect run_command("report -", input: history) == CommandResult {
+      stdout: """
+        Protected deposit: 1500.00
+
+        Tenant  Room     Share  Held back
+        Ann     (left)    0.00       0.00
+        Bob     box     400.00       0.00
+        Cat     garden  500.00       0.00
+        Dev     attic   600.00       0.00
+
+        Repair  Paid by   Cost  Borne by
+        hob     Dev      90.01  Bob 45.01, Cat 45.00
+
+        Bob owes Dev 45.01 for repairs
+        Cat owes Dev 45.00 for repairs
+
+        """,
+    }
+  })
+}

@@ -115,3 +115,17 @@ test "damage that's accepted twice in one handover is said to be listed twice" w
       == CommandResult { exit_code: 1, stderr: "handovers: the damage flood is listed twice\n" }
   })
 }
+
+test "a newcomer can't be blamed for damage on the day they arrive" with scenarios {
+  with_tool(() => {
+    history = history_of(usual_house, [
+      handover("2026-02-01", leaving: "Ann", arriving: "Dev"),
+      inspection("2026-02-01", [note("door", 50, room: "attic", caused_by: ["Dev"])]),
+    ])
+
+    expect run_command("report -", input: history) == CommandResult {
+      exit_code: 1,
+      stderr: "handovers: event 2, on 2026-02-01: Dev didn't live here when door happened\n",
+    }
+  })
+}

@@ -2,8 +2,8 @@
 import server/scenarios { CommandResult, run_command }
 import ../main { with_tool }
 import ./histories {
-  FirstRoom, acceptance, buyout, handover, history_of, house_with_dearer_box, inspection, move_out,
-  note, rent_change, repair, room_swap, usual_house,
+  FirstRoom, acceptance, buyout, handover, history_of, house_with_dearer_box, inspection, move_in,
+  move_out, note, rent_change, repair, room_swap, usual_house,
 }
 
 test "a quote shows the money that moves in another room" with scenarios {
@@ -144,5 +144,119 @@ test "a report leaves out repaired damage, adds up accepted parts and shows an e
       "The next tenant of box will owe Dev 30.00",
       "The next tenant of box will owe Eve 300.00",
     ]
+  })
+}
+
+test "overlapping rings of debts are offset in the report's order" with scenarios {
+  with_tool(() => {
+    house = [("attic", "Ann"), ("box", "Bob"), ("den", "Dev"), ("garden", "Cat")].map(
+      ((room, tenant)) => FirstRoom { room, rent: 500, tenant }
+    )
+    history = history_of(house, [
+      rent_change("2026-01-01", rents: [
+        ("attic", 500),
+        ("box", 400),
+        ("den", 400),
+        ("garden", 700),
+      ]),
+      rent_change("2026-02-01", rents: [
+        ("attic", 300),
+        ("box", 600),
+        ("den", 600),
+        ("garden", 500),
+      ]),
+      rent_change("2026-03-01", rents: [
+        ("attic", 700),
+        ("box", 500),
+        ("den", 400),
+        ("garden", 400),
+      ]),
+    ])
+
+    expect run_command("report -", input: history) == CommandResult {
+      stdout: """
+        Protected deposit: 2000.00
+
+        Tenant  Room     Share  Held back
+        Ann     attic   500.00       0.00
+        Bob     box     500.00       0.00
+        Dev     den     500.00       0.00
+        Cat     garden  500.00       0.00
+
+        Ann owes Dev 200.00
+        Dev owes Cat 100.00
+
+        """,
+    }
+  })
+}
+
+test "a room's next tenant owes everyone who came to own its part while it was empty"
+    with scenarios {
+  with_tool(() => {
+    history = history_of(usual_house, [
+      move_out("2026-02-01", tenant: "Ann", damage: [
+        note("carpet", 80, room: "attic"),
+        note("oven", 90),
+      ]),
+      buyout("2026-02-03", buyer: "Bob", seller: "Ann", amount: 200),
+      move_in("2026-03-01", tenant: "Dev", room: "attic"),
+      acceptance("2026-03-02", tenant: "Cat", from: "Ann", of: "oven"),
+      repair("2026-03-09", of: "carpet"),
+    ])
+
+    expect run_command("report -", input: history) == CommandResult {
+      stdout: """
+        Protected deposit: 1500.00
+
+        Tenant  Room     Share  Held back
+        Ann     (left)  370.00       0.00
+        Bob     box     600.00       0.00
+        Cat     garden  530.00       0.00
+        Dev     attic     0.00       0.00
+
+        Damage  Dated       Estimate  Answerable
+        oven    2026-02-01     90.00  Cat 60.00, Bob 30.00
+
+        Dev owes Ann 370.00
+        Dev owes Bob 200.00
+        Dev owes Cat 30.00
+
+        """,
+    }
+  })
+}
+
+test "a rent change can repay a leaver, and leaves their holdback alone" with scenarios {
+  with_tool(() => {
+    history = history_of(usual_house, [
+      handover("2026-02-01", leaving: "Ann", arriving: "Dev", damage: [
+        note("carpet", 80, room: "attic"),
+      ]),
+      rent_change(
+        "2026-03-01",
+        rents: [("attic", 500), ("box", 450)],
+        top_ups: [("Bob", 50)],
+        repayments: [("Ann", 100)],
+      ),
+    ])
+
+    expect run_command("report -", input: history) == CommandResult {
+      stdout: """
+        Protected deposit: 1450.00
+
+        Tenant  Room     Share  Held back
+        Ann     (left)  500.00      80.00
+        Bob     box     450.00       0.00
+        Cat     garden  500.00       0.00
+        Dev     attic     0.00       0.00
+
+        Damage  Dated       Estimate  Answerable
+        carpet  2026-02-01     80.00  Ann 80.00
+
+        Dev owes Ann 420.00
+
+        """,
+    }
   })
 }

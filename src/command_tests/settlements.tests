@@ -2,7 +2,7 @@
 import server/scenarios { CommandResult, run_command }
 import ../main { with_tool }
 import ./histories {
-  buyout, end, handover, history_of, house_with_dearer_box, note, rent_change, room_swap,
+  buyout, end, handover, history_of, house_with_dearer_box, move_out, note, rent_change, room_swap,
   usual_house,
 }
 
@@ -139,5 +139,39 @@ test "what a leaver's old housemates can't cover is owed to the landlord" with s
       "Ann owes Cat 80.00",
       "Ann owes the landlord 393.34 for carpet",
     ]
+  })
+}
+
+test "the check-out's damage falls on earlier leavers only if it says when it happened"
+    with scenarios {
+  with_tool(() => {
+    history = history_of(usual_house, [
+      move_out("2026-08-30", tenant: "Ann"),
+      move_out("2026-08-30", tenant: "Bob"),
+      end(
+        "2026-08-31",
+        damage: [note("cleaning", 300, happened: "2026-08-30"), note("keys", 60)],
+        deductions: [("cleaning", 300), ("keys", 60)],
+      ),
+    ])
+
+    expect run_command("report -", input: history) == CommandResult {
+      stdout: """
+        Protected deposit: 1500.00
+        Kept by the landlord: 360.00
+
+        Tenant   Share    Kept  Refund
+        Ann     600.00  100.00  500.00
+        Bob     400.00  100.00  300.00
+        Cat     500.00  160.00  340.00
+
+        Deduction  Charged to  Amount
+        keys       Cat          60.00
+        cleaning   Ann         100.00
+        cleaning   Bob         100.00
+        cleaning   Cat         100.00
+
+        """,
+    }
   })
 }
