@@ -1,6 +1,7 @@
 import ./handovers/deposit { Stake }
-import ./handovers/generated { Note, Person, Step, Turn, Turns, event_for, play }
+import ./handovers/generated { Note, Person, Step, Turn, Turns, event_for }
 import ./handovers/helpers { day }
+import ./handovers/play { play }
 
 data Proposal { leaver: u8, newcomer: Person, accepted: u8, notes: (Note?, Note?) }
 

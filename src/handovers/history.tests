@@ -1,5 +1,6 @@
-import ./generated { Turns, play }
+import ./generated { Turns }
 import ./helpers { day, house_after, on, replaces, start }
+import ./play { play }
 
 const example: [u8] = embed "../../examples/elm-road.json"
 

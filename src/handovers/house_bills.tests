@@ -1,8 +1,9 @@
 import ./events { Acceptance, DamageNote, Event, MoveIn, MoveOut, Repair, RoomSwap }
-import ./generated { Pence, Turns, play }
+import ./generated { Pence, Turns }
 import ./helpers {
   bills_house, carpet, debts_of, house_after, mends, on, oven, pays, repair_debts_of, replaces,
 }
+import ./play { play }
 import ./tenancy { Tenancy }
 import ./terms { Money }
 

@@ -1,6 +1,7 @@
 import ./events { Buyout, RoomSwap }
-import ./generated { Note, Person, Turn, Turns, event_for, play }
+import ./generated { Note, Person, Turn, Turns, event_for }
 import ./helpers { carpet, day, house_after, on, oven, pays, replaces }
+import ./play { play }
 
 test "a quote gives the price, the holdback and what passes along" {
   handover = Handover { leaving: "Ann", arriving: "Dev", accepts: ["oven"] }

@@ -1,8 +1,11 @@
-// Checks the rules on generated histories, against a diary that's kept from the events alone.
+// Checks the tenancy's rules on generated inputs: on whole histories against the diary, and last on
+// tangles of debts against the plain model of rings.
 import random
 import ./events { Contribution, Deduction, End, MoveOut, Rent }
-import ./generated { Pence, Person, Turns, leading_to_rings, part_of, play }
+import ./generated { Pence, Person, Turns }
 import ./helpers { day, house_after, mends, on, replaces }
+import ./play { part_of, play }
+import ./ring_model { after_offsets, leading_to_rings }
 
 fn deductions_for(house: Tenancy, approved: [Pence]) -> List<Deduction> {
   open = house.damage.values().filter(damage => not damage.is_repaired)
@@ -227,28 +230,6 @@ test "the reason for refusing what a newcomer accepts is true" (
 // The rooms' names are in another order than their tenants'.
 fn room_for(person: Person) -> Room { Room("room {(Int(person) * 5 + 2) % 6}") }
 
-// Lowers each debt in the ring by the smallest of them.
-fn offset_plainly(edit debts: List<Debt>, ring: [Debt]) {
-  smallest = ring.map(debt => debt.amount).min() else panic("a ring has debts")
-  for edit debt in debts {
-    if ring.has(debt) { debt.amount -= smallest }
-  }
-
-  debts.retain(debt => debt.amount > 0)
-}
-
-// Starts from the first debt that leads to a ring, and goes on by each person's first such debt.
-fn first_ring(debts: [Debt]) -> List<Debt>? {
-  leads = leading_to_rings(debts).filter(debt => debt.buyer is not none)
-  var next = try leads.first(), followed = List<Debt>()
-  while not followed.has(next) {
-    followed.push(next)
-    next = leads.first_where(debt => debt.buyer == next.seller) else panic("it leads to a ring")
-  }
-
-  followed.split_off(followed.find(next) else panic("it came up twice"))
-}
-
 data Unpaid { buyer: Person, seller: Person, pence: Pence }
 
 // Six rooms allow long rings and overlapping ones, which a generated history's three don't.
@@ -282,17 +263,5 @@ test "whoever owes whom for rooms, pairs and then rings are offset, and nothing 
     expect part_of(after.deposit, room) == part_of(house.deposit, room)
   }
 
-  var debts = house.debts()
-  for debt in house.debts() {
-    people = (debt.buyer else continue, debt.seller)
-    pair = debts.filter(other => {
-      (other.buyer == people.0 and other.seller == people.1)
-        or (other.buyer == people.1 and other.seller == people.0)
-    })
-
-    if pair.size == 2 { offset_plainly(edit debts, pair) }
-  }
-
-  while first_ring(debts) is some(ring) { offset_plainly(edit debts, ring) }
-  expect after.debts() == debts
+  expect after.debts() == after_offsets(house.debts())
 }
