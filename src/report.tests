@@ -1,19 +1,6 @@
 import ./handovers/deposit { Stake }
-import ./handovers/generated { Note, Person, Step, Turn, Turns, event_for }
-import ./handovers/helpers { day }
+import ./handovers/generated { Proposal, Turns }
 import ./handovers/play { play }
-
-data Proposal { leaver: u8, newcomer: Person, accepted: u8, notes: (Note?, Note?) }
-
-// Makes it a handover on the day after the latest event.
-fn Proposal.in_house(self, house: Tenancy) -> (Event, Handover) {
-  step = Step.hand_over(@leaver, @newcomer, @accepted)
-  today = house.latest.day_number() - day(0).day_number() + 1
-  event = event_for(Turn { step, is_same_day: false, notes: @notes }, house, today)
-    else panic("someone always lives here")
-  :handover(handover) = event.change else panic("that's the step")
-  (event, handover)
-}
 
 test "a quote ends with the newcomer's debts, and then each other debt that changes or is to the leaver" (
   turns: Turns,

@@ -47,19 +47,43 @@ pub data Turn { step: Step, is_same_day: Bool, notes: (Note?, Note?) }
 // A generated list is usually too short for anyone to leave and come back, so a long one follows.
 pub data Turns { first: List<Turn>, then: [Turn; 24]? }
 
-fn pick<T: Copy>(choices: [T], number: u8) -> T? {
+// A handover to quote once a history has been played.
+pub data Proposal {
+  leaver: u8,
+  newcomer: Person,
+  accepted: u8,
+  is_same_day: Bool,
+  notes: (Note?, Note?),
+}
+
+// Makes it a handover on the day of the latest event, or the day after.
+pub fn Proposal.in_house(self, house: Tenancy) -> (Event, Handover) {
+  step = Step.hand_over(@leaver, @newcomer, @accepted)
+  latest = house.latest.day_number() - day(0).day_number()
+  today = if @is_same_day { latest } else { latest + 1 }
+  event = event_for(Turn { step, is_same_day: @is_same_day, notes: @notes }, house, today)
+    else panic("someone always lives here")
+  :handover(handover) = event.change else panic("that's the step")
+  (event, handover)
+}
+
+// Returns none if there's nothing to pick.
+pub fn pick<T: Copy>(choices: [T], number: u8) -> T? {
   if choices.is_empty() { none } else { choices[Int(number) % choices.size] }
 }
 
+pub fn pick_resident(house: Tenancy, number: u8) -> Tenant {
+  pick(house.household.now.residents.keys(), number) else panic("someone always lives here")
+}
+
 pub fn event_for(turn: Turn, house: Tenancy, today: Int) -> Event? {
-  residents = house.household.now.residents.keys()
   var damage = List<DamageNote>()
   for note in [turn.notes.0, turn.notes.1].filter_map(note => note) {
     damage.push(DamageNote {
       id: DamageId("damage {house.damage.size + damage.size}"),
       estimate: Money.units(note.estimate),
       room: note.room.map(place => Room(place.name)),
-      caused_by: if note.cause is some(number) { [try pick(residents, number)] } else { [] },
+      caused_by: if note.cause is some(number) { [pick_resident(house, number)] } else { [] },
       happened: if note.found_late == 0 { none } else { day(today - note.found_late) },
     })
   }
@@ -68,7 +92,6 @@ pub fn event_for(turn: Turn, house: Tenancy, today: Int) -> Event? {
 }
 
 fn change_for(step: Step, house: Tenancy, today: Int, damage: List<DamageNote>) -> Change? {
-  residents = house.household.now.residents.keys()
   everyone = house.household.everyone.keys()
 
   // A change can be about damage that its own event notes.
@@ -77,7 +100,7 @@ fn change_for(step: Step, house: Tenancy, today: Int, damage: List<DamageNote>) 
   match step {
     :wait => :inspection
     :hand_over(number, arriving, bits) => {
-      leaving = try pick(residents, number)
+      leaving = pick_resident(house, number)
       open = noted.filter(id => inspected.damage[id].is_open_against(leaving)).last_items(8)
       var accepts = List<DamageId>()
       for at, id in reverse open {
@@ -86,16 +109,16 @@ fn change_for(step: Step, house: Tenancy, today: Int, damage: List<DamageNote>) 
 
       :handover(Handover { leaving, arriving: Tenant(arriving.tenant), accepts })
     }
-    :move_out(number) => :move_out(MoveOut { tenant: try pick(residents, number) })
+    :move_out(number) => :move_out(MoveOut { tenant: pick_resident(house, number) })
     :move_in(person, place) =>
       :move_in(MoveIn { tenant: Tenant(person.tenant), room: Room(place.name) })
     :swap(number, place) =>
-      :room_swap(RoomSwap { tenant: try pick(residents, number), room: Room(place.name) })
+      :room_swap(RoomSwap { tenant: pick_resident(house, number), room: Room(place.name) })
     :rent(place, rent, payer, top_up, repaid) => {
       (payee, amount) = repaid else (0, 0)
       :rent_change(RentChange {
         rents: [Rent { room: Room(place.name), rent: Money.units(rent) }],
-        top_ups: [Payment { tenant: try pick(residents, payer), amount: Money.units(top_up) }],
+        top_ups: [Payment { tenant: pick_resident(house, payer), amount: Money.units(top_up) }],
         repayments: [Payment { tenant: try pick(everyone, payee), amount: Money.units(amount) }],
       })
     }
@@ -104,7 +127,7 @@ fn change_for(step: Step, house: Tenancy, today: Int, damage: List<DamageNote>) 
       :buyout(Buyout { buyer: try debt.buyer, seller: debt.seller, amount: debt.amount })
     }
     :pay(number, seller, amount, waives_holdback) => :buyout(Buyout {
-      buyer: try pick(residents, number),
+      buyer: pick_resident(house, number),
       seller: Tenant(seller.tenant),
       amount: Money.units(amount),
       waives_holdback,
@@ -115,21 +138,21 @@ fn change_for(step: Step, house: Tenancy, today: Int, damage: List<DamageNote>) 
       held = noted.sum(id => inspected.deposit.held_back(seller, id))
       free = inspected.debts().filter(debt => debt.seller == seller).sum(debt => debt.amount)
       :buyout(Buyout {
-        buyer: try pick(residents, number),
+        buyer: pick_resident(house, number),
         seller,
         amount: free + Money.units(held.units * eighths / 8),
         waives_holdback: true,
       })
     }
     :accept(number, from, which) => :acceptance(Acceptance {
-      tenant: try pick(residents, number),
+      tenant: pick_resident(house, number),
       from: Tenant(from.tenant),
       of: try pick(noted, which),
     })
     :accept_part(number, from, which) => {
       of = try pick(noted, which)
       :acceptance(Acceptance {
-        tenant: try pick(residents, number),
+        tenant: pick_resident(house, number),
         from: try pick(inspected.damage[of].answerable, from),
         of,
       })
@@ -142,12 +165,12 @@ fn change_for(step: Step, house: Tenancy, today: Int, damage: List<DamageNote>) 
       house_bill,
     })
     :paid_repair(which, cost, payer) => mends(
-      try pick(residents, payer),
+      pick_resident(house, payer),
       try pick(noted.filter(id => not inspected.damage[id].is_repaired), which),
       Money.units(cost),
     )
     :house_bill(which, cost, payer) => bills_house(
-      try pick(residents, payer),
+      pick_resident(house, payer),
       try pick(noted.filter(id => not inspected.damage[id].is_repaired), which),
       Money.units(cost),
     )

@@ -1,4 +1,4 @@
-import ./generated { Turns }
+import ./generated { Turns, pick }
 import ./helpers { day, house_after, on, replaces, start }
 import ./play { play }
 
@@ -61,8 +61,8 @@ test "a history with a date out of order is refused, whatever day it's replayed 
   last_day: u8,
 ) {
   var events = play(turns).1.events
-  if events.is_empty() { return }
-  events[Int(which) % events.size].date = day(mistyped % 32)
+  at = pick(List.filled_by(events.size, place => place), which) else return
+  events[at].date = day(mistyped % 32)
   if events.map(event => event.date).is_sorted() { return }
   expect History { start: start(), events }.replay(day(last_day % 32)) fails RefusedEvent { .. }
 }

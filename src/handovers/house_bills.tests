@@ -1,5 +1,5 @@
 import ./events { Acceptance, DamageNote, Event, MoveIn, MoveOut, Repair, RoomSwap }
-import ./generated { Pence, Turns }
+import ./generated { Pence, Turns, pick_resident }
 import ./helpers {
   bills_house, carpet, debts_of, house_after, mends, on, oven, pays, repair_debts_of, replaces,
 }
@@ -146,8 +146,7 @@ test "a house bill is even and in order, and leaves a leaver as a repair with no
   pence: Pence,
 ) {
   (before, diary) = play(turns)
-  residents = before.household.now.residents.keys()
-  payer = residents[Int(which) % residents.size]
+  payer = pick_resident(before, which)
   cost = Money.units(pence)
   for id, _ in diary.marks.filter((_, mark) => not mark.is_repaired) {
     bill = Event { date: before.latest, change: bills_house(payer, id, cost) }
@@ -164,7 +163,7 @@ test "a house bill is even and in order, and leaves a leaver as a repair with no
     expect parts.all(part => parts[0].amount - part.amount <= 0.01)
 
     unpaid = before.after(Event { ..bill, change: :repair(Repair { of: id }) })
-    for tenant in before.household.everyone.filter(tenant => not residents.has(tenant)) {
+    for tenant in before.household.everyone.filter(tenant => not before.household.has(tenant)) {
       expect after.deposit.stakes.filter((stake, _) => stake.owner == tenant)
         == unpaid.deposit.stakes.filter((stake, _) => stake.owner == tenant)
       expect after.repair_debts().filter(debt => [debt.debtor, debt.creditor].has(tenant))

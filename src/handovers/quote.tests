@@ -1,5 +1,5 @@
 import ./events { Buyout, RoomSwap }
-import ./generated { Note, Person, Turn, Turns, event_for }
+import ./generated { Proposal, Turns }
 import ./helpers { carpet, day, house_after, on, oven, pays, replaces }
 import ./play { play }
 
@@ -45,17 +45,10 @@ test "a handover that would be refused can't be quoted" {
 
 test "a quote gives the terms of the same handover once it's recorded" (
   turns: Turns,
-  leaver: u8,
-  newcomer: Person,
-  accepted: u8,
-  notes: (Note?, Note?),
-  is_same_day: Bool,
+  proposal: Proposal,
 ) {
   (before, diary) = play(turns)
-  turn = Turn { step: :hand_over(leaver, newcomer, accepted), is_same_day, notes }
-  today = before.latest.day_number() - day(0).day_number() + (if is_same_day { 0 } else { 1 })
-  event = event_for(turn, before, today) else panic("someone always lives here")
-  :handover(handover) = event.change else panic("that's the step")
+  (event, handover) = proposal.in_house(before)
   Handover { leaving, arriving, accepts } = handover
 
   var house = copy before
@@ -92,7 +85,7 @@ test "a quote gives the terms of the same handover once it's recorded" (
 
   // The quoted prices can be paid, and then the newcomer owes nothing.
   for debt in quote.owed {
-    house.record(on(today, pays(arriving, debt.seller, debt.amount)))
+    house.record(Event { date: event.date, change: pays(arriving, debt.seller, debt.amount) })
   }
 
   expect house.debts().all(debt => debt.buyer != arriving)

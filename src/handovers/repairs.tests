@@ -1,5 +1,5 @@
 import ./events { Acceptance, DamageNote, End, Event, MoveIn, MoveOut, Repair, RoomSwap }
-import ./generated { Pence, Turns }
+import ./generated { Pence, Turns, pick_resident }
 import ./helpers {
   carpet, debts_of, house_after, mends, on, oven, pays, pays_back, repair_debts_of, replaces,
 }
@@ -247,8 +247,7 @@ test "a paid repair costs everyone just their own part, and spares what's held f
 ) {
   (before, diary) = play(turns)
   house_bill = each(false, true)
-  residents = before.household.now.residents.keys()
-  payer = residents[Int(which) % residents.size]
+  payer = pick_resident(before, which)
   cost = Money.units(pence)
   for id, _ in diary.marks.filter((_, mark) => not mark.is_repaired) {
     mark = diary.billed(id, house_bill)

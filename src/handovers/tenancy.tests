@@ -2,7 +2,7 @@
 // tangles of debts against the plain model of rings.
 import random
 import ./events { Contribution, Deduction, End, MoveOut, Rent }
-import ./generated { Pence, Person, Turns }
+import ./generated { Pence, Person, Turns, pick, pick_resident }
 import ./helpers { day, house_after, mends, on, replaces }
 import ./play { part_of, play }
 import ./ring_model { after_offsets, leading_to_rings }
@@ -198,8 +198,7 @@ test "the reason for refusing what a newcomer accepts is true" (
   picks: List<u8>,
 ) {
   (house, diary) = play(turns)
-  residents = house.household.now.residents.keys()
-  leaving = residents[Int(leaver) % residents.size]
+  leaving = pick_resident(house, leaver)
   ids = diary.marks.keys() + [DamageId("roof")]
   is_open = Map.of(ids, id => {
     (id, diary.marks.get(id) is some(mark) and not mark.is_repaired and mark.bearers.has(leaving))
@@ -207,10 +206,9 @@ test "the reason for refusing what a newcomer accepts is true" (
 
   // Most picks are of damage that could be accepted, so that a list gets past its first item.
   open = ids.filter(id => is_open[id])
-  accepts = picks.map(pick => {
-    choices = if pick < 200 and not open.is_empty() { open } else { ids }
-    choices[Int(pick) % choices.size]
-  })
+  accepts = picks.filter_map(
+    number => pick(if number < 200 and not open.is_empty() { open } else { ids }, number)
+  )
 
   _ = house.after(Event { date: house.latest, change: replaces("Gus", leaving, accepts) }) catch e {
     expect match e {
