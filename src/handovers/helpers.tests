@@ -1,7 +1,9 @@
 import time { Date }
 import ./events {
-  Buyout, Change, Contribution, DamageNote, Event, Handover, Payback, Rent, Repair, Start,
+  Buyout, Change, Contribution, DamageNote, Deduction, End, Event, Handover, Payback, Rent, Repair,
+  Start,
 }
+import ./settlement { Settlement }
 import ./tenancy { Tenancy }
 import ./terms { Amount, DamageId, Tenant }
 
@@ -59,6 +61,13 @@ pub fn house_after(events: [Event]) -> Tenancy {
   for event in events { house.record(event) }
   house
 }
+
+// Ends the tenancy on the day of its latest event.
+pub fn ended(house: Tenancy, deductions: List<Deduction> = []) -> Tenancy {
+  house.after(Event { date: house.latest, change: :end(End { deductions }) })
+}
+
+pub fn settlement_of(house: Tenancy) -> Settlement { house.settlement else panic("it has ended") }
 
 pub fn debts_of(house: Tenancy) -> List<Text> {
   house.debts().map(debt => "{debt.buyer else "nobody"} owes {debt.seller} {debt.amount}")

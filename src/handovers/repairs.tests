@@ -1,7 +1,8 @@
 import ./events { Acceptance, DamageNote, End, Event, MoveIn, MoveOut, Repair, RoomSwap }
 import ./generated { Pence, Turns, pick_resident }
 import ./helpers {
-  carpet, debts_of, house_after, mends, on, oven, pays, pays_back, repair_debts_of, replaces,
+  carpet, debts_of, ended, house_after, mends, on, oven, pays, pays_back, repair_debts_of, replaces,
+  settlement_of,
 }
 import ./play { play }
 import ./tenancy { Tenancy }
@@ -107,7 +108,7 @@ test "a holdback is taken from the payer's own room first, and then in order of 
 
 test "the end leaves repair debts standing, and takes nothing from a refund for them" {
   house = house_after([on(5, mends("Bob", "carpet", 50), [carpet]), on(9, :end(End {}))])
-  expect house.settlement is some(settlement) and settlement.refund("Ann") == 600
+  expect settlement_of(house).refund("Ann") == 600
   expect repair_debts_of(house) == ["Ann owes Bob 50.00"]
 }
 
@@ -231,11 +232,10 @@ test "a repair debt that a share has paid can't be paid back too" {
 }
 
 // What the tenant would have if the tenancy ended with no deductions and every debt were paid.
-fn ends_with(house: Tenancy, tenant: Tenant) -> Money {
-  ended = house.after(Event { date: house.latest, change: :end(End {}) })
-  settlement = ended.settlement else panic("it has ended")
-  debts = ended.repair_debts()
-  settlement.refund(tenant)
+fn worth_at_end(house: Tenancy, tenant: Tenant) -> Money {
+  at_end = ended(house)
+  debts = at_end.repair_debts()
+  settlement_of(at_end).refund(tenant)
     + debts.filter(debt => debt.creditor == tenant).sum(debt => debt.amount)
     - debts.filter(debt => debt.debtor == tenant).sum(debt => debt.amount)
 }
@@ -256,8 +256,8 @@ test "a paid repair costs everyone just their own part, and spares what's held f
     after = before.after(Event { date: before.latest, change: :repair(repair) })
     for tenant in before.household.everyone {
       bill = if tenant == payer { cost } else { 0 }
-      expect ends_with(after, tenant) - bill
-        == ends_with(before, tenant) - mark.part_of(cost, tenant)
+      expect worth_at_end(after, tenant) - bill
+        == worth_at_end(before, tenant) - mark.part_of(cost, tenant)
       for other in diary.marks.keys().filter(other => other != id) {
         expect after.deposit.held_back(tenant, other) >= before.deposit.held_back(tenant, other)
       }

@@ -1,13 +1,9 @@
 import ./events { Acceptance, Change, DamageNote, End, Event, MoveOut, Repair }
-import ./helpers { carpet, day, house_after, on, oven, pays, replaces, start }
+import ./helpers { carpet, day, house_after, on, oven, pays, replaces, settlement_of, start }
 import ./tenancy { Tenancy }
 
 fn ends(approved: [(DamageId, Amount)]) -> Change {
   :end(End { deductions: approved.map(((of, amount)) => Deduction { of, amount }) })
-}
-
-fn settled(events: [Event]) -> Settlement {
-  house_after(events).settlement else panic("the last event is the end")
 }
 
 fn Settlement.refunds_of_all(self) -> List<Amount> {
@@ -20,21 +16,22 @@ const ann_is_bought_out: List<Event> = [
 ]
 
 test "a former tenant gets back only what's left of the holdback" {
-  settlement = settled(ann_is_bought_out + [on(99, ends([("carpet", 50), ("oven", 100)]), [oven])])
+  house = house_after(ann_is_bought_out + [on(99, ends([("carpet", 50), ("oven", 100)]), [oven])])
+  settlement = settlement_of(house)
   expect settlement.refunds_of_all() == [30, 466.66, 366.67, 486.67]
   expect settlement.shortfalls == []
 }
 
 test "someone who was fully bought out gets nothing, and someone who wasn't paid gets the rest" {
-  handover = on(10, replaces("Dev", "Ann"))
-  expect settled([handover, on(10, pays("Dev", "Ann", 600)), on(99, ends([]))]).refunds_of_all()
-    == [0, 500, 400, 600]
-  expect settled([handover, on(10, pays("Dev", "Ann", 200)), on(99, ends([]))]).refunds_of_all()
-    == [400, 500, 400, 200]
+  house = house_after([on(10, replaces("Dev", "Ann"))])
+  bought_out = house.after(on(10, pays("Dev", "Ann", 600))).after(on(99, ends([])))
+  expect settlement_of(bought_out).refunds_of_all() == [0, 500, 400, 600]
+  partly_paid = house.after(on(10, pays("Dev", "Ann", 200))).after(on(99, ends([])))
+  expect settlement_of(partly_paid).refunds_of_all() == [400, 500, 400, 200]
 }
 
 test "old housemates cover what a holdback doesn't, and the newcomer doesn't" {
-  settlement = settled(ann_is_bought_out + [on(99, ends([("carpet", 170)]))])
+  settlement = settlement_of(house_after(ann_is_bought_out + [on(99, ends([("carpet", 170)]))]))
   expect settlement.refunds_of_all() == [0, 450, 360, 520]
   expect settlement.draws == [
     Draw { damage: "carpet", owner: "Ann", debtor: "Ann", amount: 80 },
@@ -44,13 +41,14 @@ test "old housemates cover what a holdback doesn't, and the newcomer doesn't" {
 }
 
 test "what only a newcomer's money could cover is owed straight to the landlord" {
-  settlement = settled(ann_is_bought_out + [on(99, ends([("carpet", 2000)]))])
+  settlement = settlement_of(house_after(ann_is_bought_out + [on(99, ends([("carpet", 2000)]))]))
   expect settlement.refunds_of_all() == [0, 0, 0, 520]
   expect settlement.shortfalls == [Shortfall { damage: "carpet", debtor: "Ann", amount: 1020 }]
 }
 
 test "old damage doesn't reach a newcomer by using up a housemate's share" {
-  settlement = settled(ann_is_bought_out + [on(99, ends([("carpet", 980), ("oven", 90)]), [oven])])
+  house = house_after(ann_is_bought_out + [on(99, ends([("carpet", 980), ("oven", 90)]), [oven])])
+  settlement = settlement_of(house)
   expect settlement.refund("Dev") == 490
 }
 
@@ -62,9 +60,8 @@ test "if later damage uses up a housemate's share, they owe a leaver what was co
     .after(on(10, pays("Dev", "Ann", 470)))
     .after(on(50, :inspection, [DamageNote { id: "wall", estimate: 500, room: "box" }]))
 
-  expect house.after(on(99, ends([("oven", 30)]))).settlement?.refund("Ann") == 20
-  settlement =
-    house.after(on(99, ends([("oven", 30), ("wall", 500)]))).settlement else panic("it has ended")
+  expect settlement_of(house.after(on(99, ends([("oven", 30)])))).refund("Ann") == 20
+  settlement = settlement_of(house.after(on(99, ends([("oven", 30), ("wall", 500)]))))
 
   expect settlement.refunds_of_all() == [19.61, 0, 480.39, 470]
   expect settlement.reimbursements().get(("Bob", "Ann")) == 0.39
@@ -73,16 +70,16 @@ test "if later damage uses up a housemate's share, they owe a leaver what was co
 
 test "a gap is covered as one sum, so its odd pennies don't all fall on one housemate" {
   door = DamageNote { ..carpet, id: "door" }
-  settlement = settled([on(99, ends([("carpet", 600.01), ("door", 0.01)]), [carpet, door])])
-  expect settlement.refunds_of_all() == [0, 499.99, 399.99, 0]
+  house = house_after([on(99, ends([("carpet", 600.01), ("door", 0.01)]), [carpet, door])])
+  expect settlement_of(house).refunds_of_all() == [0, 499.99, 399.99, 0]
 }
 
 test "gaps are taken in order of arrival, and two parts of one item are owed as one" {
-  settlement = settled([
+  settlement = settlement_of(house_after([
     on(10, replaces("Dev", "Ann", ["oven"]), [DamageNote { ..oven, estimate: 0 }]),
     on(20, :acceptance(Acceptance { tenant: "Dev", from: "Cat", of: "oven" })),
     on(99, ends([("oven", 3000)])),
-  ])
+  ]))
 
   expect settlement.reimbursements().map((people, amount) => "{people.0} {people.1} {amount}")
     == ["Bob Ann 300.00", "Bob Cat 200.00", "Dev Ann 300.00", "Dev Cat 200.00"]
@@ -91,11 +88,11 @@ test "gaps are taken in order of arrival, and two parts of one item are owed as 
 
 test "deductions are listed newest first and then as noted, whoever pays them" {
   door = DamageNote { id: "door", estimate: 0, room: "box" }
-  settlement = settled([
+  settlement = settlement_of(house_after([
     on(5, :inspection, [oven]),
     on(10, replaces("Dev", "Ann")),
     on(99, ends([("oven", 30), ("door", 900), ("carpet", 50)]), [carpet, door]),
-  ])
+  ]))
 
   // Nothing is paid for the carpet, which is Dev's.
   expect settlement.charges().map((charge, _) => "{charge.0} {charge.1}")
@@ -103,17 +100,20 @@ test "deductions are listed newest first and then as noted, whoever pays them" {
 }
 
 test "a newcomer who accepted damage pays for it, even beyond the estimate" {
-  settlement = settled([
+  settlement = settlement_of(house_after([
     on(10, replaces("Dev", "Ann", ["carpet"]), [carpet]),
     on(10, pays("Dev", "Ann", 520)),
     on(99, ends([("carpet", 170)])),
-  ])
+  ]))
 
   expect settlement.refunds_of_all() == [0, 500, 400, 430]
 }
 
 test "an unpaid seller's money doesn't cover damage from after they left" {
-  settlement = settled([on(10, replaces("Dev", "Ann")), on(99, ends([("carpet", 90)]), [carpet])])
+  settlement = settlement_of(house_after([
+    on(10, replaces("Dev", "Ann")),
+    on(99, ends([("carpet", 90)]), [carpet]),
+  ]))
   expect settlement.refunds_of_all() == [600, 450, 360, 0]
 }
 
@@ -125,9 +125,9 @@ test "the last tenant bears the whole check-out, unless its note says when it ha
 
   cleaning = DamageNote { id: "cleaning", estimate: 300 }
   end = on(99, ends([("cleaning", 300)]), [cleaning])
-  expect settled(others_leave + [end]).refunds_of_all() == [600, 500, 100, 0]
+  expect settlement_of(house_after(others_leave + [end])).refunds_of_all() == [600, 500, 100, 0]
   dated = Event { ..end, damage: [DamageNote { ..cleaning, happened: day(98) }] }
-  expect settled(others_leave + [dated]).refunds_of_all() == [500, 400, 300, 0]
+  expect settlement_of(house_after(others_leave + [dated])).refunds_of_all() == [500, 400, 300, 0]
 }
 
 test "a buyout can't be paid once the seller has been refunded" {

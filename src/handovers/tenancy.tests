@@ -1,9 +1,9 @@
 // Checks the tenancy's rules on generated inputs: on whole histories against the diary, and last on
 // tangles of debts against the plain model of rings.
 import random
-import ./events { Contribution, Deduction, End, MoveOut, Rent }
+import ./events { Contribution, Deduction, MoveOut, Rent }
 import ./generated { Pence, Person, Turns, pick, pick_resident }
-import ./helpers { day, house_after, mends, on, replaces }
+import ./helpers { day, ended, house_after, mends, on, replaces, settlement_of }
 import ./play { part_of, play }
 import ./ring_model { after_offsets, leading_to_rings }
 
@@ -13,11 +13,6 @@ fn deductions_for(house: Tenancy, approved: [Pence]) -> List<Deduction> {
     of: open[at].id,
     amount: if approved.get(at) is some(pence) { Money.units(pence) } else { open[at].estimate },
   })
-}
-
-fn settle(house: Tenancy, deductions: List<Deduction>) -> Settlement {
-  ended = house.after(Event { date: house.latest, change: :end(End { deductions }) })
-  ended.settlement else panic("it has ended")
 }
 
 // Returns the tenant's refund, plus what housemates owe them, less what they owe anyone.
@@ -35,7 +30,7 @@ test "nobody pays for damage outside their stay, and every penny is accounted fo
 ) {
   (house, diary) = play(turns)
   deductions = deductions_for(house, approved)
-  settlement = settle(house, deductions)
+  settlement = settlement_of(ended(house, deductions))
   for draw in settlement.draws {
     expect diary.may_bear(draw.debtor, draw.damage) and diary.may_bear(draw.owner, draw.damage)
   }
@@ -67,7 +62,7 @@ test "nobody pays for damage outside their stay, and every penny is accounted fo
 test "the end is settled as the diary settles it" (turns: Turns, approved: List<Pence>) {
   (house, diary) = play(turns)
   deductions = deductions_for(house, approved)
-  settlement = settle(house, deductions)
+  settlement = settlement_of(ended(house, deductions))
   ending = diary.settle(deductions)
   for tenant, refund in ending.refunds { expect settlement.refund(tenant) == refund }
   expect settlement.reimbursements().map((people, amount) => (people, Money(amount)))
@@ -107,8 +102,9 @@ test "neither the ids nor the order of the deductions changes a refund or an amo
   var shuffled = deductions.map(deduction => Deduction { ..deduction, of: names[deduction.of] })
   rng.shuffle(edit shuffled)
 
-  settlement = settle(house, deductions)
-  other = settle(house_after(diary.events.map(event => renamed(event, names))), shuffled)
+  settlement = settlement_of(ended(house, deductions))
+  other =
+    settlement_of(ended(house_after(diary.events.map(event => renamed(event, names))), shuffled))
   expect other.refunds == settlement.refunds
   expect other.reimbursements() == settlement.reimbursements()
   expect other.shortfalls.map(rest => (rest.debtor, rest.damage, rest.amount))
@@ -121,7 +117,7 @@ test "a newcomer's refund is the same whatever is approved for older damage" (
 ) {
   (house, diary) = play(turns)
   deductions = deductions_for(house, approved)
-  settlement = settle(house, deductions)
+  settlement = settlement_of(ended(house, deductions))
   for tenant in house.household.everyone {
     first_stay =
       diary.stays.first_where(stay => stay.tenant == tenant) else panic("they lived here")
@@ -130,7 +126,8 @@ test "a newcomer's refund is the same whatever is approved for older damage" (
         or diary.accepted.has((tenant, deduction.of))
     })
 
-    expect settle(house, without_older.reversed()).refund(tenant) == settlement.refund(tenant)
+    expect settlement_of(ended(house, without_older.reversed())).refund(tenant)
+      == settlement.refund(tenant)
   }
 }
 
@@ -159,12 +156,12 @@ test "a leaver is left with the same whatever is approved for later damage" (
 ) {
   (house, diary) = play(turns)
   deductions = deductions_for(house, approved)
-  settlement = settle(house, deductions)
+  settlement = settlement_of(ended(house, deductions))
   for tenant in house.household.everyone {
     left = diary.stays.first_where(stay => stay.tenant == tenant)?.until else continue
-    without_later = settle(house, deductions.filter(deduction => {
+    without_later = settlement_of(ended(house, deductions.filter(deduction => {
       diary.marks[deduction.of].happened <= left or diary.may_bear(tenant, deduction.of)
-    }))
+    })))
 
     expect left_with(settlement, tenant) == left_with(without_later, tenant)
 
