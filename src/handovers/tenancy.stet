@@ -1,5 +1,5 @@
 // A shared tenancy, from its first contributions to its settlement. Callers start here.
-part tenancy_rules, tenancy_lemmas
+part tenancy_holdbacks, tenancy_rules, tenancy_lemmas
 
 import time { Date }
 import ./damage { Damage, equal_part, total_for }
@@ -583,153 +583,6 @@ fn Tenancy.pass_share(
     .sorted_by(stake => stake.room != own_room)
 
   @deposit.sell(from, to, stakes, limit)
-}
-
-// Keeps a former tenant's part of each estimate off the market, as far as their unsold money goes.
-// This has to be called whenever someone leaves, and whenever a former tenant gets new damage or
-// has money freed.
-fn Tenancy.hold_back(edit self, tenant: Tenant) {
-  claim @household.has(tenant) or @covers_newest(tenant)
-  claim @keeps_others_holdbacks(old self, tenant)
-  claim @deposit.has_same_shares(old @deposit)
-
-  if not @household.has(tenant) { @cover_in_order(tenant) }
-}
-
-fn Tenancy.hold_back_from_each(edit self, tenants: [Tenant]) {
-  claim @deposit.has_same_shares(old @deposit) and @frees_nothing_for_leavers(old self)
-  claim every tenant: Tenant {
-    @household.has(tenant)
-      or @covers_newest(tenant)
-      or not (tenants.has(tenant) or (old self).covers_newest(tenant))
-  }
-
-  for at, tenant in tenants {
-    invariant every other: Tenant {
-      @household.has(other)
-        or @covers_newest(other)
-        or not (tenants[..at].has(other) or (old self).covers_newest(other))
-    }
-
-    @hold_back(tenant)
-  }
-}
-
-// Covers the newest damage before any other, as deductions are paid. Otherwise an old item could
-// take the tenant's share, and leave a newcomer covering their part of something recent.
-fn Tenancy.cover_in_order(edit self, tenant: Tenant) {
-  claim @covers_newest(tenant) and @keeps_others_holdbacks(old self, tenant)
-  claim @frees_nothing_for_leavers(old self)
-  claim @deposit.has_same_shares(old @deposit)
-
-  last_room = @household.last_room(tenant)
-  open = @open_damage(tenant)
-  for at, id in reverse open {
-    invariant every done in open[at..] { @is_covered(tenant, done) }
-
-    if not @cover(tenant, id, last_room) {
-      proof covered_down_to(self, tenant, open, at)
-      return  // Nor is there anything for older damage.
-    }
-  }
-
-  proof only_open_damage_needs_cover(self, tenant)
-  prove every id, _ in @damage { @is_covered(tenant, id) }
-}
-
-// Lists what the tenant is answerable for, from the lowest priority to the highest.
-fn Tenancy.open_damage(self, tenant: Tenant) -> List<DamageId> {
-  claim @lists_open_damage(result, tenant)
-
-  var open = List<((Int, Int), DamageId)>()
-  for id, damage in @damage {
-    invariant every item in open {
-      @damage.get(item.1) is some(listed)
-        and listed.is_open_against(tenant)
-        and item.0 == priority(@damage, item.1)
-    }
-
-    invariant every done, listed in @damage {
-      _rest.has(done) or not listed.is_open_against(tenant) or open.any(item => item.1 == done)
-    }
-
-    if damage.is_open_against(tenant) { open.push((priority(@damage, id), id)) }
-  }
-
-  open.sort_by(item => item.0)
-  open.map(item => item.1)
-}
-
-// Covers one item from the tenant's free money if they've left, and then from what's held for
-// damage of the lowest priority. Money in the room that they left goes first, since that's what
-// lowers the newcomer's price. Returns whether there was enough.
-fn Tenancy.cover(edit self, tenant: Tenant, id: DamageId, last_room: Room?) -> Bool {
-  proved require @damage.get(id) is some(damage) and damage.is_open_against(tenant)
-  claim result == @is_covered(tenant, id)
-  claim every other, _ in @damage {
-    held = @deposit.held_for(tenant, other)
-    if priority(@damage, other) < priority(@damage, id) {
-      result or held == 0
-    } else {
-      held >= (old @deposit).held_for(tenant, other)
-    }
-  }
-
-  claim @keeps_others_holdbacks(old self, tenant) and @frees_nothing_for_leavers(old self)
-  claim @deposit.has_same_shares(old @deposit)
-
-  wanted = @damage[id].estimate_for(tenant)
-  prove wanted == @open_part(tenant, id)
-
-  // Most items are covered already, and asking room by room doesn't go through every stake.
-  held = @household.rooms.keys()
-    .sum(room => @deposit.balance(Stake { owner: tenant, room, held_for: id }))
-  proof rooms_hold_no_more(@deposit, @household.rooms.keys(), tenant, id)
-  if held == wanted { return true }
-
-  has_left = not @household.has(tenant)
-  sources = @deposit.stakes_of(tenant)
-    .filter(stake => priority(@damage, stake.held_for) < priority(@damage, id))
-    .filter(stake => has_left or stake.held_for is not none)
-    .sorted_by(stake => (priority(@damage, stake.held_for), stake.room != last_room))
-
-  prove every stake in sources { priority(@damage, stake.held_for) < priority(@damage, id) }
-  missing = @deposit.hold_back(tenant, id, wanted, sources)
-  prove every other, _ in @damage {
-    priority(@damage, other) < priority(@damage, id)
-      or @deposit.held_for(tenant, other) >= (old @deposit).held_for(tenant, other)
-  } by {
-    if priority(@damage, other) >= priority(@damage, id) {
-      prove every stake in sources { stake.held_for != other }
-    }
-  }
-
-  prove every other, _ in @damage {
-    missing == 0
-      or priority(@damage, other) >= priority(@damage, id)
-      or @deposit.held_for(tenant, other) == 0
-  } by {
-    if missing > 0 and priority(@damage, other) < priority(@damage, id) {
-      prove other != id
-      prove every stake: Stake {
-        not stake.is_holdback(tenant, other)
-          or (old @deposit).balance(stake) == 0
-          or sources.has(stake)
-      }
-
-      holdback_is_used_up(old @deposit, @deposit, sources, tenant, other)
-    }
-  }
-
-  missing == 0
-}
-
-// It's higher for newer damage, and within one date for what was noted first. Free money's is
-// lowest.
-fn priority(noted: Map<DamageId, Damage>, held_for: DamageId?) -> (Int, Int) {
-  id = held_for else return (Int.min_value(), 0)
-  noted_at = noted.position(id) else panic("money is held back only for damage that was noted")
-  (noted[id].happened.day_number(), -noted_at)
 }
 
 // Where two housemates owe each other, leaves only the difference. Then does the same for longer
