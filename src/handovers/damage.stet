@@ -78,6 +78,14 @@ pub spec fn Damage.follows(self, before: Damage, change: Change) -> Bool {
     }
 }
 
+// A sort key for the order in which a share goes to damage: the newest first, and one date's as it
+// was noted. Holdbacks and deductions both follow it. Otherwise old damage could use up a tenant's
+// share, and leave a newcomer covering that tenant's part of something recent.
+pub fn rank(noted: Map<DamageId, Damage>, id: DamageId) -> (Int, Int) {
+  noted_at = noted.position(id) else panic("only damage that was noted has a rank")
+  (-noted[id].happened.day_number(), noted_at)
+}
+
 pub fn Damage.is_open_against(self, tenant: Tenant) -> Bool {
   not @is_repaired and @answerable.has(tenant)
 }

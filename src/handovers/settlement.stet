@@ -2,7 +2,7 @@
 part settlement_lemmas
 
 import time { Date }
-import ./damage { Damage, total_for }
+import ./damage { Damage, rank, total_for }
 import ./events { Deduction }
 import ./refusal { Refusal }
 import ./terms { Amount, DamageId, Money, Tenant, only_if }
@@ -157,13 +157,7 @@ pub fn Settlement.new(
 
   check_deductions(noted, deductions)
 
-  // The newest damage is paid for first. Otherwise old damage could use up a long-standing tenant's
-  // share, and leave a newcomer covering that tenant's part of something recent.
-  newest_first = deductions.sorted_by(deduction => {
-    noted_at = noted.position(deduction.of) else panic("that's been checked")
-    (-noted[deduction.of].happened.day_number(), noted_at)
-  })
-
+  newest_first = deductions.sorted_by(deduction => rank(noted, deduction.of))
   deducted = Set.of(newest_first.map(deduction => deduction.of))
   var settlement = Settlement { shares, refunds: shares, deducted }
   by_date = newest_first.group_by(deduction => noted.get(deduction.of)?.happened)

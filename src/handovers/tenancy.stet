@@ -3,7 +3,7 @@
 part tenancy_changes, tenancy_holdbacks, tenancy_repairs, tenancy_rules, tenancy_lemmas
 
 import time { Date }
-import ./damage { Damage, equal_part, total_for }
+import ./damage { Damage, equal_part, rank, total_for }
 import ./deposit { Deposit, Stake }
 import ./events {
   Acceptance, Buyout, Change, DamageNote, Event, Handover, Payback, RentChange, Repair, Start,

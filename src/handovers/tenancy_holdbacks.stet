@@ -31,8 +31,7 @@ fn Tenancy.hold_back_from_each(edit self, tenants: [Tenant]) {
   }
 }
 
-// Covers the newest damage before any other, as deductions are paid. Otherwise an old item could
-// take the tenant's share, and leave a newcomer covering their part of something recent.
+// Covers the newest damage before any other, as deductions are paid.
 fn Tenancy.cover_in_order(edit self, tenant: Tenant) {
   claim @covers_newest(tenant) and @keeps_others_holdbacks(old self, tenant)
   claim @frees_nothing_for_leavers(old self)
@@ -40,8 +39,8 @@ fn Tenancy.cover_in_order(edit self, tenant: Tenant) {
 
   last_room = @household.last_room(tenant)
   open = @open_damage(tenant)
-  for at, id in reverse open {
-    invariant every done in open[at..] { @is_covered(tenant, done) }
+  for at, id in open {
+    invariant every done in open[..at] { @is_covered(tenant, done) }
 
     if not @cover(tenant, id, last_room) {
       proof covered_down_to(self, tenant, open, at)
@@ -53,7 +52,7 @@ fn Tenancy.cover_in_order(edit self, tenant: Tenant) {
   prove every id, _ in @damage { @is_covered(tenant, id) }
 }
 
-// Lists what the tenant is answerable for, from the lowest priority to the highest.
+// Lists what the tenant is answerable for, in order of rank.
 fn Tenancy.open_damage(self, tenant: Tenant) -> List<DamageId> {
   claim @lists_open_damage(result, tenant)
 
@@ -62,14 +61,14 @@ fn Tenancy.open_damage(self, tenant: Tenant) -> List<DamageId> {
     invariant every item in open {
       @damage.get(item.1) is some(listed)
         and listed.is_open_against(tenant)
-        and item.0 == priority(@damage, item.1)
+        and item.0 == rank(@damage, item.1)
     }
 
     invariant every done, listed in @damage {
       _rest.has(done) or not listed.is_open_against(tenant) or open.any(item => item.1 == done)
     }
 
-    if damage.is_open_against(tenant) { open.push((priority(@damage, id), id)) }
+    if damage.is_open_against(tenant) { open.push((rank(@damage, id), id)) }
   }
 
   open.sort_by(item => item.0)
@@ -77,14 +76,13 @@ fn Tenancy.open_damage(self, tenant: Tenant) -> List<DamageId> {
 }
 
 // Covers one item from the tenant's free money if they've left, and then from what's held for
-// damage of the lowest priority. Money in the room that they left goes first, since that's what
-// lowers the newcomer's price. Returns whether there was enough.
+// damage that ranks after it. Returns whether there was enough.
 fn Tenancy.cover(edit self, tenant: Tenant, id: DamageId, last_room: Room?) -> Bool {
   proved require @damage.get(id) is some(damage) and damage.is_open_against(tenant)
   claim result == @is_covered(tenant, id)
   claim every other, _ in @damage {
     held = @deposit.held_for(tenant, other)
-    if priority(@damage, other) < priority(@damage, id) {
+    if rank(@damage, other) > rank(@damage, id) {
       result or held == 0
     } else {
       held >= (old @deposit).held_for(tenant, other)
@@ -103,29 +101,23 @@ fn Tenancy.cover(edit self, tenant: Tenant, id: DamageId, last_room: Room?) -> B
   proof rooms_hold_no_more(@deposit, @household.rooms.keys(), tenant, id)
   if held == wanted { return true }
 
-  has_left = not @household.has(tenant)
-  sources = @deposit.stakes_of(tenant)
-    .filter(stake => priority(@damage, stake.held_for) < priority(@damage, id))
-    .filter(stake => has_left or stake.held_for is not none)
-    .sorted_by(stake => (priority(@damage, stake.held_for), stake.room != last_room))
-
-  prove every stake in sources { priority(@damage, stake.held_for) < priority(@damage, id) }
+  sources = @spare_money(tenant, id, last_room)
   missing = @deposit.hold_back(tenant, id, wanted, sources)
   prove every other, _ in @damage {
-    priority(@damage, other) < priority(@damage, id)
+    rank(@damage, other) > rank(@damage, id)
       or @deposit.held_for(tenant, other) >= (old @deposit).held_for(tenant, other)
   } by {
-    if priority(@damage, other) >= priority(@damage, id) {
+    if rank(@damage, other) <= rank(@damage, id) {
       prove every stake in sources { stake.held_for != other }
     }
   }
 
   prove every other, _ in @damage {
     missing == 0
-      or priority(@damage, other) >= priority(@damage, id)
+      or rank(@damage, other) <= rank(@damage, id)
       or @deposit.held_for(tenant, other) == 0
   } by {
-    if missing > 0 and priority(@damage, other) < priority(@damage, id) {
+    if missing > 0 and rank(@damage, other) > rank(@damage, id) {
       prove other != id
       prove every stake: Stake {
         not stake.is_holdback(tenant, other)
@@ -140,10 +132,23 @@ fn Tenancy.cover(edit self, tenant: Tenant, id: DamageId, last_room: Room?) -> B
   missing == 0
 }
 
-// It's higher for newer damage, and within one date for what was noted first. Free money's is
-// lowest.
-fn priority(noted: Map<DamageId, Damage>, held_for: DamageId?) -> (Int, Int) {
-  id = held_for else return (Int.min_value(), 0)
-  noted_at = noted.position(id) else panic("money is held back only for damage that was noted")
-  (noted[id].happened.day_number(), -noted_at)
+// Lists the stakes that the item's holdback may be taken from, in the order to take them. First is
+// the tenant's free money, if they've left. Then comes what's held for damage that ranks after this
+// item, from the last in rank.
+fn Tenancy.spare_money(self, tenant: Tenant, id: DamageId, last_room: Room?) -> List<Stake> {
+  claim @lists_spare_money(result, tenant, id)
+
+  // Money in the room that they left goes first, since that's what lowers the newcomer's price.
+  var stakes = @deposit.stakes_of(tenant)
+  stakes.sort_by(stake => stake.room != last_room)
+
+  free = stakes.filter(stake => stake.held_for is none and not @household.has(tenant))
+  own_rank = rank(@damage, id)
+  var held = stakes.filter_map(stake => {
+    other_rank = rank(@damage, try stake.held_for)
+    if other_rank > own_rank { (other_rank, stake) } else { none }
+  })
+
+  held.sort_with((a, b) => a.0 > b.0)
+  free + held.map(item => item.1)
 }

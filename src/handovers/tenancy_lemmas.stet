@@ -112,12 +112,12 @@ proof fn only_open_damage_needs_cover(tenancy: Tenancy, tenant: Tenant) {
   }
 }
 
-// The items above this one are covered, and nothing is held back for those below it.
+// The items before this one are covered, and nothing is held back for those after it.
 proof fn covered_down_to(tenancy: Tenancy, tenant: Tenant, open: [DamageId], at: Size) {
   require at < open.size, tenancy.lists_open_damage(open, tenant)
-  require every done in open[at + 1..] { tenancy.is_covered(tenant, done) }
+  require every done in open[..at] { tenancy.is_covered(tenant, done) }
   require every id, _ in tenancy.damage {
-    priority(tenancy.damage, id) >= priority(tenancy.damage, open[at])
+    rank(tenancy.damage, id) <= rank(tenancy.damage, open[at])
       or tenancy.deposit.held_for(tenant, id) == 0
   }
 

@@ -169,8 +169,21 @@ spec fn Tenancy.lists_open_damage(self, ids: [DamageId], tenant: Tenant) -> Bool
   })
     and (every id, damage in @damage { ids.has(id) or not damage.is_open_against(tenant) })
     and every later in 0..ids.size {
-      every earlier in 0..later {
-        priority(@damage, ids[earlier]) <= priority(@damage, ids[later])
+      every earlier in 0..later { rank(@damage, ids[earlier]) <= rank(@damage, ids[later]) }
+    }
+}
+
+// Says that the stakes are the tenant's, and that their holdbacks are just those for damage that
+// ranks after this item.
+spec fn Tenancy.lists_spare_money(self, stakes: [Stake], tenant: Tenant, id: DamageId) -> Bool {
+  (every stake in stakes { stake.owner == tenant and stake.held_for != id })
+    and every other, _ in @damage {
+      if rank(@damage, other) > rank(@damage, id) {
+        every stake: Stake {
+          not stake.is_holdback(tenant, other) or @deposit.balance(stake) == 0 or stakes.has(stake)
+        }
+      } else {
+        every stake in stakes { stake.held_for != other }
       }
     }
 }
