@@ -227,13 +227,13 @@ fn Diary.pay_by_share(edit self, debtor: Tenant, creditor: Tenant, amount: Money
 // Works out each former tenant's holdbacks afresh.
 fn Diary.hold_back(edit self) {
   for tenant in @shares.keys() {
-    if @room_of(tenant) is none { @cover(tenant, @shares[tenant]) }
+    if @room_of(tenant) is none { @set_holdbacks(tenant, @shares[tenant]) }
   }
 }
 
 // Sets this much money against the tenant's part of each estimate, newest date first, and then in
 // the order they were noted.
-pub fn Diary.cover(edit self, tenant: Tenant, amount: Money) {
+pub fn Diary.set_holdbacks(edit self, tenant: Tenant, amount: Money) {
   var left = amount
   for date in @newest_first() {
     for id, mark in @marks {
@@ -344,7 +344,7 @@ pub fn Diary.settle(self, deductions: [Deduction]) -> Ending {
     }
 
     for tenant, gap in gaps {
-      var left = gap - ending.cover(tenant, gap, @residents_on(date))
+      var left = gap - ending.cover_gap(tenant, gap, @residents_on(date))
       var unpaid = List<(Tenant, DamageId, Money)>()
       for _, id in reverse items {
         amount = min(left, @marks[id].part_of(approved[id], tenant))
@@ -360,7 +360,7 @@ pub fn Diary.settle(self, deductions: [Deduction]) -> Ending {
 }
 
 // Returns how much of the gap the residents could cover.
-fn Ending.cover(edit self, debtor: Tenant, gap: Money, residents: [Tenant]) -> Money {
+fn Ending.cover_gap(edit self, debtor: Tenant, gap: Money, residents: [Tenant]) -> Money {
   left = residents.map(tenant => @refunds[tenant])
   covered = min(gap, left.sum())
   parts = covered.split_by_weights(left.map(amount => amount.units)) else return 0

@@ -47,7 +47,7 @@ fn follow_waiver(house: Tenancy, edit diary: Diary, buyout: Buyout) {
   if diary.room_of(buyout.seller) is none { return }
   still_held = house.damage.keys().sum(id => house.deposit.held_back(buyout.seller, id))
   expect 0 <= diary.all_held(buyout.seller) - still_held <= buyout.amount
-  diary.cover(buyout.seller, still_held)
+  diary.set_holdbacks(buyout.seller, still_held)
 }
 
 // Nothing is held back from a leaver for older damage while their part of newer damage isn't.

@@ -260,7 +260,7 @@ fn Settlement.deduct(
       @charged_to(tenant) == paid.charged_to(tenant) + gap_of(in_order[..at], tenant)
     }
 
-    @cover(noted, gap.key, gap.value)
+    @cover_gap(noted, gap.key, gap.value)
   }
 }
 
@@ -323,7 +323,7 @@ fn Settlement.pay_own_parts(
 
 // Spreads a gap, as one sum, over those who lived there at the time, in proportion to what they
 // have left. Their money goes to the damage that was noted first.
-fn Settlement.cover(edit self, noted: Map<DamageId, Damage>, debtor: Tenant, gap: Gap) {
+fn Settlement.cover_gap(edit self, noted: Map<DamageId, Damage>, debtor: Tenant, gap: Gap) {
   spec whole = gap.values().sum()
 
   proved require @spares_outsiders(noted)

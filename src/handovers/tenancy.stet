@@ -212,7 +212,7 @@ fn Tenancy.apply(edit self, change: Change) {
     :handover(handover) => @hand_over(handover)
     :move_out(move) => {
       @household.move_out(day, move.tenant)
-      @hold_back(move.tenant)
+      @arrange_holdbacks(move.tenant)
     }
     :move_in(move) => @household.move_in(day, move.tenant, move.room)
     :room_swap(swap) => @household.swap_rooms(day, swap.tenant, swap.room)

@@ -22,7 +22,7 @@ fn Tenancy.hand_over(edit self, handover: Handover) {
   @household.hand_over(@latest, handover.leaving, handover.arriving)
 
   // Accepted damage is held back for too, since that money is what the newcomer gets for it.
-  @hold_back(handover.leaving)
+  @arrange_holdbacks(handover.leaving)
   var accepted = Set<DamageId>()
   for at, id in handover.accepts {
     invariant @leavers_cover_newest() or not (old self).leavers_cover_newest()
@@ -134,7 +134,7 @@ fn Tenancy.buy_out(edit self, buyout: Buyout) {
 
   sold = @deposit.sell(seller, buyer, for_sale, amount)
   if sold < amount { fail Refusal.more_than_for_sale(seller, sold) }
-  if waives_holdback { @cover_in_order(seller) }
+  if waives_holdback { @arrange_holdbacks(seller) }
 }
 
 fn Tenancy.note_all(edit self, notes: [DamageNote]) {
@@ -174,7 +174,7 @@ fn Tenancy.note_damage(edit self, note: DamageNote) {
   damage = Damage.new(note, happened, @household.period_on(happened))
   @damage[note.id] = damage
   proof newest_stays_covered(old self, self, damage.answerable)
-  @hold_back_from_each(damage.answerable)
+  @hold_back_from_leavers(damage.answerable)
 }
 
 fn Tenancy.accept(edit self, acceptance: Acceptance) {

@@ -1,18 +1,9 @@
 // Keeps a leaver's part of each damage estimate off the market.
 part of tenancy
 
-// Keeps a former tenant's part of each estimate off the market, as far as their unsold money goes.
-// This has to be called whenever someone leaves, and whenever a former tenant gets new damage or
-// has money freed.
-fn Tenancy.hold_back(edit self, tenant: Tenant) {
-  claim @household.has(tenant) or @covers_newest(tenant)
-  claim @keeps_others_holdbacks(old self, tenant)
-  claim @deposit.has_same_shares(old @deposit)
-
-  if not @household.has(tenant) { @cover_in_order(tenant) }
-}
-
-fn Tenancy.hold_back_from_each(edit self, tenants: [Tenant]) {
+// Passes over any of these people who live here. This has to be called whenever a former tenant may
+// have got new damage or had money freed.
+fn Tenancy.hold_back_from_leavers(edit self, tenants: [Tenant]) {
   claim @deposit.has_same_shares(old @deposit) and @frees_nothing_for_leavers(old self)
   claim every tenant: Tenant {
     @household.has(tenant)
@@ -27,12 +18,13 @@ fn Tenancy.hold_back_from_each(edit self, tenants: [Tenant]) {
         or not (tenants[..at].has(other) or (old self).covers_newest(other))
     }
 
-    @hold_back(tenant)
+    if not @household.has(tenant) { @arrange_holdbacks(tenant) }
   }
 }
 
-// Covers the newest damage before any other, as deductions are paid.
-fn Tenancy.cover_in_order(edit self, tenant: Tenant) {
+// Sets the tenant's money against their part of each estimate, in order of rank, as far as it goes.
+// This has to be called whenever someone leaves or sells held-back money.
+fn Tenancy.arrange_holdbacks(edit self, tenant: Tenant) {
   claim @covers_newest(tenant) and @keeps_others_holdbacks(old self, tenant)
   claim @frees_nothing_for_leavers(old self)
   claim @deposit.has_same_shares(old @deposit)
@@ -42,7 +34,7 @@ fn Tenancy.cover_in_order(edit self, tenant: Tenant) {
   for at, id in open {
     invariant every done in open[..at] { @is_covered(tenant, done) }
 
-    if not @cover(tenant, id, last_room) {
+    if not @fill_holdback(tenant, id, last_room) {
       proof covered_down_to(self, tenant, open, at)
       return  // Nor is there anything for older damage.
     }
@@ -75,9 +67,8 @@ fn Tenancy.open_damage(self, tenant: Tenant) -> List<DamageId> {
   open.map(item => item.1)
 }
 
-// Covers one item from the tenant's free money if they've left, and then from what's held for
-// damage that ranks after it. Returns whether there was enough.
-fn Tenancy.cover(edit self, tenant: Tenant, id: DamageId, last_room: Room?) -> Bool {
+// Holds back the rest of the tenant's part of one item. Returns whether there was enough.
+fn Tenancy.fill_holdback(edit self, tenant: Tenant, id: DamageId, last_room: Room?) -> Bool {
   proved require @damage.get(id) is some(damage) and damage.is_open_against(tenant)
   claim result == @is_covered(tenant, id)
   claim every other, _ in @damage {
@@ -93,43 +84,22 @@ fn Tenancy.cover(edit self, tenant: Tenant, id: DamageId, last_room: Room?) -> B
   claim @deposit.has_same_shares(old @deposit)
 
   wanted = @damage[id].estimate_for(tenant)
-  prove wanted == @open_part(tenant, id)
-
-  // Most items are covered already, and asking room by room doesn't go through every stake.
-  held = @household.rooms.keys()
-    .sum(room => @deposit.balance(Stake { owner: tenant, room, held_for: id }))
-  proof rooms_hold_no_more(@deposit, @household.rooms.keys(), tenant, id)
-  if held == wanted { return true }
+  if @held_room_by_room(tenant, id) == wanted { return true }
 
   sources = @spare_money(tenant, id, last_room)
   missing = @deposit.hold_back(tenant, id, wanted, sources)
-  prove every other, _ in @damage {
-    rank(@damage, other) > rank(@damage, id)
-      or @deposit.held_for(tenant, other) >= (old @deposit).held_for(tenant, other)
-  } by {
-    if rank(@damage, other) <= rank(@damage, id) {
-      prove every stake in sources { stake.held_for != other }
-    }
-  }
-
-  prove every other, _ in @damage {
-    missing == 0
-      or rank(@damage, other) <= rank(@damage, id)
-      or @deposit.held_for(tenant, other) == 0
-  } by {
-    if missing > 0 and rank(@damage, other) > rank(@damage, id) {
-      prove other != id
-      prove every stake: Stake {
-        not stake.is_holdback(tenant, other)
-          or (old @deposit).balance(stake) == 0
-          or sources.has(stake)
-      }
-
-      holdback_is_used_up(old @deposit, @deposit, sources, tenant, other)
-    }
-  }
-
+  proof only_later_damage_gives_way(old self, self, sources, tenant, id, missing == 0)
   missing == 0
+}
+
+// Most items are covered already, and asking room by room doesn't go through every stake, as
+// Deposit.held_back does.
+fn Tenancy.held_room_by_room(self, tenant: Tenant, id: DamageId) -> Money {
+  claim result <= @deposit.held_for(tenant, id)
+
+  rooms = @household.rooms.keys()
+  proof rooms_hold_no_more(@deposit, rooms, tenant, id)
+  rooms.sum(room => @deposit.balance(Stake { owner: tenant, room, held_for: id }))
 }
 
 // Lists the stakes that the item's holdback may be taken from, in the order to take them. First is

@@ -134,6 +134,48 @@ proof fn covered_down_to(tenancy: Tenancy, tenant: Tenant, open: [DamageId], at:
   }
 }
 
+// Filling a holdback from spare money takes nothing from the damage that ranks before it. If it's
+// still not full, nothing is left for the damage that ranks after it.
+proof fn only_later_damage_gives_way(
+  was: Tenancy,
+  now: Tenancy,
+  sources: [Stake],
+  tenant: Tenant,
+  id: DamageId,
+  is_full: Bool,
+) {
+  require was.damage.has(id), was.lists_spare_money(sources, tenant, id)
+  require is_full or every stake in sources { now.deposit.balance(stake) == 0 }
+  require every stake: Stake {
+    stake.held_for == id or now.deposit.balance(stake) <= was.deposit.balance(stake)
+  }
+
+  require every other: DamageId {
+    now.deposit.held_for(tenant, other) >= was.deposit.held_for(tenant, other)
+      or sources.any(stake => stake.held_for == other)
+  }
+
+  claim every other, _ in was.damage {
+    held = now.deposit.held_for(tenant, other)
+    if rank(was.damage, other) > rank(was.damage, id) {
+      is_full or held == 0
+    } else {
+      held >= was.deposit.held_for(tenant, other)
+    }
+  }
+
+  prove every other, _ in was.damage {
+    is_full
+      or rank(was.damage, other) <= rank(was.damage, id)
+      or now.deposit.held_for(tenant, other) == 0
+  } by {
+    if not is_full and rank(was.damage, other) > rank(was.damage, id) {
+      prove other != id
+      holdback_is_used_up(was.deposit, now.deposit, sources, tenant, other)
+    }
+  }
+}
+
 proof fn holdback_is_used_up(
   was: Deposit,
   now: Deposit,

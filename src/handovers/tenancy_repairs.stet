@@ -19,7 +19,7 @@ fn Tenancy.repair(edit self, repair: Repair) {
   answerable = copy damage.answerable
   @deposit.release(id)
   proof newest_stays_covered(old self, self, answerable)
-  @hold_back_from_each(answerable)
+  @hold_back_from_leavers(answerable)
 }
 
 // Has everyone else pay the payer their part, from what's held back for the damage or as a debt.
