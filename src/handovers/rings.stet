@@ -1,7 +1,8 @@
-// Offsets housemates' debts for rooms that go round in a ring.
+// Offsets housemates' debts for rooms that go round in a ring, of two people or of more.
 part rings_lemmas
 
 import ./deposit { Deposit, Stake, has_distinct_rooms }
+import ./tenancy { Debt }
 import ./terms { Room, Tenant }
 
 // The money is for sale in the part of a room that someone lives in, and its owner lives in
@@ -34,18 +35,60 @@ pub spec fn only_offsets(deposit: Deposit, was: Deposit, homes: Map<Tenant, Room
     }
 }
 
-// Offsets each ring by its smallest debt. `owed` has the stakes in each room's part that its
-// occupant has yet to buy from housemates, and its order decides between rings that overlap.
-pub fn offset_rings(edit deposit: Deposit, homes: Map<Tenant, Room>, owed: Map<Room, List<Stake>>) {
-  proved require every room, stakes in owed {
-    every stake in stakes { stake.room == room and homes.has(stake.owner) }
-  }
-
+// Where two housemates owe each other, leaves only the difference. Then does the same for longer
+// rings. The order of the debts decides between rings that overlap.
+pub fn offset_debts(edit deposit: Deposit, homes: Map<Tenant, Room>, debts: [Debt]) {
+  proved require every debt in debts { names_buyer(homes, debt) }
   proved require every stake: Stake {
-    not is_debt(deposit, homes, stake)
-      or (owed.get(stake.room) is some(stakes) and stakes.has(stake))
+    not is_debt(deposit, homes, stake) or debts.any(debt => debt.stake() == stake)
   }
 
+  claim only_offsets(deposit, old deposit, homes)
+  claim every people: List<Tenant> { people.is_empty() or not is_ring(deposit, homes, people) }
+
+  offset_pairs(edit deposit, homes, debts)
+  offset_rings(edit deposit, homes, owed_to_housemates(homes, debts))
+}
+
+fn offset_pairs(edit deposit: Deposit, homes: Map<Tenant, Room>, debts: [Debt]) {
+  proved require every debt in debts { names_buyer(homes, debt) }
+  claim only_offsets(deposit, old deposit, homes)
+
+  for debt in debts {
+    invariant only_offsets(deposit, old deposit, homes)
+
+    buyer = debt.buyer else continue
+    sellers_room = homes.get(debt.seller) else continue
+    deposit.offset([debt.stake(), Stake { owner: buyer, room: sellers_room }])
+  }
+}
+
+// Lists the stakes in each room's part that its occupant has yet to buy from housemates.
+fn owed_to_housemates(homes: Map<Tenant, Room>, debts: [Debt]) -> Map<Room, List<Stake>> {
+  claim are_housemates_stakes(homes, result)
+  claim every debt in debts {
+    debt.buyer is none or not homes.has(debt.seller) or lists(result, debt.stake())
+  }
+
+  var owed = Map<Room, List<Stake>>()
+  for at, debt in debts {
+    invariant are_housemates_stakes(homes, owed)
+    invariant every done in debts[..at] {
+      done.buyer is none or not homes.has(done.seller) or lists(owed, done.stake())
+    }
+
+    if debt.buyer is not none and homes.has(debt.seller) {
+      owed.get_or_insert(debt.room, []).push(debt.stake())
+    }
+  }
+
+  owed
+}
+
+// Follows the debts from room to room, and offsets each ring that closes by its smallest debt.
+fn offset_rings(edit deposit: Deposit, homes: Map<Tenant, Room>, owed: Map<Room, List<Stake>>) {
+  proved require are_housemates_stakes(homes, owed)
+  proved require every stake: Stake { not is_debt(deposit, homes, stake) or lists(owed, stake) }
   claim only_offsets(deposit, old deposit, homes)
   claim every people: List<Tenant> { people.is_empty() or not is_ring(deposit, homes, people) }
 

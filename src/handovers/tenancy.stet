@@ -12,7 +12,7 @@ import ./events {
 import ./household { Household }
 import ./refusal { Refusal }
 import ./repairs { PaidRepair, RepairDebt, RepairLedger }
-import ./rings { is_ring, offset_rings, only_offsets }
+import ./rings { is_ring, only_offsets }
 import ./settlement { Settlement, own_parts }
 import ./terms { Amount, DamageId, Money, Room, Tenant, only_if }
 
@@ -227,33 +227,11 @@ fn Tenancy.apply(edit self, change: Change) {
   }
 }
 
-// Where two housemates owe each other, leaves only the difference. Then does the same for longer
-// rings.
 fn Tenancy.offset_debts(edit self) {
   claim @has_no_ring()
   claim only_offsets(@deposit, old @deposit, @household.now.residents)
 
-  if @settlement is not none { return }
-  var owed = Map<Room, List<Stake>>()
-  spec homes = @household.now.residents
-  debts = @debts()
-  for at, debt in debts {
-    invariant only_offsets(@deposit, old @deposit, homes)
-    invariant every room, stakes in owed {
-      every stake in stakes { stake.room == room and homes.has(stake.owner) }
-    }
-
-    invariant every done in debts[..at] {
-      done.buyer is none
-        or not homes.has(done.seller)
-        or (owed.get(done.room) is some(stakes) and stakes.has(done.stake()))
-    }
-
-    buyer = debt.buyer else continue
-    sellers_room = @household.now.residents.get(debt.seller) else continue
-    @deposit.offset([debt.stake(), Stake { owner: buyer, room: sellers_room }])
-    owed.get_or_insert(debt.room, []).push(debt.stake())
+  if @settlement is none {
+    rings.offset_debts(edit @deposit, @household.now.residents, @debts())
   }
-
-  offset_rings(edit @deposit, @household.now.residents, owed)
 }
