@@ -1,5 +1,5 @@
 // Divides the approved deductions and the rest of the deposit at the end of a tenancy.
-part settlement_lemmas
+part settlement_proof_terms
 
 import time { Date }
 import ./damage { Damage, rank, total_for }

@@ -1,6 +1,7 @@
 // A shared tenancy, from its first contributions to its settlement. Callers start here, and
 // tenancy_rules.stet defines what the claims promise them.
-part tenancy_changes, tenancy_holdbacks, tenancy_repairs, tenancy_rules, tenancy_lemmas
+part tenancy_changes, tenancy_holdbacks, tenancy_repairs
+part tenancy_rules, tenancy_proof_terms, tenancy_lemmas
 
 import time { Date }
 import ./damage { Damage, equal_part, rank, total_for }

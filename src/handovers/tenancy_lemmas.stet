@@ -71,16 +71,6 @@ proof fn newest_stays_covered(was: Tenancy, now: Tenancy, apart_from: [Tenant]) 
   }
 }
 
-spec fn Tenancy.opens_nothing(self, was: Tenancy, tenant: Tenant) -> Bool {
-  every id, damage in @damage {
-    @open_part(tenant, id) == 0
-      or (was.damage.get(id) is some(before)
-        and before.happened == damage.happened
-        and @open_part(tenant, id) == was.open_part(tenant, id)
-        and @deposit.held_for(tenant, id) == was.deposit.held_for(tenant, id))
-  }
-}
-
 proof fn acceptance_opens_nothing(was: Tenancy, now: Tenancy, acceptance: Acceptance) {
   require every id: DamageId {
     id == acceptance.of or now.damage.get(id) == was.damage.get(id)

@@ -1,4 +1,4 @@
-// What a Tenancy's claims say that each event does. None of this is run.
+// What callers are promised: the terms that a Tenancy's public claims use. None of this is run.
 part of tenancy
 
 // The tenant's part of the estimate, or 0 if there's no such damage or it has been repaired.
@@ -119,12 +119,6 @@ pub spec fn Tenancy.collects_nothing(self, was: Tenancy, change: Change) -> Bool
   }
 }
 
-spec fn Tenancy.frees_nothing_for_leavers(self, was: Tenancy) -> Bool {
-  every tenant: Tenant {
-    @household.has(tenant) or @deposit.frees_nothing(was.deposit, tenant)
-  }
-}
-
 spec fn Tenancy.collects(self, debtor: Tenant, creditor: Tenant) -> Bool {
   not @household.has(debtor) and @household.has(creditor)
 }
@@ -161,39 +155,6 @@ spec fn Tenancy.covers_newest(self, tenant: Tenant) -> Bool {
 
 spec fn Tenancy.is_covered(self, tenant: Tenant, id: DamageId) -> Bool {
   @deposit.held_for(tenant, id) == @open_part(tenant, id)
-}
-
-spec fn Tenancy.lists_open_damage(self, ids: [DamageId], tenant: Tenant) -> Bool {
-  (every id in ids {
-    @damage.get(id) is some(damage) and damage.is_open_against(tenant)
-  })
-    and (every id, damage in @damage { ids.has(id) or not damage.is_open_against(tenant) })
-    and every later in 0..ids.size {
-      every earlier in 0..later { rank(@damage, ids[earlier]) <= rank(@damage, ids[later]) }
-    }
-}
-
-// Says that the stakes are the tenant's, and that their holdbacks are just those for damage that
-// ranks after this item.
-spec fn Tenancy.lists_spare_money(self, stakes: [Stake], tenant: Tenant, id: DamageId) -> Bool {
-  (every stake in stakes { stake.owner == tenant and stake.held_for != id })
-    and every other, _ in @damage {
-      if rank(@damage, other) > rank(@damage, id) {
-        every stake: Stake {
-          not stake.is_holdback(tenant, other) or @deposit.balance(stake) == 0 or stakes.has(stake)
-        }
-      } else {
-        every stake in stakes { stake.held_for != other }
-      }
-    }
-}
-
-spec fn Tenancy.keeps_others_holdbacks(self, was: Tenancy, tenant: Tenant) -> Bool {
-  every other: Tenant {
-    every id: DamageId {
-      other == tenant or @deposit.held_for(other, id) == was.deposit.held_for(other, id)
-    }
-  }
 }
 
 // The seller has that much in the room's part, none of it held back, and the buyer lives in the
@@ -270,17 +231,4 @@ pub spec fn Tenancy.settles_fairly(self, change: Change) -> Bool {
         and settlement.leaves(tenant)
           == @deposit.owned_by(tenant) - own_parts(@damage, end.deductions, tenant)
     }
-}
-
-spec fn Tenancy.damage_follows(self, was: Tenancy, change: Change) -> Bool {
-  @keeps_damage(was, change) and every id, _ in @damage { was.damage.has(id) }
-}
-
-spec fn Tenancy.shares_bill_fairly(self, was: Tenancy, repair: Repair) -> Bool {
-  change = Change.repair(repair)
-  @moves_money_fairly(was, Event { date: @latest, change })
-    and @no_former_tenant_gains(was)
-    and @lists_repair(was, change)
-    and @house_bill_spares_outsiders(change)
-    and @repair_debts_follow(was, change)
 }
