@@ -1,6 +1,6 @@
 // One item of damage, and who is answerable for it.
 import time { Date }
-import ./events { Change, DamageNote }
+import ./events { Change, DamageNote, no_change }
 import ./household { Period }
 import ./refusal { Refusal }
 import ./terms { Amount, DamageId, Money, Room, Tenant, only_if }
@@ -28,9 +28,7 @@ pub spec fn total_for(parts: [Part], tenant: Tenant) -> Money {
 pub fn Damage.new(note: DamageNote, happened: Date, period: Period) -> Damage {
   require not period.residents.is_empty()
   claim fails == note.caused_by.any(tenant => not period.residents.has(tenant))
-  claim if succeeds {
-    result.records(note, happened, period.residents, :inspection)
-  }
+  claim if succeeds { result.records(note, happened, period.residents, no_change) }
 
   residents = period.residents.keys()
   if note.caused_by.first_where(tenant => not residents.has(tenant)) is some(outsider) {

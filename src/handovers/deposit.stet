@@ -28,12 +28,12 @@ pub spec fn Deposit.has_same_shares(self, other: Deposit) -> Bool {
 }
 
 // What the claims mean by a room's part.
-pub spec fn Deposit.part_of(self, room: Room) -> Money {
+pub spec fn Deposit.room_part(self, room: Room) -> Money {
   @stakes.entry_list().sum(entry => only_if(entry.key.room == room, entry.value))
 }
 
-pub spec fn Deposit.has_same_parts(self, other: Deposit) -> Bool {
-  every room: Room { @part_of(room) == other.part_of(room) }
+pub spec fn Deposit.has_same_room_parts(self, other: Deposit) -> Bool {
+  every room: Room { @room_part(room) == other.room_part(room) }
 }
 
 // What the claims mean by a holdback.
@@ -129,7 +129,7 @@ fn Deposit.add(edit self, stake: Stake, amount: Amount) {
   }
 
   claim every room: Room {
-    @part_of(room) == (old self).part_of(room) + only_if(room == stake.room, amount)
+    @room_part(room) == (old self).room_part(room) + only_if(room == stake.room, amount)
   }
 
   if amount == 0 { return }
@@ -153,7 +153,7 @@ pub fn Deposit.pay_out(edit self, stake: Stake, limit: Amount) -> Amount {
   }
 
   claim every room: Room {
-    @part_of(room) == (old self).part_of(room) - only_if(room == stake.room, result)
+    @room_part(room) == (old self).room_part(room) - only_if(room == stake.room, result)
   }
 
   balance = @balance(stake)
@@ -185,8 +185,8 @@ pub fn Deposit.move(edit self, from: Stake, to: Stake, limit: Amount) -> Amount 
   }
 
   claim every room: Room {
-    @part_of(room) + only_if(room == from.room, result)
-      == (old self).part_of(room) + only_if(room == to.room, result)
+    @room_part(room) + only_if(room == from.room, result)
+      == (old self).room_part(room) + only_if(room == to.room, result)
   }
 
   amount = @pay_out(from, limit)
@@ -363,15 +363,17 @@ pub fn Deposit.repay(edit self, owner: Tenant, limit: Amount) -> Amount {
 // goes. If each one's owner lives in that room, this offsets a ring of debts.
 pub fn Deposit.offset(edit self, ring: [Stake]) {
   proved require has_distinct_rooms(ring)
-  claim @has_same_shares(old self) and @has_same_holdbacks(old self) and @has_same_parts(old self)
+  claim @has_same_shares(old self)
+    and @has_same_holdbacks(old self)
+    and @has_same_room_parts(old self)
   claim @rotates(old self, ring)
 
   smallest = ring.map(stake => @balance(stake)).min() else return
   for at, stake in ring {
     invariant every rest in ring[at..] { @balance(rest) >= smallest }
     invariant every room: Room {
-      @part_of(room) + only_if(room == ring[0].room, smallest)
-        == (old self).part_of(room) + only_if(room == (ring.get(at) else ring[0]).room, smallest)
+      @room_part(room) + only_if(room == ring[0].room, smallest)
+        == (old self).room_part(room) + only_if(room == (ring.get(at) else ring[0]).room, smallest)
     }
 
     next = ring.get(at + 1) else ring[0]

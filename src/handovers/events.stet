@@ -53,6 +53,10 @@ pub type Change =
 
 pub Change is Json { tag = :member("type") }
 
+// An inspection does nothing apart from noting its event's damage. So a claim passes this to a rule
+// about changes, to say that the rule holds with no change at all.
+pub const no_change: Change = :inspection
+
 pub spec fn Change.brings_in(self, tenant: Tenant) -> Bool {
   match self {
     :handover(handover) => handover.arriving == tenant

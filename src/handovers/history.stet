@@ -5,7 +5,7 @@ import format { Flat }
 import json { Json }
 import time { Date }
 import ./damage { Damage }
-import ./events { Change, DamageNote, Event, Start }
+import ./events { Change, DamageNote, Event, Start, no_change }
 import ./refusal { Refusal }
 import ./tenancy { Tenancy }
 import ./terms { DamageId, Money, Tenant }

@@ -75,7 +75,7 @@ pub spec fn keeps_notes(tenancy: Tenancy, event: Event) -> Bool {
 }
 
 pub spec fn end_matches(tenancy: Tenancy, events: [Event]) -> Bool {
-  tenancy.settles_fairly(events.last()?.change else :inspection)
+  tenancy.settles_fairly(events.last()?.change else no_change)
 }
 
 // Nobody is charged for damage, or has their share kept for it, unless they lived there when it

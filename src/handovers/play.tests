@@ -88,7 +88,7 @@ fn check_damage(house: Tenancy, diary: Diary) {
   }
 }
 
-pub fn part_of(deposit: Deposit, room: Room) -> Money {
+pub fn room_part(deposit: Deposit, room: Room) -> Money {
   deposit.stakes.entry_list().filter(entry => entry.key.room == room).sum(entry => entry.value)
 }
 
@@ -103,9 +103,9 @@ fn held_in(deposit: Deposit, room: Room) -> Money {
 fn check_rooms(house: Tenancy, diary: Diary, was: Deposit, event: Event) {
   all_rent = diary.rents.values().sum()
   for room, rent in diary.rents {
-    part = part_of(house.deposit, room)
+    part = room_part(house.deposit, room)
     if event.change is not :rent_change(_) {
-      expect part == part_of(was, room)
+      expect part == room_part(was, room)
       continue
     }
 

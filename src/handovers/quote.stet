@@ -1,7 +1,7 @@
 // Works out the terms of a handover, without recording it.
 import time { Date }
 import ./deposit { Stake }
-import ./events { DamageNote, Event, Handover }
+import ./events { DamageNote, Event, Handover, no_change }
 import ./repairs { RepairDebt }
 import ./tenancy { Debt, Tenancy, part_is_as_noted }
 import ./terms { Amount, DamageId, Room, Tenant }
@@ -89,7 +89,7 @@ pub fn Quote.new(
   nothing_accepted = Handover { ..handover, accepts: [] }
   held = tenancy.after(Event { date, change: :handover(nothing_accepted), damage: noted })
 
-  prove held.blames_fairly(tenancy, Event { ..event, change: :inspection })
+  prove held.blames_fairly(tenancy, Event { ..event, change: no_change })
   prove every id: DamageId {
     held.open_part(handover.leaving, id) == tenancy.part_once_noted(event, handover.leaving, id)
   } by {
@@ -196,7 +196,7 @@ spec fn lists_repair_changes(
 
 fn changed_repair_debts(before: Tenancy, after: Tenancy) -> List<ChangedRepairDebt> {
   // A handover can lower a repair debt, but can't make one.
-  proved require after.repair_debts_follow(before, :inspection)
+  proved require after.repair_debts_follow(before, no_change)
   claim lists_repair_changes(result, before, after)
 
   debts = before.repair_debts()

@@ -15,9 +15,10 @@ pub spec fn is_debt(deposit: Deposit, homes: Map<Tenant, Room>, stake: Stake) ->
     and any buyer: Tenant { homes.get(buyer) == stake.room }
 }
 
-// Each of these people owes another of them for a room, as the people in a ring of any length do.
+// There's someone in the list, and each of them owes another of them for a room, as the people in a
+// ring of any length do.
 pub spec fn is_ring(deposit: Deposit, homes: Map<Tenant, Room>, people: [Tenant]) -> Bool {
-  every debtor in people {
+  not people.is_empty() and every debtor in people {
     homes.get(debtor) is some(room)
       and any owner in people { is_debt(deposit, homes, Stake { owner, room }) }
   }
@@ -27,7 +28,7 @@ pub spec fn is_ring(deposit: Deposit, homes: Map<Tenant, Room>, people: [Tenant]
 pub spec fn only_offsets(deposit: Deposit, was: Deposit, homes: Map<Tenant, Room>) -> Bool {
   deposit.has_same_shares(was)
     and deposit.has_same_holdbacks(was)
-    and deposit.has_same_parts(was)
+    and deposit.has_same_room_parts(was)
     and every stake: Stake {
       deposit.balance(stake) == was.balance(stake)
         or homes.get(stake.owner) == stake.room
@@ -44,7 +45,7 @@ pub fn offset_debts(edit deposit: Deposit, homes: Map<Tenant, Room>, debts: [Deb
   }
 
   claim only_offsets(deposit, old deposit, homes)
-  claim every people: List<Tenant> { people.is_empty() or not is_ring(deposit, homes, people) }
+  claim every people: List<Tenant> { not is_ring(deposit, homes, people) }
 
   offset_pairs(edit deposit, homes, debts)
   offset_rings(edit deposit, homes, owed_to_housemates(homes, debts))
@@ -90,7 +91,7 @@ fn offset_rings(edit deposit: Deposit, homes: Map<Tenant, Room>, owed: Map<Room,
   proved require are_housemates_stakes(homes, owed)
   proved require every stake: Stake { not is_debt(deposit, homes, stake) or lists(owed, stake) }
   claim only_offsets(deposit, old deposit, homes)
-  claim every people: List<Tenant> { people.is_empty() or not is_ring(deposit, homes, people) }
+  claim every people: List<Tenant> { not is_ring(deposit, homes, people) }
 
   var cleared = Set<Room>()  // No debt for one of these rooms leads to a ring.
   for first, _ in owed {

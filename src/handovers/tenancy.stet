@@ -8,7 +8,7 @@ import ./damage { Damage, equal_part, rank, total_for }
 import ./deposit { Deposit, Stake }
 import ./events {
   Acceptance, Buyout, Change, DamageNote, Event, Handover, Payback, RentChange, Repair, Start,
-  total_of,
+  no_change, total_of,
 }
 import ./household { Household }
 import ./refusal { Refusal }

@@ -4,7 +4,7 @@ import random
 import ./events { Contribution, Deduction, MoveOut, Rent }
 import ./generated { Pence, Person, Turns, pick, pick_resident }
 import ./helpers { day, ended, house_after, mends, on, replaces, settlement_of }
-import ./play { part_of, play }
+import ./play { play, room_part }
 import ./ring_model { after_offsets, leading_to_rings }
 
 fn deductions_for(house: Tenancy, approved: [Pence]) -> List<Deduction> {
@@ -255,7 +255,7 @@ test "whoever owes whom for rooms, pairs and then rings are offset, and nothing 
   expect leading_to_rings(after.debts()) == []
   expect after.deposit.shares() == house.deposit.shares()
   for room in house.household.rooms {
-    expect part_of(after.deposit, room) == part_of(house.deposit, room)
+    expect room_part(after.deposit, room) == room_part(house.deposit, room)
   }
 
   expect after.debts() == after_offsets(house.debts())

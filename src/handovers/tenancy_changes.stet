@@ -142,12 +142,12 @@ fn Tenancy.note_all(edit self, notes: [DamageNote]) {
   claim @frees_nothing_for_leavers(old self)
   claim if notes.is_empty() { identical(self, old self) }
   claim @deposit.has_same_shares(old @deposit)
-  claim if succeeds { @keeps_damage(old self, :inspection) }
-  claim if succeeds { @notes_damage(old self, notes, @latest, :inspection) }
+  claim if succeeds { @keeps_damage(old self, no_change) }
+  claim if succeeds { @notes_damage(old self, notes, @latest, no_change) }
 
   for at, note in notes {
-    invariant @keeps_damage(old self, :inspection)
-    invariant @notes_damage(old self, notes[..at], @latest, :inspection)
+    invariant @keeps_damage(old self, no_change)
+    invariant @notes_damage(old self, notes[..at], @latest, no_change)
 
     @note_damage(note)
   }
@@ -161,7 +161,7 @@ fn Tenancy.note_damage(edit self, note: DamageNote) {
       and every id: DamageId { id == note.id or @damage.get(id) == (old @damage).get(id) }
   }
 
-  claim if succeeds { @has_noted(note, @household, @latest, :inspection) }
+  claim if succeeds { @has_noted(note, @household, @latest, no_change) }
   claim @deposit.has_same_shares(old @deposit)
 
   if @damage.has(note.id) { fail Refusal.damage_listed_twice(note.id) }

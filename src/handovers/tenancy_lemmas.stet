@@ -2,16 +2,16 @@
 part of tenancy
 
 proof fn blame_carries_through(was: Tenancy, noted: Tenancy, changed: Tenancy, event: Event) {
-  require noted.keeps_damage(was, :inspection)
-  require noted.notes_damage(was, event.damage, event.date, :inspection)
+  require noted.keeps_damage(was, no_change)
+  require noted.notes_damage(was, event.damage, event.date, no_change)
   require changed.damage_follows(noted, event.change)
   claim changed.keeps_damage(was, event.change)
   claim changed.notes_damage(was, event.damage, event.date, event.change)
 }
 
 proof fn money_carries_through(was: Tenancy, noted: Tenancy, changed: Tenancy, event: Event) {
-  require noted.keeps_damage(was, :inspection)
-  require noted.notes_damage(was, event.damage, event.date, :inspection)
+  require noted.keeps_damage(was, no_change)
+  require noted.notes_damage(was, event.damage, event.date, no_change)
   require noted.deposit.protected == was.deposit.protected
   require every tenant: Tenant { noted.gain(was, tenant) == 0 }
   require changed.moves_money_fairly(noted, Event { date: event.date, change: event.change })
@@ -33,7 +33,7 @@ pub proof fn part_is_as_noted(
   tenant: Tenant,
   id: DamageId,
 ) {
-  require noted.blames_fairly(was, Event { ..event, change: :inspection })
+  require noted.blames_fairly(was, Event { ..event, change: no_change })
   claim noted.open_part(tenant, id) == was.part_once_noted(event, tenant, id)
 
   if event.damage.first_where(note => note.id == id) is some(note) {

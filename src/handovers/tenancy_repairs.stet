@@ -68,7 +68,7 @@ fn Tenancy.pay_back(edit self, payback: Payback) {
 
 // Has anyone who has left pay their repair debts to present tenants, from what they have for sale.
 fn Tenancy.collect_repair_debts(edit self) {
-  claim @leavers_have_paid() and @repair_debts_follow(old self, :inspection)
+  claim @leavers_have_paid() and @repair_debts_follow(old self, no_change)
   claim @deposit.protected == old @deposit.protected and @deposit.has_same_holdbacks(old @deposit)
   claim @no_former_tenant_gains(old self)
   claim every tenant: Tenant { @gain(old self, tenant) == 0 }
@@ -112,7 +112,7 @@ fn Tenancy.collect_repair_debts(edit self) {
   for at, (debtor, creditor) in due {
     invariant at > 0 or identical(self, old self)
     invariant every pair in due { @collects(pair.0, pair.1) }
-    invariant @repair_debts_follow(old self, :inspection) and @no_former_tenant_gains(old self)
+    invariant @repair_debts_follow(old self, no_change) and @no_former_tenant_gains(old self)
     invariant every from: Tenant {
       every to: Tenant { @has_paid(from, to) or due[at..].has((from, to)) }
     }

@@ -174,9 +174,8 @@ pub spec fn Tenancy.is_for_sale(self, stake: Stake) -> Bool {
 
 // After the end, there are no debts for rooms at all.
 pub spec fn Tenancy.has_no_ring(self) -> Bool {
-  @settlement is not none or every people: List<Tenant> {
-    people.is_empty() or not is_ring(@deposit, @household.now.residents, people)
-  }
+  @settlement is not none
+    or every people: List<Tenant> { not is_ring(@deposit, @household.now.residents, people) }
 }
 
 // Damage is never lost or made up, and is tied for good to those who lived there when it happened.
