@@ -43,7 +43,9 @@ fn Tenancy.hand_over(edit self, handover: Handover) {
     )
 
     if not accepted.add(id) { fail Refusal.damage_listed_twice(id) }
+    spec before = self
     @accept(Acceptance { tenant: handover.arriving, from: handover.leaving, of: id })
+    proof one_more_is_accepted(old self, before, self, handover, at)
   }
 }
 

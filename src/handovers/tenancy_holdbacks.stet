@@ -88,7 +88,7 @@ fn Tenancy.fill_holdback(edit self, tenant: Tenant, id: DamageId, last_room: Roo
 
   sources = @spare_money(tenant, id, last_room)
   missing = @deposit.hold_back(tenant, id, wanted, sources)
-  proof only_later_damage_gives_way(old self, self, sources, tenant, id, missing == 0)
+  proof holdbacks_give_way_in_order(old self, self, sources, tenant, id, missing == 0)
   missing == 0
 }
 
@@ -103,8 +103,7 @@ fn Tenancy.held_room_by_room(self, tenant: Tenant, id: DamageId) -> Money {
 }
 
 // Lists the stakes that the item's holdback may be taken from, in the order to take them. First is
-// the tenant's free money, if they've left. Then comes what's held for damage that ranks after this
-// item, from the last in rank.
+// the tenant's free money, if they've left.
 fn Tenancy.spare_money(self, tenant: Tenant, id: DamageId, last_room: Room?) -> List<Stake> {
   claim @lists_spare_money(result, tenant, id)
 
@@ -113,12 +112,26 @@ fn Tenancy.spare_money(self, tenant: Tenant, id: DamageId, last_room: Room?) -> 
   stakes.sort_by(stake => stake.room != last_room)
 
   free = stakes.filter(stake => stake.held_for is none and not @household.has(tenant))
+  free + @holdbacks_ranked_after(stakes, id)
+}
+
+// Picks out the stakes that are held for damage that ranks after this item, from the last in rank.
+fn Tenancy.holdbacks_ranked_after(self, stakes: [Stake], id: DamageId) -> List<Stake> {
+  claim every stake in result { stakes.has(stake) and @is_ranked_after(stake, id) }
+  claim every stake in stakes { result.has(stake) or not @is_ranked_after(stake, id) }
+
   own_rank = rank(@damage, id)
-  var held = stakes.filter_map(stake => {
-    other_rank = rank(@damage, try stake.held_for)
-    if other_rank > own_rank { (other_rank, stake) } else { none }
-  })
+  var held = List<((Int, Int), Stake)>()
+  for at, stake in stakes {
+    invariant every item in held { stakes.has(item.1) and @is_ranked_after(item.1, id) }
+    invariant every done in stakes[..at] {
+      not @is_ranked_after(done, id) or held.any(item => item.1 == done)
+    }
+
+    other_rank = rank(@damage, stake.held_for else continue)
+    if other_rank > own_rank { held.push((other_rank, stake)) }
+  }
 
   held.sort_with((a, b) => a.0 > b.0)
-  free + held.map(item => item.1)
+  held.map(item => item.1)
 }

@@ -44,6 +44,63 @@ pub proof fn part_is_as_noted(
   }
 }
 
+// Accepting a handover's items one at a time leaves the damage as the handover says.
+proof fn one_more_is_accepted(
+  was: Tenancy,
+  before: Tenancy,
+  now: Tenancy,
+  handover: Handover,
+  at: Size,
+) {
+  require at < handover.accepts.size
+
+  spec done = Change.handover(Handover { ..handover, accepts: handover.accepts[..at] })
+  spec next = Change.handover(Handover { ..handover, accepts: handover.accepts[..at + 1] })
+  spec step = Change.acceptance(Acceptance {
+    tenant: handover.arriving,
+    from: handover.leaving,
+    of: handover.accepts[at],
+  })
+
+  require before.damage_follows(was, done), now.damage_follows(before, step)
+
+  claim now.damage_follows(was, next)
+
+  prove every id: DamageId {
+    every tenant: Tenant {
+      next.bearer_after(tenant, id) == step.bearer_after(done.bearer_after(tenant, id), id)
+        and next.accepts(tenant, id) == (done.accepts(tenant, id) or step.accepts(tenant, id))
+    }
+  }
+
+  prove every id, first in was.damage {
+    now.damage.get(id) is some(last) and last.follows(first, next)
+  } by {
+    changes_add_up(first, before.damage[id], now.damage[id], done, step, next)
+  }
+}
+
+// One item follows two changes in turn just as it follows one that does both.
+proof fn changes_add_up(
+  first: Damage,
+  middle: Damage,
+  last: Damage,
+  one: Change,
+  other: Change,
+  both: Change,
+) {
+  require middle.follows(first, one), last.follows(middle, other)
+  require both.repairs(first.id) == (one.repairs(first.id) or other.repairs(first.id))
+  require every tenant: Tenant {
+    both.bearer_after(tenant, first.id)
+        == other.bearer_after(one.bearer_after(tenant, first.id), first.id)
+      and both.accepts(tenant, first.id)
+        == (one.accepts(tenant, first.id) or other.accepts(tenant, first.id))
+  }
+
+  claim last.follows(first, both)
+}
+
 // Adding up a holdback room by room counts nothing twice.
 proof fn rooms_hold_no_more(deposit: Deposit, rooms: [Room], owner: Tenant, id: DamageId) {
   require rooms.all_distinct(room => room)
@@ -126,7 +183,7 @@ proof fn covered_down_to(tenancy: Tenancy, tenant: Tenant, open: [DamageId], at:
 
 // Filling a holdback from spare money takes nothing from the damage that ranks before it. If it's
 // still not full, nothing is left for the damage that ranks after it.
-proof fn only_later_damage_gives_way(
+proof fn holdbacks_give_way_in_order(
   was: Tenancy,
   now: Tenancy,
   sources: [Stake],

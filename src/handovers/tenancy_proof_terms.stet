@@ -67,3 +67,7 @@ spec fn Tenancy.lists_spare_money(self, stakes: [Stake], tenant: Tenant, id: Dam
       }
     }
 }
+
+spec fn Tenancy.is_ranked_after(self, stake: Stake, id: DamageId) -> Bool {
+  stake.held_for is some(other) and rank(@damage, other) > rank(@damage, id)
+}
