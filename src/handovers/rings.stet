@@ -73,7 +73,6 @@ fn owed_to_housemates(homes: Map<Tenant, Room>, debts: [Debt]) -> Map<Room, List
 
   var owed = Map<Room, List<Stake>>()
   for at, debt in debts {
-    invariant are_housemates_stakes(homes, owed)
     invariant every done in debts[..at] {
       done.buyer is none or not homes.has(done.seller) or lists(owed, done.stake())
     }

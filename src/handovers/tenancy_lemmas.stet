@@ -66,13 +66,6 @@ proof fn one_more_is_accepted(
 
   claim now.damage_follows(was, next)
 
-  prove every id: DamageId {
-    every tenant: Tenant {
-      next.bearer_after(tenant, id) == step.bearer_after(done.bearer_after(tenant, id), id)
-        and next.accepts(tenant, id) == (done.accepts(tenant, id) or step.accepts(tenant, id))
-    }
-  }
-
   prove every id, first in was.damage {
     now.damage.get(id) is some(last) and last.follows(first, next)
   } by {
@@ -217,7 +210,6 @@ proof fn holdbacks_give_way_in_order(
       or now.deposit.held_for(tenant, other) == 0
   } by {
     if not is_full and rank(was.damage, other) > rank(was.damage, id) {
-      prove other != id
       holdback_is_used_up(was.deposit, now.deposit, sources, tenant, other)
     }
   }
