@@ -8,6 +8,8 @@ pub data Stake { owner: Tenant, room: Room, held_for: DamageId? = none }
 
 pub type Deposit {
   pub readonly protected: Amount = 0,
+  // Their order decides which of a room's holdbacks a waiver buys first, and that can show in a
+  // later report. So adding or removing stakes in another order may change answers.
   pub readonly stakes: Map<Stake, Amount> = Map(),
 }
   claim @stakes.values().sum() == @protected

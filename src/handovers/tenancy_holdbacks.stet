@@ -1,8 +1,8 @@
 // Keeps a leaver's part of each damage estimate off the market.
 part of tenancy
 
-// Passes over any of these people who live here. This has to be called whenever a former tenant may
-// have got new damage or had money freed.
+// Arranges the holdbacks of any of these people who have left. This has to be called whenever a
+// former tenant may have got new damage or had money freed.
 fn Tenancy.hold_back_from_leavers(edit self, tenants: [Tenant]) {
   claim @deposit.has_same_shares(old @deposit) and @frees_nothing_for_leavers(old self)
   claim every tenant: Tenant {
