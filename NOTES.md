@@ -113,8 +113,8 @@
   in the order that odd pennies fall.
 - Deductions are listed newest date first, and then in the order noted, paid or not. What's owed for
   them is listed by date, newest first, and then in the order that the gaps were taken.
-- Repair debts follow all other debts, by debtor and then by the person owed, both as the tenants are
-  listed. A report leaves out those that are cleared.
+- Repair debts are listed by debtor and then by the person owed, both in the order of the tenants. A
+  report leaves out those that are cleared.
 - A quote starts with the leaver's share before the handover, so before it pays any repair debt.
 - With `--on`, later events aren't replayed, so they get the history refused only if they can't be
   read, have an empty name or id, or are out of date order.
